@@ -1,0 +1,28 @@
+// Turns lines into requests, and results into lines. README.md describes the protocol.
+import ./gate { Passage, Refusal, Time }
+
+const max_name_size = 32
+
+pub type Request = arrive(lane: Text, time: Time) | depart(lane: Text, time: Time)
+
+// Returns none if the line isn't a request.
+pub fn parse_request(line: [u8]) -> Request? {
+  match (try line.utf8()).words().list() {
+    ["ARRIVE", lane, time] => :arrive(try parse_name(lane), try parse_time(time))
+    ["DEPART", lane, time] => :depart(try parse_name(lane), try parse_time(time))
+    else => none
+  }
+}
+
+fn parse_name(word: Str) -> Text? {
+  is_plain = word.bytes.all(byte => byte.is_letter() or byte.is_digit() or byte is '-' | '_' | '.')
+  if is_plain and word.size <= max_name_size { word } else { none }
+}
+
+fn parse_time(word: Str) -> Time? { Time.of(try word.parse_digits(10)) }
+
+pub fn refusal_reply(refusal: Refusal) -> Text { "ERR {refusal.name}\n" }
+
+pub fn passage_reply(passage: Passage) -> Text {
+  "PASSAGE {passage.lane} {passage.arrived} {passage.ended}\n"
+}

@@ -1,0 +1,18 @@
+expect parse_request("ARRIVE in-1 1799309656000") == :arrive("in-1", 1_799_309_656_000)
+expect parse_request(" DEPART  7\t0 ") == :depart("7", 0)
+
+test "a line that isn't a request is refused" {
+  line = each(
+    "",
+    "arrive 1 5",
+    "ARRIVE 1",
+    "ARRIVE 1 5 6",
+    "ARRIVE 1 -5",
+    "ARRIVE 1 9223372036854775808",
+    "DEPART é 5",
+    "DEPART a-name-of-thirty-three-characters 5",
+  )
+  expect parse_request(line) is none
+}
+
+test "no line makes the parser panic" (line: List<u8>) { _ = parse_request(line) }
