@@ -1,22 +1,28 @@
-// The lanes of one gate, and the truck that's in each.
+// The lanes of one gate, and the readings of the truck that's in each.
+import ./reading { Reading, Time }
 
 pub const max_lanes = 64
+pub const max_readings = 1000  // in one passage
 
-// Milliseconds on the gate's own clock, which its sensors and cameras share.
-pub type Time = Int where it >= 0
-
-pub type Refusal = no_truck | out_of_order | too_many_lanes
+pub type Refusal = no_truck | out_of_order | too_many_lanes | late | duplicate | too_many_readings
 
 // One truck's time in a lane, from `arrived` up to but not including `ended`.
 pub type Passage {
   pub readonly lane: Text,
   pub readonly arrived: Time,
   pub readonly ended: Time,
-  pub readonly has_departure: Bool,  // false if the next truck's arrival ended it
+  pub readonly has_departure: Bool,   // false if the next truck's arrival ended it
+  pub readonly has_overflowed: Bool,  // true if a reading was refused for lack of room
+  pub readonly readings: List<Reading>,
 }
 
 // While there's a truck in the lane, `last_mark` is when it arrived.
-type Lane { last_mark: Time, has_truck: Bool }
+type Lane {
+  last_mark: Time,
+  has_truck: Bool,
+  has_overflowed: Bool = false,
+  readings: List<Reading> = [],
+}
 
 pub type Gate { lanes: Map<Text, Lane> = Map() }
 
@@ -37,6 +43,22 @@ pub fn Gate.arrive(edit self, name: Str, time: Time) -> Passage? fails Refusal {
   unfinished
 }
 
+// Adds a reading to the passage in its lane.
+pub fn Gate.add(edit self, take reading: Reading) fails Refusal {
+  edit lane = @lanes.get(reading.lane) else fail Refusal.no_truck
+  if reading.time < lane.last_mark { fail Refusal.late }
+  if not lane.has_truck { fail Refusal.no_truck }
+
+  // A frame that's sent twice mustn't vote twice.
+  if lane.readings.has(reading) { fail Refusal.duplicate }
+  if lane.readings.size >= max_readings {
+    lane.has_overflowed = true
+    fail Refusal.too_many_readings
+  }
+
+  lane.readings.push(reading)
+}
+
 // Ends the lane's passage, and returns it.
 pub fn Gate.depart(edit self, name: Str, time: Time) -> Passage fails Refusal {
   lane = @lanes.get(name) else fail Refusal.no_truck
@@ -54,5 +76,14 @@ fn Lane.is_in_order(self, time: Time) -> Bool {
 }
 
 fn Lane.passage(self, name: Str, ended: Time, has_departure: Bool) -> Passage {
-  Passage { lane: name, arrived: @last_mark, ended, has_departure }
+  // If the mark was slow to get here, the last readings may be of the next truck.
+  readings = @readings.filter(reading => reading.time < ended)
+  Passage {
+    lane: name,
+    arrived: @last_mark,
+    ended,
+    has_departure,
+    has_overflowed: @has_overflowed,
+    readings,
+  }
 }

@@ -1,3 +1,5 @@
+import ./samples { reading_at }
+
 test "a passage runs from a lane's arrival to its departure" {
   var gate = Gate.new()
   expect gate.arrive("1", 100) is none
@@ -32,4 +34,39 @@ test "a gate with all the lanes that it may have goes on serving them" {
   expect gate.arrive("another", 0) fails :too_many_lanes
   _ = gate.depart("0", 1)
   expect gate.arrive("0", 2) is none
+}
+
+test "a passage has the readings that were taken in its lane while it lasted" {
+  var gate = Gate.new()
+  expect gate.add(reading_at("1", 100)) fails :no_truck
+  _ = gate.arrive("1", 100)
+  _ = gate.arrive("2", 100)
+  expect gate.add(reading_at("1", 99)) fails :late
+  for time in [199, 200, 100, Int.max_value()] { gate.add(reading_at("1", time)) }
+  gate.add(reading_at("2", 150))
+
+  expect gate.depart("1", 200).readings == [reading_at("1", 199), reading_at("1", 100)]
+  expect gate.add(reading_at("1", 250)) fails :no_truck
+  _ = gate.arrive("1", 300)
+  expect gate.add(reading_at("1", 199)) fails :late
+  expect gate.depart("1", 400).readings.is_empty()
+  expect gate.depart("2", 400).readings == [reading_at("2", 150)]
+}
+
+test "a reading that's sent again is refused, but a frame may show two numbers" {
+  var gate = Gate.new()
+  _ = gate.arrive("1", 100)
+  gate.add(reading_at("1", 150))
+  expect gate.add(reading_at("1", 150)) fails :duplicate
+  gate.add(reading_at("1", 150, "MSKU1234565"))
+  expect gate.depart("1", 200).readings.size == 2
+}
+
+test "a passage remembers that it ran out of room, and the next one starts afresh" {
+  var gate = Gate.new()
+  _ = gate.arrive("1", 0)
+  for time in 0..max_readings { gate.add(reading_at("1", time)) }
+  expect gate.add(reading_at("1", 1500)) fails :too_many_readings
+  expect gate.arrive("1", 2000)?.has_overflowed == true
+  expect not gate.depart("1", 3000).has_overflowed
 }

@@ -13,7 +13,9 @@ fn send(connection: Str, text: Str) -> Text {
 test "a departure is answered with its passage" with scenarios {
   with_server(() => {
     expect send("a", "ARRIVE 1 100\r\n") == "OK\n"
-    expect send("a", "DEPART 1 900\nDEPART 1 950\n") == "PASSAGE 1 100 900\nERR no_truck\n"
+    expect send("a", "READ 1 200 rear MSK 90,90\n") == "ERR bad_reading\n"
+    expect send("a", "READ 1 200 rear MSK 90,90,90\n") == "OK\n"
+    expect send("a", "DEPART 1 900\nDEPART 1 950\n") == "PASSAGE 1 100 900 1\nERR no_truck\n"
   })
 }
 

@@ -1,16 +1,38 @@
 // Turns lines into requests, and results into lines. README.md describes the protocol.
-import ./gate { Passage, Refusal, Time }
+import ./gate { Passage, Refusal }
+import ./reading { Reading, Time }
 
 const max_name_size = 32
 
-pub type Request = arrive(lane: Text, time: Time) | depart(lane: Text, time: Time)
+pub type Request =
+  | arrive(lane: Text, time: Time)
+  | depart(lane: Text, time: Time)
+  | add(Reading)
+  | bad_reading
 
 // Returns none if the line isn't a request.
 pub fn parse_request(line: [u8]) -> Request? {
-  match (try line.utf8()).words().list() {
+  text = line.utf8_lossy()
+  words = text.words().list()
+  match words {
     ["ARRIVE", lane, time] => :arrive(try parse_name(lane), try parse_time(time))
     ["DEPART", lane, time] => :depart(try parse_name(lane), try parse_time(time))
+    ["READ", ..] => if parse_reading(words[1..]) is some(found) {
+      :add(found)
+    } else {
+      :bad_reading
+    }
     else => none
+  }
+}
+
+fn parse_reading(words: [Str]) -> Reading? {
+  [lane, time, camera, text, confidences] = words else return none
+  Reading {
+    lane: try parse_name(lane),
+    time: try parse_time(time),
+    camera: try parse_name(camera),
+    glyphs: try reading.parse_glyphs(text, confidences),
   }
 }
 
@@ -24,5 +46,5 @@ fn parse_time(word: Str) -> Time? { Time.of(try word.parse_digits(10)) }
 pub fn refusal_reply(refusal: Refusal) -> Text { "ERR {refusal.name}\n" }
 
 pub fn passage_reply(passage: Passage) -> Text {
-  "PASSAGE {passage.lane} {passage.arrived} {passage.ended}\n"
+  "PASSAGE {passage.lane} {passage.arrived} {passage.ended} {passage.readings.size}\n"
 }

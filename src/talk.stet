@@ -11,7 +11,8 @@ pub const options: listener.Options = listener.Options {
   read_timeout: 60s,
   shutdown_timeout: 4s,
   files_per_connection: 0,
-  limits: tasks.Limits { cpu: :per_slice(10s), memory: 1 << 20 },
+  memory_per_connection: 32 << 20,  // with every lane full of readings
+  limits: tasks.Limits { cpu: :per_slice(10s), memory: 64 << 20 },
 }
 
 // Each connection has a gate of its own, so no client can add to another's passages or end them.
@@ -36,6 +37,11 @@ fn respond(edit gate: Gate, request: Request) -> Text {
   match request {
     :arrive(lane, time) => protocol.passage_reply(gate.arrive(lane, time) else return "OK\n")
     :depart(lane, time) => protocol.passage_reply(gate.depart(lane, time))
+    :add(reading) => {
+      gate.add(reading)
+      "OK\n"
+    }
+    :bad_reading => "ERR bad_reading\n"
   }
 }
 

@@ -1,0 +1,40 @@
+// What a camera made of a painted number: all or part of it, and perhaps some text beside it.
+
+// A number has 11 characters. The rest is room for stray marks and a size code.
+pub const max_glyphs = 16
+
+// Stands for a character that the camera could see but couldn't read.
+pub const unreadable: u8 = '?'
+
+pub type Confidence = Int where 0 <= it <= 100
+
+pub type Symbol = u8 where it is '0'..='9' | 'A'..='Z' | '?'
+
+// One character of a reading.
+pub data Glyph { symbol: Symbol, confidence: Confidence }
+
+pub type Glyphs = List<Glyph> where 1 <= it.size <= max_glyphs
+
+// Milliseconds on the gate's own clock, which its sensors and cameras share.
+pub type Time = Int where it >= 0
+
+pub data Reading { lane: Text, time: Time, camera: Text, glyphs: Glyphs }
+
+// Pairs text such as "MS?U" with confidences such as "90,85,0,99".
+pub fn parse_glyphs(text: Str, confidences: Str) -> Glyphs? {
+  numbers = confidences.split(',').list()
+  if numbers.size != text.size { return none }
+
+  var glyphs = List<Glyph>()
+  for at, byte in text.bytes {
+    confidence = try Confidence.of(try numbers[at].parse_digits(10))
+
+    // However sure a camera is that it can't read a character, that's no evidence.
+    glyphs.push(Glyph {
+      symbol: try Symbol.of(byte),
+      confidence: if byte == unreadable { 0 } else { confidence },
+    })
+  }
+
+  Glyphs.of(glyphs)
+}
