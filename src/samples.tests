@@ -1,5 +1,7 @@
 // Makes readings for the other tests.
+import ./align { Placement }
 import ./reading { Confidence, Glyphs, Reading, Time }
+import ./tally { Tally }
 
 // Every character has the same confidence, but one that follows a `~` has only 30.
 pub fn glyphs(text: Str, confidence: Confidence = 90) -> Glyphs {
@@ -17,4 +19,17 @@ pub fn glyphs(text: Str, confidence: Confidence = 90) -> Glyphs {
 
 pub fn reading_at(lane: Str, time: Time, text: Str = "CSQU3054383") -> Reading {
   Reading { lane, time, camera: "rear", glyphs: glyphs(text) }
+}
+
+// Each text is from a different camera, and has a character for every column, or `?`.
+pub fn tally_of(texts: [Str], confidence: Confidence = 90) -> Tally {
+  var tally = Tally {}
+  for text in texts { tally.add_camera([placement_of(text, confidence)]) }
+  tally
+}
+
+pub fn placement_of(text: Str, confidence: Confidence = 90) -> Placement {
+  var placement = Placement { columns: [none; 11], fit: 0 }
+  for column, glyph in glyphs(text, confidence) { placement.columns[column] = glyph }
+  placement
 }

@@ -1,0 +1,45 @@
+// Adds up the evidence for each symbol in each column of one container's number.
+import ./align { Placement, Template, blank }
+import ./lookalike { symbol_limit }
+import ./number { width }
+
+// A camera tends to repeat its own mistakes, so in each column its readings together count for no
+// more confidence than this.
+const max_camera_confidence = 200
+
+// A character that's read with a confidence of 100 gives 1000 points to its own symbol, and fewer
+// to its lookalikes. A number's score is the sum of its symbols' points.
+pub data Tally { points: [[Int; symbol_limit]; width] = [[0; symbol_limit]; width] }
+
+// Adds all of one camera's readings.
+pub fn Tally.add_camera(edit self, placements: [Placement]) {
+  for column in 0..width {
+    glyphs = placements.filter_map(placement => placement.columns[column])
+    divisor = max(glyphs.sum(glyph => glyph.confidence), max_camera_confidence)
+    for symbol in number.alphabet(column) {
+      points = glyphs.sum(glyph => glyph.confidence * lookalike.likeness(glyph.symbol, symbol))
+      @points[column][symbol] += points * max_camera_confidence / divisor
+    }
+  }
+}
+
+// The leading symbol of each column, whatever the check digit says.
+pub fn Tally.consensus(self) -> Template {
+  var template = blank
+  for column in 0..width {
+    var most = 0
+    for symbol in number.alphabet(column) {
+      if @points[column][symbol] > most {
+        most = @points[column][symbol]
+        template[column] = symbol
+      }
+    }
+  }
+
+  template
+}
+
+// The score of the consensus, which no number can beat.
+pub fn Tally.top_score(self) -> Int {
+  @points.sum(points => points.max() else panic("a column has symbols"))
+}
