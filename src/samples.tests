@@ -33,3 +33,15 @@ pub fn placement_of(text: Str, confidence: Confidence = 90) -> Placement {
   for column, glyph in glyphs(text, confidence) { placement.columns[column] = glyph }
   placement
 }
+
+// Reads a list such as "left:CSQU30 rear:3054~883" as readings of lane 1, at times 0, 1, 2 and on.
+pub fn readings_of(list: Str, confidence: Confidence = 90) -> List<Reading> {
+  var readings = List<Reading>()
+  for word in list.words() {
+    (camera, text) = word.cut(':')
+    glyphs_read = glyphs(text else panic("a bad sample"), confidence)
+    readings.push(Reading { lane: "1", time: readings.size, camera, glyphs: glyphs_read })
+  }
+
+  readings
+}

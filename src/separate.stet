@@ -1,0 +1,191 @@
+// Sorts a passage's readings by the container that they show.
+//
+// It starts with no containers. The readings that are worst explained each suggest one more, and
+// the suggestion that explains the most is kept, until none is left that enough readings prefer.
+// The order of the readings makes no difference.
+import ./align { Placement, Template, blank }
+import ./number { width }
+import ./ranking
+import ./reading { Reading, unreadable }
+import ./tally { Tally }
+
+// These two are in the units of `Placement.fit`. A reading counts for a container only if it fits
+// that one better than any other by more than one matching character or one lookalike could make
+// it. So two parts of a number have to overlap to be joined.
+const clear_preference = 650
+
+// How much its readings have to prefer a container in all, for it to be more than a misreading.
+const min_standing = 1500
+
+const max_groups = 4
+const max_attempts = 6
+const seeds_per_attempt = 4
+const max_rounds = 6
+
+// The evidence about one container. If it `is_confusable`, it and another may really be one.
+pub data Container { tally: Tally, is_confusable: Bool }
+
+// `fits` has the reading's fit to each group's template.
+data Member { camera: Text, placement: Placement, fits: List<Int>, preference: Int }
+data Group { template: Template, members: List<Member> = [] }
+
+// `best_fits` has each reading's fit to the template that suits it best, or 0 if none does.
+data Grouping { groups: List<Group>, best_fits: List<Int> }
+
+// What a reading would suggest if it were the only one, and how well it fits that.
+data Seed { template: Template, fit: Int }
+
+// Returns the containers, with the best attested first.
+pub fn containers(readings: [Reading]) -> List<Container> {
+  groups = best_grouping(readings).groups
+  var found = List<Container>()
+  for at, group in groups {
+    var is_confusable = false
+    for other in 0..groups.size {
+      if other != at and are_confusable(groups, at, other) { is_confusable = true }
+    }
+
+    found.push(Container { tally: group.tally(), is_confusable })
+  }
+
+  found.sorted_by(container => (-container.tally.top_score(), container.tally.consensus()))
+}
+
+fn best_grouping(readings: [Reading]) -> Grouping {
+  seeds = readings.map(reading => seed_of(reading))
+  var best = assign(readings, [])
+  for _ in 0..max_attempts {
+    if best.groups.size == max_groups { break }
+    known = best.groups.map(group => group.template)
+    trials = suggestions(seeds, best).map(template => settle(readings, known + [template]))
+    trial = trials.max_by(trial => trial.best_fits.sum()) else break
+    if trial.best_fits.sum() <= best.best_fits.sum() { break }
+    best = trial
+  }
+
+  best
+}
+
+fn seed_of(reading: Reading) -> Seed {
+  var tally = Tally {}
+  tally.add_camera([align.place(reading.glyphs, blank)])
+  template = template_of(tally)
+  Seed { template, fit: align.place(reading.glyphs, template).fit }
+}
+
+// Returns the templates of the readings that would gain most from a container of their own.
+fn suggestions(seeds: [Seed], grouping: Grouping) -> List<Template> {
+  var gains = Map<Template, Int>()
+  for at, seed in seeds {
+    gain = seed.fit - grouping.best_fits[at]
+    if gain >= clear_preference { gains.get_or_insert(seed.template, 0) += gain }
+  }
+
+  ranked = gains.entry_list().sorted_by(entry => (-entry.value, entry.key))
+  ranked.first_items(seeds_per_attempt).map(entry => entry.key)
+}
+
+// Assigns the readings to the templates and remakes the templates from their readings, until
+// nothing changes. Then it drops any groups that too few readings prefer, weakest first.
+fn settle(readings: [Reading], take templates: List<Template>) -> Grouping {
+  loop {
+    var grouping = assign(readings, templates)
+    for _ in 0..max_rounds {
+      remade = grouping.groups.map(group => template_of(group.tally()))
+      if remade == templates { break }
+      templates = remade
+      grouping = assign(readings, templates)
+    }
+
+    weakest = grouping.groups.find_min_by(group => group.standing()) else return grouping
+    if grouping.groups[weakest].standing() >= min_standing { return grouping }
+    _ = templates.remove(weakest)
+  }
+}
+
+// A reading that could be of two containers, such as the owner's code that they share, counts for
+// neither.
+fn assign(readings: [Reading], templates: [Template]) -> Grouping {
+  var groups = templates.map(template => Group { template }), best_fits = List<Int>()
+  for reading in readings {
+    placements = templates.map(template => align.place(reading.glyphs, template))
+    fits = placements.map(placement => placement.fit)
+
+    var best = 0, second = 0
+    for fit in fits {
+      second = max(second, min(best, fit))
+      best = max(best, fit)
+    }
+
+    best_fits.push(best)
+    preference = best - second
+    if preference >= clear_preference {
+      at = fits.find(best) else panic("a positive fit is one of the fits")
+      groups[at].members.push(Member {
+        camera: reading.camera,
+        placement: placements[at],
+        fits,
+        preference,
+      })
+    }
+  }
+
+  Grouping { groups, best_fits }
+}
+
+// The best valid number, in the columns that were seen. A misreading with a wrong check digit
+// therefore can't be a template, and gains little by having a group of its own.
+fn template_of(tally: Tally) -> Template {
+  best = ranking.best_candidates(tally, 1)[0].number.text
+  var template = tally.consensus()
+  for column in 0..width {
+    if template[column] != unreadable { template[column] = best[column] }
+  }
+
+  template
+}
+
+fn Group.tally(self) -> Tally {
+  var tally = Tally {}
+  for _, members in @members.group_by(member => member.camera) {
+    tally.add_camera(members.map(member => member.placement))
+  }
+
+  tally
+}
+
+// As in a tally, a camera counts for no more than two of its readings.
+fn Group.standing(self) -> Int {
+  var total = 0
+  for _, members in @members.group_by(member => member.camera) {
+    total += members.map(member => member.preference).sorted().last_items(2).sum()
+  }
+
+  total
+}
+
+// Containers that were built together often travel together, and their numbers may differ in only
+// the last two digits. But so may two cameras' readings of one container. They're known to be two
+// only if at least two cameras each read both.
+fn are_confusable(groups: [Group], a: Size, b: Size) -> Bool {
+  if not is_alike(groups[a], b) and not is_alike(groups[b], a) { return false }
+  differences(groups[a].template, groups[b].template) < 2
+    or groups[a].cameras().intersection(groups[b].cameras()).size < 2
+}
+
+// Whether the group's readings fit the other template at least half as well as their own.
+fn is_alike(group: Group, other: Size) -> Bool {
+  2 * group.members.sum(member => member.fits[other])
+    >= group.members.sum(member => member.placement.fit)
+}
+
+fn Group.cameras(self) -> Set<Text> { Set.of(@members.map(member => member.camera)) }
+
+fn differences(a: Template, b: Template) -> Int {
+  var count = 0
+  for column in 0..width {
+    if a[column] != b[column] and a[column] != unreadable and b[column] != unreadable { count += 1 }
+  }
+
+  count
+}
