@@ -1,0 +1,87 @@
+// Decides, for each container in a passage, whether to accept a number or to ask for a clerk.
+import ./align { Template, blank }
+import ./gate { Passage }
+import ./number { Number, width }
+import ./ranking { Candidate }
+import ./reading { unreadable }
+import ./separate
+import ./tally { Tally }
+
+// How many points a number has to lead every other valid number by.
+pub type Margin = Int where it >= 1
+
+// This is more than one reading can put between two lookalikes, which is 500.
+pub const default_margin: Margin = 700
+
+// An accepted number needs more points than one perfect reading gives, and some in every column.
+const min_score = 11_001
+const min_column_points = 300
+
+// The most points that the check digit may overrule. It may settle a doubtful character, but if the
+// cameras are sure of a number that fails it, then the number may be painted wrongly.
+const max_correction = 700
+
+const max_containers = 2
+const max_candidates = 3
+
+// README.md explains each of these.
+pub type Reason =
+  | no_departure
+  | too_many_readings
+  | no_readings
+  | unreadable
+  | crowded
+  | confusable
+  | incomplete
+  | check_digit
+  | close
+  | weak
+
+pub type Verdict =
+  | accept(Number)
+  | clerk(reason: Reason, seen: Template, candidates: List<Candidate>)
+
+// Returns a verdict for each container, or just one if none was found.
+pub fn judge_passage(passage: Passage, margin: Margin) -> List<Verdict> {
+  containers = separate.containers(passage.readings)
+  doubt = passage_doubt(passage, containers.size)
+  if containers.is_empty() {
+    nothing_found: Reason = if passage.readings.is_empty() { :no_readings } else { :unreadable }
+    return [:clerk(doubt else nothing_found, blank, [])]
+  }
+
+  containers.map(container => {
+    if doubt is some(reason) { return refer(container.tally, reason) }
+    if container.is_confusable { return refer(container.tally, :confusable) }
+    judge_container(container.tally, margin)
+  })
+}
+
+// Returns a reason to think that the passage's readings aren't all of one truck's.
+fn passage_doubt(passage: Passage, container_count: Size) -> Reason? {
+  if not passage.has_departure { return :no_departure }
+  if passage.has_overflowed { return :too_many_readings }
+  if container_count > max_containers { :crowded } else { none }
+}
+
+fn judge_container(tally: Tally, margin: Margin) -> Verdict {
+  if tally.consensus().has(unreadable) { return refer(tally, :incomplete) }
+
+  [best, second] = ranking.best_candidates(tally, 2) else panic("there are many valid numbers")
+  if tally.top_score() - best.score > max_correction { return refer(tally, :check_digit) }
+  if best.score < min_score { return refer(tally, :weak) }
+  if best.score - second.score < margin { return refer(tally, :close) }
+  for column in 0..width {
+    points = tally.points[column][best.number.text[column]]
+    if points < min_column_points { return refer(tally, :weak) }
+  }
+
+  :accept(best.number)
+}
+
+// The check digit can fill one gap. With more, any list would be arbitrary, and mislead the clerk.
+fn refer(tally: Tally, reason: Reason) -> Verdict {
+  seen = tally.consensus()
+  gaps = seen.count(symbol => symbol == unreadable)
+  :clerk(reason, seen, ranking.best_candidates(tally, if gaps <= 1 { max_candidates } else { 0 }))
+}

@@ -1,0 +1,84 @@
+import ./gate { Gate }
+import ./samples { readings_of }
+
+fn gate_with(list: Str, confidence: reading.Confidence = 90) -> Gate {
+  var gate = Gate.new()
+  _ = gate.arrive("1", 0)
+  for sample in readings_of(list, confidence) {
+    gate.add(sample) catch :too_many_readings {}
+  }
+
+  gate
+}
+
+// Shows an accepted number, or else the reason and the best candidate.
+fn summary(passage: Passage, margin: Margin = default_margin) -> Text {
+  texts = judge_passage(passage, margin).map(verdict => match verdict {
+    :accept(valid) => valid.text
+    :clerk(reason, _, candidates) => "{reason.name}:{candidates.first()?.number.text else ""}"
+  })
+
+  texts.sorted().join(" ")
+}
+
+fn judged(list: Str, confidence: reading.Confidence = 90, margin: Margin = default_margin) -> Text {
+  var gate = gate_with(list, confidence)
+  summary(gate.depart("1", 5000), margin)
+}
+
+test "a number is accepted though no reading has it right" {
+  expect judged("a:C5QU3O54383 b:CSQU305~788 c:~OU3054383") == "CSQU3054383"
+}
+
+test "the check digit settles a character that every camera doubts" {
+  expect judged("a:CSQU3054~883 b:CSQU3054~883 c:CSQU3054~883") == "CSQU3054383"
+}
+
+test "a number that's painted with a wrong check digit isn't corrected" {
+  expect judged("a:CSQU3054388 b:CSQU3054388").starts_with("check_digit:")
+}
+
+test "a character that nobody saw is only suggested" {
+  expect judged("a:CSQU30?4383 b:CSQU30?4383 c:CSQU30?4383") == "incomplete:CSQU3054383"
+  expect judged("a:CSQU30543 b:CSQU30543") == "incomplete:"
+
+  // The 7 gives no points to the 5 that the check digit calls for.
+  expect judged("a:CSQU30~74383 b:CSQU30?4383 c:CSQU30?4383") == "weak:CSQU3054383"
+}
+
+test "a lead of exactly the margin is enough, and a tie never is" {
+  list = "a:MSKU9070323 b:MSKU9070323 c:WSKU9070323"
+  expect judged(list) == "close:MSKU9070323"
+  expect judged(list, margin: 451) == "close:MSKU9070323"
+  expect judged(list, margin: 450) == "MSKU9070323"
+  expect judged("a:MSKU9070323 b:WSKU9070323", margin: 1) == "close:MSKU9070323"
+}
+
+test "one reading is never enough" {
+  expect judged("a:CSQU3054383", 100) == "weak:CSQU3054383"
+  expect judged("a:CSQU3054383 a:CSQU3054383") == "CSQU3054383"
+}
+
+test "each container has its own verdict" {
+  expect judged("a:CSQU3054383 b:CSQU3054383 c:MSKU90703") == "CSQU3054383 incomplete:"
+}
+
+test "cameras that are each sure of a different valid number leave it to a clerk" {
+  expect judged("a:MSKU1234565 a:MSKU1234565 b:MSKU1234565 c:MSKU1234570 c:MSKU1234570")
+    == "confusable:MSKU1234565 confusable:MSKU1234570"
+}
+
+test "a passage with nothing to go on goes to a clerk" {
+  expect judged("") == "no_readings:"
+  expect judged("a:??? b:U") == "unreadable:"
+}
+
+test "nothing is accepted from a passage that may be of two trucks, or lacks readings" {
+  expect judged("a:CSQU3054383 a:MSKU9070323 a:TOLU4734787 ".repeat(2))
+    == "crowded:CSQU3054383 crowded:MSKU9070323 crowded:TOLU4734787"
+  expect judged("a:CSQU3054383 ".repeat(1000)) == "CSQU3054383"
+  expect judged("a:CSQU3054383 ".repeat(1001)) == "too_many_readings:CSQU3054383"
+
+  var gate = gate_with("a:CSQU3054383 b:CSQU3054383")
+  expect summary(gate.arrive("1", 5000) else panic("no passage")) == "no_departure:CSQU3054383"
+}
