@@ -1,5 +1,6 @@
 // These tests run the real main on a simulated network and clock.
-import server/scenarios { checkpoint, send_sigterm, wait, write_bytes }
+import tasks
+import server/scenarios { checkpoint, close, send_sigterm, wait, write_bytes }
 
 fn with_server(scenario: fn()) {
   scenarios.run(main, settings: ["--listen", "127.0.0.1:8090"], scenario)
@@ -10,12 +11,85 @@ fn send(connection: Str, text: Str) -> Text {
   write_bytes(connection, text, 1s).bytes().utf8_lossy()
 }
 
-test "a departure is answered with its passage" with scenarios {
+// A READ line in which every character has a confidence of 90.
+fn read_line(lane: Str, time: Int, camera: Str, text: Str) -> Text {
+  "READ {lane} {time} {camera} {text} {List.filled(text.size, "90"[..]).join(",")}\n"
+}
+
+test "a departure is answered with its passage's numbers" with scenarios {
   with_server(() => {
     expect send("a", "ARRIVE 1 100\r\n") == "OK\n"
     expect send("a", "READ 1 200 rear MSK 90,90\n") == "ERR bad_reading\n"
-    expect send("a", "READ 1 200 rear MSK 90,90,90\n") == "OK\n"
-    expect send("a", "DEPART 1 900\nDEPART 1 950\n") == "PASSAGE 1 100 900 1\nERR no_truck\n"
+    expect send("a", read_line("1", 200, "rear", "CSQU3054383")) == "OK\n"
+    expect send("a", read_line("1", 210, "left", "C5QU3O543")) == "OK\n"
+    expect send("a", read_line("1", 220, "left", "MSKU907")) == "OK\n"
+    expect send("a", "DEPART 1 900\nDEPART 1 950\n") == """
+      PASSAGE 1 100 900 3 2
+      ACCEPT CSQU3054383
+      CLERK incomplete MSKU907????
+      ERR no_truck
+
+      """
+  })
+}
+
+test "an arrival answers for the truck before, if its departure was missed" with scenarios {
+  with_server(() => {
+    expect send("a", "ARRIVE 1 100\nARRIVE 1 900\nDEPART 1 950\n") == """
+      OK
+      PASSAGE 1 100 900 0 1
+      CLERK no_departure ???????????
+      PASSAGE 1 900 950 0 1
+      CLERK no_readings ???????????
+
+      """
+  })
+}
+
+test "--margin sets how close is too close" with scenarios {
+  (margin, verdict) = each(
+    ("900", "ACCEPT MSKU9070323\n"),
+    ("901", "CLERK close MSKU9070323 MSKU9070323:19800 WSKU9070323:18900 "),
+  )
+  scenarios.run(main, settings: ["--listen", "127.0.0.1:8090", "--margin", margin], () => {
+    readings = read_line("1", 1, "left", "MSKU9070323") + read_line("1", 1, "rear", "MSKU9070323")
+    reply = send("a", "ARRIVE 1 0\n{readings}DEPART 1 2\n")
+    expect reply.starts_with("OK\nOK\nOK\nPASSAGE 1 0 2 2 1\n{verdict}")
+  })
+}
+
+test "gates that use the same lane name at once each get their own numbers" with scenarios {
+  with_server(() => {
+    numbers = ["CSQU3054383", "MSKU9070323", "TOLU4734787"]
+    replies = simulate(only: [], () => tasks.map(numbers, number => {
+      _ = send(number, "ARRIVE 1 0\n")
+      for camera in ["left", "rear"] { _ = send(number, read_line("1", 5, camera, number)) }
+      send(number, "DEPART 1 9\n")
+    }))
+
+    expect replies == numbers.map(number => "PASSAGE 1 0 9 2 1\nACCEPT {number}\n")
+  })
+}
+
+test "halves of a number aren't joined across lanes, passages or connections" with scenarios {
+  with_server(() => {
+    _ = send("a", "ARRIVE 1 0\nARRIVE 2 0\n" + read_line("1", 1, "left", "TOLU4734"))
+    tail = read_line("1", 6, "rear", "U4734787")
+    (between, after) = each(
+      ("", read_line("2", 6, "rear", "U4734787") + "DEPART 1 9\n"),
+      ("", tail + "DEPART 1 5\n"),
+      ("DEPART 1 5\nARRIVE 1 5\n", tail + "DEPART 1 9\n"),
+      ("DEPART 1 7\nARRIVE 1 7\n", tail + "DEPART 1 9\n"),
+    )
+    expect not send("a", between + after).contains("ACCEPT")
+
+    _ = send("b", "ARRIVE 1 0\n" + read_line("1", 1, "left", "TOLU4734"))
+    close("b")
+    expect not send("b", "ARRIVE 1 0\n{tail}DEPART 1 9\n").contains("ACCEPT")
+
+    // In one passage, they are joined.
+    whole = "ARRIVE 1 0\n{read_line("1", 1, "left", "TOLU4734")}{tail}DEPART 1 9\n"
+    expect send("c", whole).ends_with("ACCEPT TOLU4734787\n")
   })
 }
 

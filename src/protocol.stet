@@ -1,6 +1,7 @@
 // Turns lines into requests, and results into lines. README.md describes the protocol.
 import ./gate { Passage, Refusal }
 import ./reading { Reading, Time }
+import ./verdict { Verdict }
 
 const max_name_size = 32
 
@@ -45,6 +46,21 @@ fn parse_time(word: Str) -> Time? { Time.of(try word.parse_digits(10)) }
 
 pub fn refusal_reply(refusal: Refusal) -> Text { "ERR {refusal.name}\n" }
 
-pub fn passage_reply(passage: Passage) -> Text {
-  "PASSAGE {passage.lane} {passage.arrived} {passage.ended} {passage.readings.size}\n"
+// The first line says how many follow it, one for each verdict.
+pub fn passage_reply(passage: Passage, verdicts: [Verdict]) -> Text {
+  var reply = "PASSAGE {passage.lane} {passage.arrived} {passage.ended}"
+  reply.add(" {passage.readings.size} {verdicts.size}\n")
+  for verdict in verdicts { reply.add("{verdict_line(verdict)}\n") }
+  reply
+}
+
+fn verdict_line(verdict: Verdict) -> Text {
+  match verdict {
+    :accept(number) => "ACCEPT {number.text}"
+    :clerk(reason, seen, candidates) => {
+      var line = "CLERK {reason.name} {seen.utf8_lossy()}"
+      for candidate in candidates { line.add(" {candidate.number.text}:{candidate.score}") }
+      line
+    }
+  }
 }

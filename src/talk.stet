@@ -1,9 +1,11 @@
 // Handles one connection: it reads each line, parses it, and sends the reply.
+import cores
 import net
 import tasks
 import server/listener
-import ./gate { Gate }
+import ./gate { Gate, Passage, Refusal }
 import ./protocol { Request }
+import ./verdict { Margin }
 
 const max_line_size = 256
 
@@ -16,7 +18,7 @@ pub const options: listener.Options = listener.Options {
 }
 
 // Each connection has a gate of its own, so no client can add to another's passages or end them.
-pub fn handle_connection(edit connection: listener.Connection) {
+pub fn handle_connection(edit connection: listener.Connection, margin: Margin) {
   var gate = Gate.new()
   loop {
     connection.mark_idle()  // A shutdown doesn't wait for a connection that is between requests.
@@ -28,21 +30,31 @@ pub fn handle_connection(edit connection: listener.Connection) {
 
     // A gate may be quiet all night. TCP keepalive drops one that has gone.
     connection.idle_timeout = forever
-    reply = respond(edit gate, request) catch refusal { protocol.refusal_reply(refusal) }
+    reply = respond(edit gate, request, margin) catch Refusal(refusal) {
+      protocol.refusal_reply(refusal)
+    }
+
     connection.send(reply)
   }
 }
 
-fn respond(edit gate: Gate, request: Request) -> Text {
+fn respond(edit gate: Gate, request: Request, margin: Margin) -> Text {
   match request {
-    :arrive(lane, time) => protocol.passage_reply(gate.arrive(lane, time) else return "OK\n")
-    :depart(lane, time) => protocol.passage_reply(gate.depart(lane, time))
+    :arrive(lane, time) => judge(gate.arrive(lane, time) else return "OK\n", margin)
+    :depart(lane, time) => judge(gate.depart(lane, time), margin)
     :add(reading) => {
       gate.add(reading)
       "OK\n"
     }
     :bad_reading => "ERR bad_reading\n"
   }
+}
+
+// This runs on a helper thread, so that a passage with many readings doesn't hold up other gates.
+fn judge(passage: Passage, margin: Margin) -> Text {
+  verdicts =
+    cores.compute(() => verdict.judge_passage(passage, margin)) else fail listener.EndReason.aborted
+  protocol.passage_reply(passage, verdicts)
 }
 
 // The listener calls this whenever a connection ends, unless handle_connection returned normally.
