@@ -9,17 +9,24 @@ import ./ranking
 import ./reading { Reading, unreadable }
 import ./tally { Tally }
 
-// These two are in the units of `Placement.fit`. A reading counts for a container only if it fits
-// that one better than any other by more than one matching character or one lookalike could make
-// it. So two parts of a number have to overlap to be joined.
-const clear_preference = 650
+// These three are in the units of `Placement.fit`. To count for a container, a reading has to fit
+// it better than one matching character could, so two parts of a number are joined only if they
+// overlap. It also has to prefer it to any other by more than one lookalike could make it.
+const min_fit = 601
+const clear_preference = 501
 
 // How much its readings have to prefer a container in all, for it to be more than a misreading.
 const min_standing = 1500
 
+// Containers that were built together often travel together. They're of one series, and their
+// numbers begin with this many characters in common.
+const series_width = 8
+
+const certain = 1_000_000  // more points than a reading can outweigh
+
 const max_groups = 4
 const max_attempts = 6
-const seeds_per_attempt = 4
+const suggestions_per_attempt = 4
 const max_rounds = 6
 
 // The evidence about one container. If it `is_confusable`, it and another may really be one.
@@ -31,9 +38,6 @@ data Group { template: Template, members: List<Member> = [] }
 
 // `best_fits` has each reading's fit to the template that suits it best, or 0 if none does.
 data Grouping { groups: List<Group>, best_fits: List<Int> }
-
-// What a reading would suggest if it were the only one, and how well it fits that.
-data Seed { template: Template, fit: Int }
 
 // Returns the containers, with the best attested first.
 pub fn containers(readings: [Reading]) -> List<Container> {
@@ -52,37 +56,52 @@ pub fn containers(readings: [Reading]) -> List<Container> {
 }
 
 fn best_grouping(readings: [Reading]) -> Grouping {
-  seeds = readings.map(reading => seed_of(reading))
   var best = assign(readings, [])
   for _ in 0..max_attempts {
-    if best.groups.size == max_groups { break }
-    known = best.groups.map(group => group.template)
-    trials = suggestions(seeds, best).map(template => settle(readings, known + [template]))
+    if best.groups.size == max_groups { return best }
+    known = best.templates()
+    trials = suggestions(readings, [blank] + known, best)
+      .map(template => settle(readings, known + [template]))
     trial = trials.max_by(trial => trial.best_fits.sum()) else break
     if trial.best_fits.sum() <= best.best_fits.sum() { break }
     best = trial
   }
 
-  best
+  // Misreadings seldom turn a number into another of its series, so one clear reading of such a
+  // neighbor is enough to report it.
+  neighbor = suggestions(readings, best.templates(), best).first() else return best
+  assign(readings, best.templates() + [neighbor])
 }
 
-fn seed_of(reading: Reading) -> Seed {
-  var tally = Tally {}
-  tally.add_camera([align.place(reading.glyphs, blank)])
-  template = template_of(tally)
-  Seed { template, fit: align.place(reading.glyphs, template).fit }
-}
+fn Grouping.templates(self) -> List<Template> { @groups.map(group => group.template) }
 
-// Returns the templates of the readings that would gain most from a container of their own.
-fn suggestions(seeds: [Seed], grouping: Grouping) -> List<Template> {
+// Returns the numbers in the bases' series that the readings would gain most from.
+fn suggestions(readings: [Reading], bases: [Template], grouping: Grouping) -> List<Template> {
   var gains = Map<Template, Int>()
-  for at, seed in seeds {
-    gain = seed.fit - grouping.best_fits[at]
-    if gain >= clear_preference { gains.get_or_insert(seed.template, 0) += gain }
+  for at, reading in readings {
+    for base in bases {
+      template = in_series_of(base, reading)
+      fit = align.place(reading.glyphs, template).fit
+      gain = fit - grouping.best_fits[at]
+      if is_clear(fit, gain) { gains.get_or_insert(template, 0) += gain }
+    }
   }
 
   ranked = gains.entry_list().sorted_by(entry => (-entry.value, entry.key))
-  ranked.first_items(seeds_per_attempt).map(entry => entry.key)
+  ranked.first_items(suggestions_per_attempt).map(entry => entry.key)
+}
+
+// Returns the number that the reading shows, if it begins as the base does. Any number begins as
+// `blank` does.
+fn in_series_of(base: Template, reading: Reading) -> Template {
+  var start = blank, tally = Tally {}
+  for column in 0..series_width {
+    start[column] = base[column]
+    if base[column] != unreadable { tally.points[column][base[column]] = certain }
+  }
+
+  tally.add_camera([align.place(reading.glyphs, start)])
+  template_of(tally)
 }
 
 // Assigns the readings to the templates and remakes the templates from their readings, until
@@ -119,7 +138,7 @@ fn assign(readings: [Reading], templates: [Template]) -> Grouping {
 
     best_fits.push(best)
     preference = best - second
-    if preference >= clear_preference {
+    if is_clear(best, preference) {
       at = fits.find(best) else panic("a positive fit is one of the fits")
       groups[at].members.push(Member {
         camera: reading.camera,
@@ -132,6 +151,8 @@ fn assign(readings: [Reading], templates: [Template]) -> Grouping {
 
   Grouping { groups, best_fits }
 }
+
+fn is_clear(fit: Int, preference: Int) -> Bool { fit >= min_fit and preference >= clear_preference }
 
 // The best valid number, in the columns that were seen. A misreading with a wrong check digit
 // therefore can't be a template, and gains little by having a group of its own.
@@ -154,19 +175,23 @@ fn Group.tally(self) -> Tally {
   tally
 }
 
-// As in a tally, a camera counts for no more than two of its readings.
+// Adds up the preferences beyond what it takes to be a member. As in a tally, a camera counts for
+// no more than two of its readings.
 fn Group.standing(self) -> Int {
   var total = 0
   for _, members in @members.group_by(member => member.camera) {
-    total += members.map(member => member.preference).sorted().last_items(2).sum()
+    total += members
+      .map(member => member.preference - clear_preference)
+      .sorted()
+      .last_items(2)
+      .sum()
   }
 
   total
 }
 
-// Containers that were built together often travel together, and their numbers may differ in only
-// the last two digits. But so may two cameras' readings of one container. They're known to be two
-// only if at least two cameras each read both.
+// Two similar numbers may be two cameras' readings of one container. They're known to be two only
+// if at least two cameras each read both.
 fn are_confusable(groups: [Group], a: Size, b: Size) -> Bool {
   if not is_alike(groups[a], b) and not is_alike(groups[b], a) { return false }
   differences(groups[a].template, groups[b].template) < 2

@@ -44,10 +44,19 @@ test "consecutive numbers are two containers only if two cameras each read both"
 }
 
 test "valid numbers that differ in one letter are never known to be two containers" {
-  expect found("a:MSKU1234565 a:MSAU1234565 b:MSKU1234565 b:MSAU1234565")
-    == "MSAU1234565! MSKU1234565!"
+  list = "a:MSKU1234565 a:MSAU1234565 b:MSKU1234565 b:MSAU1234565 "
+  expect found(list) == "MSAU1234565"
+  expect found(list.repeat(2)) == "MSAU1234565! MSKU1234565!"
 }
 
 test "a second container that's barely seen isn't lost among the first one's readings" {
   expect found("a:CSQU3054383 ".repeat(40) + "b:70323") == "??????70323 CSQU3054383"
+}
+
+// The simulated traffic found these. Both digits that differ are lookalikes in the first, and the
+// second is cut off before its check digit.
+test "one reading of the next number in a series is enough to report it" {
+  expect found("a:PCIU4806458 b:PCIU4806458 c:PCIU4806458 a:PCIU4806463")
+    == "PCIU4806458! PCIU4806463!"
+  expect found("a:EGHU5374705 b:EGHU5374705 a:EGHU537471") == "EGHU5374705! EGHU537471?!"
 }

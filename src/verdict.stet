@@ -4,7 +4,7 @@ import ./gate { Passage }
 import ./number { Number, width }
 import ./ranking { Candidate }
 import ./reading { unreadable }
-import ./separate
+import ./separate { Container }
 import ./tally { Tally }
 
 // How many points a number has to lead every other valid number by.
@@ -44,7 +44,7 @@ pub type Verdict =
 // Returns a verdict for each container, or just one if none was found.
 pub fn judge_passage(passage: Passage, margin: Margin) -> List<Verdict> {
   containers = separate.containers(passage.readings)
-  doubt = passage_doubt(passage, containers.size)
+  doubt = passage_doubt(passage, containers)
   if containers.is_empty() {
     nothing_found: Reason = if passage.readings.is_empty() { :no_readings } else { :unreadable }
     return [:clerk(doubt else nothing_found, blank, [])]
@@ -58,10 +58,14 @@ pub fn judge_passage(passage: Passage, margin: Margin) -> List<Verdict> {
 }
 
 // Returns a reason to think that the passage's readings aren't all of one truck's.
-fn passage_doubt(passage: Passage, container_count: Size) -> Reason? {
+fn passage_doubt(passage: Passage, containers: [Container]) -> Reason? {
   if not passage.has_departure { return :no_departure }
   if passage.has_overflowed { return :too_many_readings }
-  if container_count > max_containers { :crowded } else { none }
+
+  // The confusable ones may all be one container.
+  distinct = containers.count(container => not container.is_confusable)
+  fewest = if distinct < containers.size { distinct + 1 } else { distinct }
+  if fewest > max_containers { :crowded } else { none }
 }
 
 fn judge_container(tally: Tally, margin: Margin) -> Verdict {

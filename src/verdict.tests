@@ -52,6 +52,7 @@ test "a lead of exactly the margin is enough, and a tie never is" {
   expect judged(list, margin: 451) == "close:MSKU9070323"
   expect judged(list, margin: 450) == "MSKU9070323"
   expect judged("a:MSKU9070323 b:WSKU9070323", margin: 1) == "close:MSKU9070323"
+  expect judged("a:MSKU1234565 a:MSAU1234565 b:MSKU1234565 b:MSAU1234565") == "close:MSAU1234565"
 }
 
 test "one reading is never enough" {
@@ -66,6 +67,11 @@ test "each container has its own verdict" {
 test "cameras that are each sure of a different valid number leave it to a clerk" {
   expect judged("a:MSKU1234565 a:MSKU1234565 b:MSKU1234565 c:MSKU1234570 c:MSKU1234570")
     == "confusable:MSKU1234565 confusable:MSKU1234570"
+}
+
+test "doubt about one container doesn't hold up the other's number" {
+  expect judged("a:MSKU1234565 b:MSKU1234565 c:MSKU1234570 a:CSQU3054383 b:CSQU3054383")
+    == "CSQU3054383 confusable:MSKU1234565 confusable:MSKU1234570"
 }
 
 test "a passage with nothing to go on goes to a clerk" {

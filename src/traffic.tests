@@ -1,0 +1,194 @@
+// Drives made-up trucks past made-up cameras, and compares the verdicts with what was painted.
+// The cameras' mistakes and the check digit are written out here, apart from the code's own.
+import random { Rng }
+import ./gate { Gate }
+import ./reading { Reading }
+import ./verdict { Verdict }
+
+const owners = ["MSKU", "MSCU", "CMAU", "TGHU", "HLXU", "OOLU", "PCIU", "EGHU", "WHLU", "ONEU"]
+
+const confusions = [
+  "0OD8Q", "1I7L", "2Z7", "38B", "5S6", "6G8", "MWNH", "EFP", "UV", "CG", "KX", "4A",
+]
+
+const all_symbols = "0123456789ABCDEFGHIJKLMNOPQRSTUVWXYZ"
+
+fn with_check_digit(start: Str) -> Text {
+  var total = 0
+  for at, symbol in start.bytes {
+    value = "0123456789A.BCDEFGHIJK.LMNOPQRSTU.VWXYZ".find(symbol) else panic("not a symbol")
+    total += value * 2.pow(at)
+  }
+
+  "{start}{total % 11 % 10}"
+}
+
+fn pick(edit rng: Rng, symbols: Str) -> u8 { rng.choice(symbols.bytes) else panic("no symbols") }
+
+// Half of the trucks have two containers, whose numbers are often related.
+fn load(edit rng: Rng) -> List<Text> {
+  owner = owners[rng.below(owners.size)]
+  serial = rng.below(999_999)
+  first = with_check_digit("{owner}{serial.zero_pad(6)}")
+  other_serial = ((serial + 1 + rng.below(999_999)) % 1_000_000).zero_pad(6)
+  match rng.below(10) {
+    0 => [first, with_check_digit("{owner}{(serial + 1).zero_pad(6)}")]
+    1 | 2 => [first, with_check_digit("{owner}{other_serial}")]
+    3 | 4 => [first, with_check_digit("{owners[rng.below(owners.size)]}{other_serial}")]
+    else => [first]
+  }
+}
+
+// Most mistakes are lookalikes.
+fn mistake(edit rng: Rng, symbol: u8) -> u8 {
+  if rng.chance(0.8) and confusions.first_where(set => set.has(symbol)) is some(set) {
+    return pick(edit rng, set.replace("{Char(symbol)}", ""))
+  }
+
+  pick(edit rng, all_symbols)
+}
+
+// One frame of `view`, which is the number as this camera's angle makes it look.
+fn frame(edit rng: Rng, painted: Str, view: [u8], error_rate: F64) -> reading.Glyphs? {
+  start = if rng.chance(0.2) { rng.between(1, 5) } else { 0 }
+  end = if rng.chance(0.2) { rng.between(7, 10) } else { 11 }
+  var text = Text(), confidences = List<Text>()
+  for at in start..end {
+    if rng.chance(error_rate / 5.0) { continue }
+    if rng.chance(error_rate / 10.0) {
+      text.push(pick(edit rng, all_symbols))
+      confidences.push("{rng.between(10, 60)}")
+    }
+
+    symbol = if rng.chance(error_rate) { mistake(edit rng, view[at]) } else { view[at] }
+    text.push(if rng.chance(error_rate / 4.0) { '?' } else { symbol })
+
+    // A camera is usually less sure of a mistake, but not always.
+    confidences.push(
+      "{if symbol == painted[at] { rng.between(60, 99) } else { rng.between(20, 90) }}"
+    )
+  }
+
+  reading.parse_glyphs(text, confidences.join(","))
+}
+
+// Each camera takes up to three frames of each container, and may repeat a mistake in all of them.
+fn photograph(edit rng: Rng, numbers: [Text], error_rate: F64, max_frames: Int) -> List<Reading> {
+  var readings = List<Reading>()
+  for painted in numbers {
+    for camera in ["left", "right", "top", "rear"] {
+      if camera != "left" and rng.chance(0.25) { continue }
+      view = painted.bytes.map(symbol => {
+        if rng.chance(error_rate / 3.0) { mistake(edit rng, symbol) } else { symbol }
+      })
+
+      for _ in 0..rng.between(1, max_frames) {
+        glyphs = frame(edit rng, painted, view, error_rate) else continue
+        readings.push(Reading { lane: "1", time: readings.size, camera, glyphs })
+      }
+    }
+  }
+
+  readings
+}
+
+fn judge(readings: [Reading]) -> List<Verdict> {
+  var lanes = Gate.new()
+  _ = lanes.arrive("1", 0)
+  for sample in readings { lanes.add(sample) }
+  verdict.judge_passage(lanes.depart("1", 5000), verdict.default_margin)
+}
+
+data Outcomes {
+  cleared: Int = 0,        // trucks that passed with just the right numbers
+  referred: Int = 0,       // trucks that needed a clerk
+  well_listed: Int = 0,    // those of them whose true numbers were all accepted or listed
+  wrong_numbers: Int = 0,  // accepted numbers that weren't on the truck
+  miscounted: Int = 0,     // trucks that passed with a container too few or too many
+}
+
+fn drive(seed: Int, trucks: Int, error_rate: F64, max_frames: Int = 3) -> Outcomes {
+  var rng = random.new(seed), outcomes = Outcomes {}
+  for _ in 0..trucks {
+    numbers = load(edit rng)
+    readings = photograph(edit rng, numbers, error_rate, max_frames)
+    verdicts = judge(readings)
+    var accepted = List<Text>(), listed = List<Text>()
+    for found in verdicts {
+      match found {
+        :accept(valid) => accepted.push(valid.text)
+        :clerk(_, _, candidates) =>
+          listed.extend(candidates.map(candidate => candidate.number.text))
+      }
+    }
+
+    outcomes.wrong_numbers += accepted.count(text => not numbers.has(text))
+    if accepted.size < verdicts.size {
+      outcomes.referred += 1
+      if numbers.all(text => accepted.has(text) or listed.has(text)) { outcomes.well_listed += 1 }
+    } else if accepted.size != numbers.size {
+      outcomes.miscounted += 1
+    } else if accepted.sorted() == numbers.sorted() {
+      outcomes.cleared += 1
+    }
+  }
+
+  outcomes
+}
+
+// No reader of noisy cameras is always right, so these hold the rates. README.md quotes the same
+// runs, made ten times as long.
+test "with 1 character in 100 misread, nine trucks in ten pass, and none wrongly" {
+  outcomes = drive(1, 500, 0.01)
+  expect outcomes.wrong_numbers == 0 and outcomes.miscounted == 0
+  expect outcomes.cleared >= 450
+}
+
+test "with 5 in 100 misread, four in five pass, and the clerk's list usually has the answer" {
+  outcomes = drive(1, 500, 0.05)
+  expect outcomes.wrong_numbers + outcomes.miscounted <= 1
+  expect outcomes.cleared >= 400
+  expect outcomes.well_listed * 100 >= outcomes.referred * 80
+}
+
+test "with 12 in 100 misread, the doubt goes to clerks and not into wrong numbers" {
+  outcomes = drive(1, 500, 0.12)
+  expect outcomes.wrong_numbers + outcomes.miscounted <= 3
+  expect outcomes.cleared >= 275
+}
+
+test "a truck that lingers for up to 30 frames from each camera still usually passes" {
+  outcomes = drive(1, 50, 0.05, max_frames: 30)
+  expect outcomes.wrong_numbers == 0 and outcomes.miscounted == 0
+  expect outcomes.cleared >= 35
+}
+
+test "the order that readings arrive in makes no difference" {
+  var rng = random.new(each(0..100))
+  numbers = load(edit rng)
+  var readings = photograph(edit rng, numbers, 0.12, 3)
+  before = judge(readings)
+  rng.shuffle(edit readings)
+  expect judge(readings) == before
+}
+
+test "any readings at all get a short answer" (frames: List<(Bool, reading.Glyphs)>) {
+  var readings = List<Reading>()
+  for time, (is_rear, glyphs) in frames {
+    readings.push(Reading {
+      lane: "1",
+      time,
+      camera: if is_rear { "rear" } else { "left" },
+      glyphs,
+    })
+  }
+
+  verdicts = judge(readings)
+  expect 1 <= verdicts.size <= 4
+  for found in verdicts {
+    match found {
+      :accept(valid) => expect valid.text == with_check_digit(valid.text[..10])
+      :clerk(_, _, candidates) => expect candidates.size <= 3
+    }
+  }
+}
