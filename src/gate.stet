@@ -15,6 +15,8 @@ pub type Passage {
   pub readonly has_overflowed: Bool,  // true if a reading was refused for lack of room
   pub readonly readings: List<Reading>,
 }
+  // Every reading was taken in this lane, while this truck was in it.
+  claim every reading in @readings { reading.lane == @lane and @arrived <= reading.time < @ended }
 
 // While there's a truck in the lane, `last_mark` is when it arrived.
 type Lane {
@@ -25,12 +27,54 @@ type Lane {
 }
 
 pub type Gate { lanes: Map<Text, Lane> = Map() }
+  claim every name, lane in @lanes { lane.is_own(name) }
+
+spec fn Lane.is_own(self, name: Str) -> Bool {
+  every reading in @readings { reading.lane == name and reading.time >= @last_mark }
+}
+
+// The passage begins at its lane's last mark and ends at the new one. A lane's marks never go back,
+// so its passages don't overlap. No reading that was taken in time is left out.
+spec fn Passage.is_cut_from(self, before: Gate, name: Str, time: Time) -> Bool {
+  before.lanes.get(name) is some(lane)
+    and @lane == name
+    and @arrived == lane.last_mark
+    and @ended == time
+    and @readings == lane.readings.filter(reading => reading.time < time)
+}
+
+spec fn Gate.has_new_mark(self, before: Gate, name: Str, time: Time) -> Bool {
+  @lanes.get(name) is some(lane)
+    and lane.last_mark == time
+    and lane.readings.is_empty()
+    and (if before.lanes.get(name) is some(earlier) { earlier.last_mark <= time })
+}
+
+spec fn Gate.differs_only_in(self, before: Gate, name: Str) -> Bool {
+  every other: Text {
+    other == name or @lanes.get(other) == before.lanes.get(other)
+  }
+}
+
+spec fn Gate.has_truck(self, name: Str) -> Bool { @lanes.get(name)?.has_truck == true }
 
 pub fn Gate.new() -> Gate { Gate {} }
 
 // Begins a passage. If the truck before it has no departure mark, this ends that truck's passage
 // and returns it.
 pub fn Gate.arrive(edit self, name: Str, time: Time) -> Passage? fails Refusal {
+  claim @differs_only_in(old self, name)
+  claim if fails {
+    identical(self, old self)
+  } else {
+    @has_new_mark(old self, name, time) and @has_truck(name)
+  }
+
+  claim if succeeds { (result is not none) == (old self).has_truck(name) }
+  claim if succeeds and result is some(passage) {
+    passage.is_cut_from(old self, name, time) and not passage.has_departure
+  }
+
   var unfinished: Passage? = none
   if @lanes.get(name) is some(lane) {
     if not lane.is_in_order(time) { fail Refusal.out_of_order }
@@ -45,6 +89,19 @@ pub fn Gate.arrive(edit self, name: Str, time: Time) -> Passage? fails Refusal {
 
 // Adds a reading to the passage in its lane.
 pub fn Gate.add(edit self, take reading: Reading) fails Refusal {
+  claim @differs_only_in(old self, (old reading).lane)
+  claim every name, before in old @lanes {
+    @lanes.get(name) is some(after)
+      and after.last_mark == before.last_mark
+      and after.has_truck == before.has_truck
+      and after.readings
+        == if succeeds and name == (old reading).lane {
+          before.readings + [old reading]
+        } else {
+          before.readings
+        }
+  }
+
   edit lane = @lanes.get(reading.lane) else fail Refusal.no_truck
   if reading.time < lane.last_mark { fail Refusal.late }
   if not lane.has_truck { fail Refusal.no_truck }
@@ -61,6 +118,16 @@ pub fn Gate.add(edit self, take reading: Reading) fails Refusal {
 
 // Ends the lane's passage, and returns it.
 pub fn Gate.depart(edit self, name: Str, time: Time) -> Passage fails Refusal {
+  claim @differs_only_in(old self, name)
+  claim succeeds == ((old self).has_truck(name) and time > (old @lanes)[name].last_mark)
+  claim if fails {
+    identical(self, old self)
+  } else {
+    @has_new_mark(old self, name, time) and not @has_truck(name)
+  }
+
+  claim if succeeds { result.is_cut_from(old self, name, time) }
+
   lane = @lanes.get(name) else fail Refusal.no_truck
   if not lane.has_truck { fail Refusal.no_truck }
   if not lane.is_in_order(time) { fail Refusal.out_of_order }
@@ -76,6 +143,8 @@ fn Lane.is_in_order(self, time: Time) -> Bool {
 }
 
 fn Lane.passage(self, name: Str, ended: Time, has_departure: Bool) -> Passage {
+  proved require @is_own(name)
+
   // If the mark was slow to get here, the last readings may be of the next truck.
   readings = @readings.filter(reading => reading.time < ended)
   Passage {
