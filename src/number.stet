@@ -31,6 +31,8 @@ pub fn Number.of(text: Str) -> Number? {
 
 // Returns the symbols that a number may have in this column.
 pub fn alphabet(column: Column) -> [u8] {
+  claim every symbol: u8 { result.has(symbol) == is_allowed(column, symbol) }
+
   if column < letter_count { "ABCDEFGHIJKLMNOPQRSTUVWXYZ".bytes } else { "0123456789".bytes }
 }
 
@@ -74,6 +76,10 @@ pub proof fn step_follows(text: [u8], column: Column) {
     step(remainder_at(text, column), column, text[column]) == remainder_at(text, column + 1)
   } by {
     cases column
+  }
+
+  claim if is_valid(text) {
+    step(remainder_at(text, column), column, text[column]) == remainder_at(text, column + 1)
   }
 }
 

@@ -37,5 +37,8 @@ test "the best candidates are those that trying every number finds" {
     }
   }
 
-  expect best_candidates(tally, 5) == all.sorted_by(found => -found.score)[..5]
+  all.sort_by(found => -found.score)
+  expect best_candidates(tally, 5) == all[..5]
+  expect lead(tally, all[0].number) == all[0].score - all[1].score
+  expect lead(tally, all[9].number) == all[9].score - all[0].score
 }

@@ -43,3 +43,18 @@ pub fn Tally.consensus(self) -> Template {
 pub fn Tally.top_score(self) -> Int {
   @points.sum(points => points.max() else panic("a column has symbols"))
 }
+
+// What a number's columns score, from this one on.
+pub spec fn Tally.score_from(self, text: [u8], column: Int) -> Int {
+  if column < 0 or column >= width or column >= text.size { return 0 }
+  (@points[column].get(text[column]) else 0) + @score_from(text, column + 1)
+}
+
+// No other valid number, whether or not any camera suggested it, comes within `margin` of this one.
+pub spec fn Tally.leads_by(self, text: [u8], margin: Int) -> Bool {
+  every other: List<u8> {
+    if number.is_valid(other) and other != text {
+      @score_from(other, 0) + margin <= @score_from(text, 0)
+    }
+  }
+}

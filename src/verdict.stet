@@ -43,6 +43,17 @@ pub type Verdict =
 
 // Returns a verdict for each container, or just one if none was found.
 pub fn judge_passage(passage: Passage, margin: Margin) -> List<Verdict> {
+  claim result.size == max(separate.containers(passage.readings).size, 1)
+  claim every at, verdict in result {
+    if verdict is :accept(accepted) {
+      separate.containers(passage.readings).get(at) is some(container)
+        and is_safe(accepted, container.tally, margin)
+        and not container.is_confusable
+        and passage.has_departure
+        and not passage.has_overflowed
+    }
+  }
+
   containers = separate.containers(passage.readings)
   doubt = passage_doubt(passage, containers)
   if containers.is_empty() {
@@ -57,6 +68,15 @@ pub fn judge_passage(passage: Passage, margin: Margin) -> List<Verdict> {
   })
 }
 
+// The number is valid, no other comes close, and the readings gave points to each of its
+// characters.
+spec fn is_safe(accepted: Number, tally: Tally, margin: Int) -> Bool {
+  text = accepted.text.bytes
+  number.is_valid(text)
+    and tally.leads_by(text, margin)
+    and every column in 0..11 { tally.points[column][text[column]] >= 300 }
+}
+
 // Returns a reason to think that the passage's readings aren't all of one truck's.
 fn passage_doubt(passage: Passage, containers: [Container]) -> Reason? {
   if not passage.has_departure { return :no_departure }
@@ -69,12 +89,14 @@ fn passage_doubt(passage: Passage, containers: [Container]) -> Reason? {
 }
 
 fn judge_container(tally: Tally, margin: Margin) -> Verdict {
+  claim if result is :accept(accepted) { is_safe(accepted, tally, margin) }
+
   if tally.consensus().has(unreadable) { return refer(tally, :incomplete) }
 
-  [best, second] = ranking.best_candidates(tally, 2) else panic("there are many valid numbers")
+  best = ranking.best_candidates(tally, 1)[0]
   if tally.top_score() - best.score > max_correction { return refer(tally, :check_digit) }
   if best.score < min_score { return refer(tally, :weak) }
-  if best.score - second.score < margin { return refer(tally, :close) }
+  if ranking.lead(tally, best.number) < margin { return refer(tally, :close) }
   for column in 0..width {
     points = tally.points[column][best.number.text[column]]
     if points < min_column_points { return refer(tally, :weak) }
