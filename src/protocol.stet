@@ -55,6 +55,13 @@ pub fn passage_reply(passage: Passage, verdicts: [Verdict]) -> Text {
 }
 
 fn verdict_line(verdict: Verdict) -> Text {
+  claim match verdict {
+    :accept(accepted) => result.size == 18
+      and result.starts_with("ACCEPT ")
+      and result.bytes[7..] == accepted.text.bytes
+    :clerk(_, _, _) => result.starts_with("CLERK ")
+  }
+
   match verdict {
     :accept(number) => "ACCEPT {number.text}"
     :clerk(reason, seen, candidates) => {
