@@ -30,6 +30,9 @@ pub fn handle_connection(edit connection: listener.Connection, margin: Margin) {
 
     // A gate may be quiet all night. TCP keepalive drops one that has gone.
     connection.idle_timeout = forever
+
+    // A mark may end a passage, and earlier replies shouldn't wait while that's judged.
+    if request is :arrive(_, _) | :depart(_, _) { connection.flush() }
     reply = respond(edit gate, request, margin) catch Refusal(refusal) {
       protocol.refusal_reply(refusal)
     }

@@ -9,13 +9,18 @@ const max_camera_confidence = 200
 
 // A character that's read with a confidence of 100 gives 1000 points to its own symbol, and fewer
 // to its lookalikes. A number's score is the sum of its symbols' points.
-pub data Tally { points: [[Int; symbol_limit]; width] = [[0; symbol_limit]; width] }
+pub data Tally {
+  points: [[Int; symbol_limit]; width] = [[0; symbol_limit]; width],
+  unanimous_score: Int = 0,  // what a number would score if every reading agreed with it
+}
 
 // Adds all of one camera's readings.
 pub fn Tally.add_camera(edit self, placements: [Placement]) {
   for column in 0..width {
     glyphs = placements.filter_map(placement => placement.columns[column])
-    divisor = max(glyphs.sum(glyph => glyph.confidence), max_camera_confidence)
+    confidence = glyphs.sum(glyph => glyph.confidence)
+    @unanimous_score += min(confidence, max_camera_confidence) * lookalike.identical_likeness
+    divisor = max(confidence, max_camera_confidence)
     for symbol in number.alphabet(column) {
       points = glyphs.sum(glyph => glyph.confidence * lookalike.likeness(glyph.symbol, symbol))
       @points[column][symbol] += points * max_camera_confidence / divisor

@@ -8,6 +8,7 @@ test "a character gives points to its own symbol and to its lookalikes" {
   expect tally.points[5]['0'] == 720
   expect tally.points[5]['O'] == 0  // A letter can't stand there.
   expect tally.top_score() == 10 * 800 + 720
+  expect tally.unanimous_score == 11 * 800
 }
 
 test "the consensus weighs confidence, and leaves a gap where nothing was read" {
@@ -20,4 +21,5 @@ test "one camera can't outvote three by repeating itself" {
   tally.add_camera(List.filled(500, placement_of("CSQU4054383")))
   expect tally.points[4]['3'] == 2700
   expect tally.points[4]['4'] == 2000
+  expect tally.unanimous_score == 11 * (2700 + 2000)
 }

@@ -21,6 +21,10 @@ const min_column_points = 300
 // cameras are sure of a number that fails it, then the number may be painted wrongly.
 const max_correction = 700
 
+// Among enough readings, even noise has a clear leader. So a number also needs this share of the
+// score that it would have if they all agreed.
+const min_agreement_percent = 85
+
 const max_containers = 2
 const max_candidates = 3
 
@@ -34,6 +38,7 @@ pub type Reason =
   | confusable
   | incomplete
   | check_digit
+  | inconsistent
   | close
   | weak
 
@@ -96,6 +101,10 @@ fn judge_container(tally: Tally, margin: Margin) -> Verdict {
   best = ranking.best_candidates(tally, 1)[0]
   if tally.top_score() - best.score > max_correction { return refer(tally, :check_digit) }
   if best.score < min_score { return refer(tally, :weak) }
+  if best.score * 100 < tally.unanimous_score * min_agreement_percent {
+    return refer(tally, :inconsistent)
+  }
+
   if ranking.lead(tally, best.number) < margin { return refer(tally, :close) }
   for column in 0..width {
     points = tally.points[column][best.number.text[column]]

@@ -1,3 +1,4 @@
+import random
 import ./gate { Gate }
 import ./samples { readings_of }
 
@@ -58,6 +59,21 @@ test "a lead of exactly the margin is enough, and a tie never is" {
 test "one reading is never enough" {
   expect judged("a:CSQU3054383", 100) == "weak:CSQU3054383"
   expect judged("a:CSQU3054383 a:CSQU3054383") == "CSQU3054383"
+}
+
+test "a number that leads isn't accepted if the readings mostly disagree with it" {
+  texts = ["CSQU3057777", "CSQU7774383", "XXXU3054383", "CSQX7054777", "CXXU3774383"]
+  expect judge_container(samples.tally_of(texts), default_margin) is :clerk(:inconsistent, _, _)
+}
+
+// The load script found this.
+test "no number is made out of a thousand random serials" {
+  var rng = random.new(1), list = ""
+  for camera in 0..1000 {
+    list.add("{camera}:MSKU{rng.below(1_000_000_000_000).zero_pad(12)} ")
+  }
+
+  expect judged(list, 100).words().all(verdict => verdict.contains(":"))
 }
 
 test "each container has its own verdict" {

@@ -1,8 +1,11 @@
 // Runs the built server, for what a simulation can't show: real sockets, speed and memory.
 import exec
 import net
+import random
 import settings
+import tasks
 import unix
+import server/listener
 
 fn main() {
   program = Env.get("PROGRAM") else panic("PROGRAM isn't set")
@@ -12,13 +15,76 @@ fn main() {
     else panic("the server didn't start")
   if Exec.stream(server, :output)?.next() is none { panic("the server didn't start") }
 
-  client = net.connect("127.0.0.1", port)
-  client.add("ARRIVE 1 100\n".bytes)
-  if (client.next() else []) != "OK\n" { panic("the arrival wasn't taken") }
+  _ = tasks.map_index(5, client => {
+    socket = net.connect("127.0.0.1", port)
+    var connection = listener.wrap_outgoing(socket.id(), 60s)
+    if client == 0 {
+      fill_every_lane(edit connection)
+    } else {
+      pass_trucks(edit connection, client)
+    }
+  })
 
   // On Windows, :term is a kill.
   stopped = exec.stop(server, :term, 10s)
   if stopped is not :exited(0) and Process.system() is not :windows {
     panic("the server didn't stop cleanly")
   }
+}
+
+// The most that one connection may hold: 64 lanes of 1000 readings, each as long as it can be, and
+// from a camera of its own. Every eighth lane is noise, which is the slowest to separate.
+fn fill_every_lane(edit connection: listener.Connection) {
+  var rng = random.new(1)
+  for lane in 0..64 {
+    name = lane.zero_pad(32)
+    connection.send("ARRIVE {name} 0\n")
+    for camera in 0..1000 {
+      noise = "MSKU{rng.below(1_000_000_000_000).zero_pad(12)}"
+      text = if lane % 8 == 0 { noise } else { "CSQU305438322G11" }
+      connection.send(read_line(name, 5, camera.zero_pad(32), text))
+    }
+
+    for _ in 0..=1000 { expect_line(edit connection, "OK") }
+  }
+
+  connection.send("ARRIVE another 0\n")
+  expect_line(edit connection, "ERR too_many_lanes")
+
+  for lane in 0..64 {
+    name = lane.zero_pad(32)
+    connection.send("DEPART {name} 9\n")
+    if lane % 8 == 0 {
+      expect_line(edit connection, "PASSAGE {name} 0 9 1000 4")
+      for _ in 0..4 {
+        if not connection.read_line(256).starts_with("CLERK ") { panic("noise was accepted") }
+      }
+    } else {
+      expect_line(edit connection, "PASSAGE {name} 0 9 1000 1")
+      expect_line(edit connection, "ACCEPT CSQU3054383")
+    }
+  }
+}
+
+// Every such client calls its lane 1, and has a number of its own.
+fn pass_trucks(edit connection: listener.Connection, client: Int) {
+  number = ["MSKU9070323", "TOLU4734787", "HLXU1143116", "ZEPU0037255"][client - 1]
+  for arrived in 0..2000 by 10 {
+    connection.send("ARRIVE 1 {arrived}\n")
+    for camera in ["left", "rear"] { connection.send(read_line("1", arrived, camera, number)) }
+    connection.send("DEPART 1 {arrived + 5}\n")
+
+    for _ in 0..3 { expect_line(edit connection, "OK") }
+    expect_line(edit connection, "PASSAGE 1 {arrived} {arrived + 5} 2 1")
+    expect_line(edit connection, "ACCEPT {number}")
+  }
+}
+
+fn read_line(lane: Str, time: Int, camera: Str, text: Str) -> Text {
+  "READ {lane} {time} {camera} {text} {List.filled(text.size, "100"[..]).join(",")}\n"
+}
+
+fn expect_line(edit connection: listener.Connection, expected: Str) {
+  line = connection.read_line(256).utf8_lossy()
+  if line != expected { panic("expected {expected}, but got {line}") }
 }
