@@ -73,8 +73,13 @@ pub fn lead(tally: Tally, leader: Number) -> Int {
     invariant every done in 0..column { bounds_parting(rival, tally, finishes, text, done) }
 
     proof number.step_follows(text, column)
-    parting = best_finish(tally, finishes[column + 1], column, remainder, barred: text[column])
-    rival = max(rival, score + parting)
+
+    // Two valid numbers can't differ in just the check digit.
+    if column < width - 1 {
+      parting = best_finish(tally, finishes[column + 1], column, remainder, barred: text[column])
+      rival = max(rival, score + parting)
+    }
+
     score += tally.points[column][text[column]]
     remainder = number.step(remainder, column, text[column]) else panic("the number is valid")
   }

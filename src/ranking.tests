@@ -16,6 +16,12 @@ test "M and W give the same check digit, so both are listed" {
     == "MSKU9070323:19350 WSKU9070323:19350"
 }
 
+test "a faint check digit doesn't shorten the lead, since no rival differs in that alone" {
+  tally = tally_of(["TOLU473478~7"])
+  [best, second] = best_candidates(tally, 2) else panic("too few")
+  expect lead(tally, best.number) == best.score - second.score
+}
+
 expect listed(Tally {}, 2) == "AAAA0000007:0 AAAA0000012:0"
 
 // Four columns are in doubt, and the rest are certain, so the best numbers can be found by trying
