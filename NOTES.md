@@ -3,18 +3,37 @@
 ## Open questions
 SPEC.md is a short brief. These are the guesses that its owner should confirm.
 
-- **How close is "too closely"?** There's no real camera data here to set the margin by.
+- **How close is "too closely"?** 700 points, which `--margin` changes. It and the other thresholds
+  were tuned on made-up cameras, since there's no real data here.
 - **Do the cameras and the sensors share a clock?** It's assumed that they do. A reading belongs to
   a truck by the time that it was taken, and not by when it reached the server.
 - **How many containers can a truck carry?** Two are assumed. More than that goes to a clerk, since
   it may be two trucks that the sensors took for one.
 - **Is a truck with no readings empty?** The server can't tell that from dead cameras, so it asks
   for a clerk, with a reason of its own that the gate system may treat differently.
+- **How faint a second container is worth a clerk?** One reading of about four sure characters that
+  fit no known container is, and so is one clear reading of a number that differs from a known one
+  only in its last three digits. Less than that is ignored, so a container can be missed.
+- **Do a lane's cameras and sensors share one connection?** It's assumed that the gate system
+  gathers them. Lanes belong to their connection, and open passages end with it, unanswered.
 
 ## Rules that must always hold
 1. An accepted number has four letters, seven digits and a correct check digit.
 2. When another valid number scores nearly as well, a clerk chooses, and the server doesn't.
 3. Readings from different lanes or passages are never combined.
-4. The check digit is never used to make up a character that no camera saw.
-5. Two containers are never reported as one, or one as two, without a clerk being asked.
+4. The check digit is never used to make up a character when no camera saw it or a lookalike.
+5. When the readings leave it unclear whether there are one or two containers, a clerk is asked.
 6. Every passage that ends gets one answer: accepted numbers, or a short list for a clerk.
+
+## Other rules
+- Any four letters are accepted. The fourth needn't be U, J or Z, and owners' codes aren't looked up.
+- Two parts of a number are joined only if they overlap by more than one character.
+- A reading that fits two containers about equally, such as an owner's code that they share, counts
+  for neither.
+- Two similar numbers are both accepted only if they differ in two characters or more, and two
+  cameras each read both.
+- The check digit may overrule at most 700 points, and an accepted number needs 85% of the score that
+  it would have if all its readings agreed.
+- The order in which a passage's readings arrive makes no difference to its answer.
+- A connection is dropped if it's silent for 60 seconds before its first request or partway through
+  a line. Otherwise it may be silent for as long as it likes.

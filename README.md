@@ -1,3 +1,100 @@
 # Container numbers from misreads
 
 A TCP server that combines noisy camera readings from a port gate's lanes into one checked number for each shipping container, or asks for a clerk.
+
+    stet build
+    tmp/main --listen 127.0.0.1:9000
+
+Here a truck with two containers passes through lane 3. No reading has the first number right. The cameras can't agree whether the second begins with M or W, and the check digit allows both.
+
+    bash -c 'exec 3<>/dev/tcp/127.0.0.1/9000; cat >&3; head -n 9 <&3' <<'END'
+    ARRIVE 3 1000
+    READ 3 1200 left C5QU3O543 95,70,90,95,90,80,95,90,90
+    READ 3 1250 top SQU3054883 90,95,90,90,95,90,90,40,90,95
+    READ 3 1300 right CSQU30?4383 90,90,85,95,90,90,0,90,85,90,90
+    READ 3 2100 left MSKU9070323 80,95,90,95,90,90,90,95,90,90,90
+    READ 3 2400 rear WSKU9070323 70,90,90,95,95,90,90,90,90,95,90
+    DEPART 3 3000
+    END
+
+The first six lines are each answered with `OK`, and the last with:
+
+    PASSAGE 3 1000 3000 5 2
+    ACCEPT CSQU3054383
+    CLERK close MSKU9070323 MSKU9070323:19450 WSKU9070323:19400 CSKU9070323:18300
+
+## The protocol
+A request is a line of words, ended by LF or CR LF, and each gets one reply, in order. You may send more before a reply comes, as long as you go on reading them.
+
+| Request | Reply |
+|-|-|
+| `ARRIVE lane time` | `OK`. If the truck before never departed, the reply is that truck's passage |
+| `READ lane time camera text confidences` | `OK` |
+| `DEPART lane time` | The passage |
+
+- A `lane` or a `camera` is up to 32 letters, digits, `-`, `_` and `.`.
+- A `time` is whole milliseconds on the gate's clock, and says when the mark or the picture was taken.
+- `text` is all or part of one container's number: 1 to 16 capitals and digits, with `?` for a character that couldn't be read. `confidences` has a number from 0 to 100 for each, with commas between. A size code may follow the number, but other text from the container's side may be taken for part of a second number.
+
+A passage has the lane's readings from its arrival up to, but not including, its departure. Send `ARRIVE` before them, and `DEPART` once the cameras have reported. A reading that was sent before `DEPART` but taken after it is left out, and may be sent again for the next truck.
+
+A passage's reply is `PASSAGE lane arrived ended readings n`, where `readings` is how many it had, and then n lines, from 1 to 4, with the best attested container first:
+
+- `ACCEPT number`
+- `CLERK reason seen number:score …`, where `seen` is what the cameras made of it, with `?` for gaps. Up to three valid candidates follow, best first, or none if there's more than one gap.
+
+| Reason | Why a clerk is needed |
+|-|-|
+| `close` | Another valid number scores within the margin |
+| `check_digit` | The cameras are sure of a number that fails its check digit |
+| `inconsistent` | The readings disagree too much, even with the best number |
+| `incomplete` | Some character wasn't read at all |
+| `weak` | There's no more evidence than one reading's, or too little for some character |
+| `confusable` | This and another line may be one container, read in two ways |
+| `crowded` | There seem to be more than two containers, so it may be two trucks |
+| `no_departure` | The next truck arrived, and this one had no departure mark |
+| `too_many_readings` | Some readings were refused for lack of room |
+| `no_readings` | The truck is empty, or the cameras failed |
+| `unreadable` | There were readings, but too poor to show a container |
+
+A refused request is answered with `ERR` and a word, and the connection stays open.
+
+| Word | What was wrong |
+|-|-|
+| `bad_reading` | The `READ` line couldn't be parsed |
+| `no_truck` | The lane has no open passage |
+| `late` | The reading was taken before the lane's last mark |
+| `duplicate` | The passage already has exactly this reading |
+| `out_of_order` | The mark is before the lane's last one, or no later than the open passage's arrival |
+| `too_many_readings` | The passage already has 1000 |
+| `too_many_lanes` | The connection has already used 64 lane names |
+
+Any other line, or one over 256 bytes, gets `BYE bad_line` and closes the connection. The server may also close with `BYE full`, `BYE idle` or `BYE shutting_down`.
+
+Lanes belong to their connection, so send a lane's marks and readings on the same one. Nothing is saved: if the connection ends, send its open passages again on a new one. There's no sign-in or encryption, so listen only on the gate's own network.
+
+## How it decides
+1. **src/gate.stet** collects a passage's readings.
+2. **src/separate.stet** sorts them by container, using **src/align.stet** to line each up with a number's 11 columns, despite cut ends and missed or stray characters.
+3. **src/tally.stet** gives points. A character gives its own symbol 10 times its confidence. It gives a twin, such as 0 for O, 9 times, and another lookalike, such as 3 for 8, 5 times (**src/lookalike.stet**). One camera counts for at most two sure readings, since it repeats its mistakes.
+4. **src/ranking.stet** finds the best of all the valid numbers (**src/number.stet**, ISO 6346).
+5. **src/verdict.stet** accepts it if it leads by the margin and none of the other reasons applies. The margin is 700 points, and `--margin POINTS` changes it.
+
+## What's proved
+- An accepted number has four letters, seven digits and the standard's check digit, and its `ACCEPT` line has exactly that number. Putting the lines together into a reply is only tested.
+- On the points that its container was given, an accepted number leads every other valid number by at least the margin, and has at least 300 points for each character. Sorting the readings by container, lining them up and giving the points are only tested.
+- A passage holds only readings of its own lane that were taken while it lasted, and all such readings that weren't refused. A lane's passages don't overlap, and a request changes no other lane. Parsing the requests, and keeping connections apart, are only tested.
+- A passage that's judged gets a verdict for each container that was found, or one if none was. Nothing is accepted from a passage that lacks its departure or ran out of room, or for a container that was found to be confusable.
+
+## What's only tested
+Everything else, including that good readings are accepted, that the containers are counted rightly, and that an accepted number is the one that's painted. The last two can't always hold. A second container that's barely glimpsed may be missed, and the check digit lets about one wrong number in eleven through if the cameras agree on it.
+
+These are the results for made-up cameras (src/traffic.tests), which also drop characters and cut readings short, with 5000 trucks in each row. Half of the trucks have two containers, and a tenth have consecutive numbers. The thresholds were tuned on this traffic, and haven't been tried on real cameras.
+
+| Characters misread | Passed rightly | Sent to a clerk | Wrong numbers accepted | Passed with a wrong count |
+|-|-:|-:|-:|-:|
+| 1 in 100 | 4617 | 381 | 0 | 2 |
+| 5 in 100 | 4247 | 747 | 2 | 4 |
+| 12 in 100 | 2954 | 2032 | 13 | 4 |
+
+A truck with 16 readings takes about 4 ms, and one with 1000 up to 0.3 s, during which other connections are served. With one connection's lanes all full, the server used 26 MB.
