@@ -22,7 +22,6 @@ pub fn Number.of(text: Str) -> Number? {
     invariant every at in 0..column { is_in_form(at, text[at]) }
     invariant column < width or is_valid(text.bytes)
 
-    proof step_follows(text.bytes, column)
     remainder = try step(remainder, column, text[column])
   }
 

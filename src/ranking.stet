@@ -15,6 +15,7 @@ fn best_finishes(tally: Tally) -> Finishes {
 
   var finishes: Finishes = [[0; modulus]; width + 1]
   for column in reverse 0..width {
+    // The later columns are done, and each row is worked out from the one after it.
     invariant bounds_from(tally, finishes, column)
 
     var row = [0; modulus]
@@ -201,7 +202,6 @@ proof fn rival_is_bounded(
   decreases width - column
 
   if column < width {
-    number.step_follows(text, column)
     number.step_follows(other, column)
     if other[column] == text[column] {
       rival_is_bounded(rival, tally, finishes, text, other, column + 1)
