@@ -111,6 +111,14 @@ test "a gate may be quiet for hours, but a client that sends no request is dropp
   })
 }
 
+test "a gate that stalls partway through a line is dropped" with scenarios {
+  with_server(() => {
+    expect send("gate", "ARRIVE 1 100\nDEPART 1") == "OK\n"
+    wait(61s)
+    expect send("gate", "") == "BYE idle\n"
+  })
+}
+
 test "a shutdown doesn't wait for a truck to leave" with scenarios {
   with_server(() => {
     expect send("a", "ARRIVE 1 100\n") == "OK\n"
