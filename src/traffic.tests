@@ -172,9 +172,16 @@ test "the order that readings arrive in makes no difference" {
   expect judge(readings) == before
 }
 
-test "any readings at all get a short answer" (frames: List<(Bool, reading.Glyphs)>) {
+test "any readings at all get a short answer" (truck: u8?, frames: List<(Bool, reading.Glyphs)>) {
   var readings = List<Reading>()
-  for time, (is_rear, glyphs) in frames {
+  if truck is some(seed) {
+    var rng = random.new(seed)
+    numbers = load(edit rng)
+    readings = photograph(edit rng, numbers, 0.05, 1)
+  }
+
+  for (is_rear, glyphs) in frames {
+    time = readings.size
     readings.push(Reading {
       lane: "1",
       time,
