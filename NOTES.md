@@ -1,21 +1,7 @@
 # Notes
 
 ## Open questions
-SPEC.md is a short brief. These are the guesses that its owner should confirm.
-
-- **How close is "too closely"?** 700 points, which `--margin` changes. It and the other thresholds
-  were tuned on made-up cameras, since there's no real data here.
-- **Do the cameras and the sensors share a clock?** It's assumed that they do. A reading belongs to
-  a truck by the time that it was taken, and not by when it reached the server.
-- **How many containers can a truck carry?** Two are assumed. More than that goes to a clerk, since
-  it may be two trucks that the sensors took for one.
-- **Is a truck with no readings empty?** The server can't tell that from dead cameras, so it asks
-  for a clerk, with a reason of its own that the gate system may treat differently.
-- **How faint a second container is worth a clerk?** One reading of about four sure characters that
-  fit no known container is, and so is one clear reading of a number that differs from a known one
-  only in its last three digits. Less than that is ignored, so a container can be missed.
-- **Do a lane's cameras and sensors share one connection?** It's assumed that the gate system
-  gathers them. Lanes belong to their connection, and open passages end with it, unanswered.
+None.
 
 ## Rules that must always hold
 1. An accepted number has four letters, seven digits and a correct check digit.
@@ -26,6 +12,19 @@ SPEC.md is a short brief. These are the guesses that its owner should confirm.
 6. Every passage that ends gets one answer: accepted numbers, or a short list for a clerk.
 
 ## Other rules
+- Two valid numbers score "too closely" if they're less than 700 points apart, which `--margin`
+  changes.
+- The cameras and the sensors share a clock. A reading belongs to a truck by the time that it was
+  taken, and not by when it reached the server.
+- A truck carries at most two containers. More than that goes to a clerk, since it may be two trucks
+  that the sensors took for one.
+- A truck with no readings goes to a clerk, with a reason of its own, since the server can't tell an
+  empty truck from dead cameras.
+- A second container is worth a clerk if one reading has about four sure characters that fit no known
+  container, or clearly shows a number that differs from a known one only in its last three digits.
+  Less than that is ignored, so a container can be missed.
+- A lane's cameras and sensors share one connection. Lanes belong to their connection, and open
+  passages end with it, unanswered.
 - Any four letters are accepted. The fourth needn't be U, J or Z, and owners' codes aren't looked up.
 - Two parts of a number are joined only if they overlap by more than one character.
 - A reading that fits two containers about equally, such as an owner's code that they share, counts
