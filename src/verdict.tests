@@ -104,3 +104,24 @@ test "nothing is accepted from a passage that may be of two trucks, or lacks rea
   var gate = gate_with("a:CSQU3054383 b:CSQU3054383")
   expect summary(gate.arrive("1", 5000) else panic("no passage")) == "no_departure:CSQU3054383"
 }
+
+test "a size code is no part of the number, even in a reading that lost its start" {
+  (list, expected) = each(
+    ("left:TEMU680160922G1 right:TEMU680160922G1 top:U680160922G1", "TEMU6801609"),
+    ("left:CSNU582644345G1 right:CSNU582644345G1 top:SNU582644345G1", "CSNU5826443"),
+    ("left:ONEU158002345G1 right:ONEU158002345G1 top:U158002345G1", "ONEU1580023"),
+    ("left:OOLU186543322G right:OLU186543322G1", "OOLU1865433"),
+    ("left:C5QU3O5438322G1 right:C5QU3O5438322G1", "CSQU3054383"),
+  )
+  expect judged(list) == expected
+}
+
+test "a size code doesn't make up for letters that no camera saw" {
+  expect judged("left:LU855707722G1 right:U855707722G1") == "incomplete:"
+}
+
+test "two containers with size codes are both accepted" {
+  first = "left:TEMU680160922G1 right:TEMU680160922G1 top:U680160922G1"
+  second = "left:CSNU582644345G1 right:CSNU582644345G1 top:SNU582644345G1"
+  expect judged("{first} {second}") == "CSNU5826443 TEMU6801609"
+}
