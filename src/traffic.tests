@@ -2,7 +2,8 @@
 // The cameras' mistakes and the check digit are written out here, apart from the code's own.
 import random { Rng }
 import ./gate { Gate }
-import ./reading { Reading }
+import ./reading { Glyph, Reading }
+import ./samples
 import ./verdict { Verdict }
 
 const owners = ["MSKU", "MSCU", "CMAU", "TGHU", "HLXU", "OOLU", "PCIU", "EGHU", "WHLU", "ONEU"]
@@ -10,6 +11,8 @@ const owners = ["MSKU", "MSCU", "CMAU", "TGHU", "HLXU", "OOLU", "PCIU", "EGHU", 
 const confusions = [
   "0OD8Q", "1I7L", "2Z7", "38B", "5S6", "6G8", "MWNH", "EFP", "UV", "CG", "KX", "4A",
 ]
+
+const size_codes = ["22G1", "42G1", "45G1", "45R1", "L5G1", "22T6", "20B0", "42P3", "M5G1", "4EG1"]
 
 const all_symbols = "0123456789ABCDEFGHIJKLMNOPQRSTUVWXYZ"
 
@@ -48,42 +51,67 @@ fn mistake(edit rng: Rng, symbol: u8) -> u8 {
   pick(edit rng, all_symbols)
 }
 
-// One frame of `view`, which is the number as this camera's angle makes it look.
-fn frame(edit rng: Rng, painted: Str, view: [u8], error_rate: F64) -> reading.Glyphs? {
-  start = if rng.chance(0.2) { rng.between(1, 5) } else { 0 }
-  end = if rng.chance(0.2) { rng.between(7, 10) } else { 11 }
-  var text = Text(), confidences = List<Text>()
-  for at in start..end {
+// How one camera's angle makes the text look in all of its frames.
+fn view_of(edit rng: Rng, painted: Str, error_rate: F64) -> List<u8> {
+  painted.bytes.map(symbol => {
+    if rng.chance(error_rate / 3.0) { mistake(edit rng, symbol) } else { symbol }
+  })
+}
+
+// What one frame makes of `view`.
+fn misread(edit rng: Rng, painted: Str, view: [u8], error_rate: F64) -> List<Glyph> {
+  var glyphs = List<Glyph>()
+  for at, seen in view {
     if rng.chance(error_rate / 5.0) { continue }
     if rng.chance(error_rate / 10.0) {
-      text.push(pick(edit rng, all_symbols))
-      confidences.push("{rng.between(10, 60)}")
+      glyphs.push(Glyph { symbol: pick(edit rng, all_symbols), confidence: rng.between(10, 60) })
     }
 
-    symbol = if rng.chance(error_rate) { mistake(edit rng, view[at]) } else { view[at] }
-    text.push(if rng.chance(error_rate / 4.0) { '?' } else { symbol })
+    symbol = if rng.chance(error_rate) { mistake(edit rng, seen) } else { seen }
+    is_unreadable = rng.chance(error_rate / 4.0)
 
     // A camera is usually less sure of a mistake, but not always.
-    confidences.push(
-      "{if symbol == painted[at] { rng.between(60, 99) } else { rng.between(20, 90) }}"
+    confidence = if symbol == painted[at] { rng.between(60, 99) } else { rng.between(20, 90) }
+    glyphs.push(
+      if is_unreadable {
+        Glyph { symbol: '?', confidence: 0 }
+      } else {
+        Glyph { symbol, confidence }
+      }
     )
   }
 
-  reading.parse_glyphs(text, confidences.join(","))
+  glyphs
 }
 
 // Each camera takes up to three frames of each container, and may repeat a mistake in all of them.
-fn photograph(edit rng: Rng, numbers: [Text], error_rate: F64, max_frames: Int) -> List<Reading> {
+// The size codes have random numbers of their own, so the rest is the same with or without them.
+fn photograph(
+  edit rng: Rng,
+  numbers: [Text],
+  error_rate: F64,
+  max_frames: Int,
+  has_size_codes: Bool = false,
+) -> List<Reading> {
   var readings = List<Reading>()
   for painted in numbers {
+    var code_rng = random.new(painted[4..].to_int() else panic("not a number"))
+    code = size_codes[code_rng.below(size_codes.size)]
     for camera in ["left", "right", "top", "rear"] {
       if camera != "left" and rng.chance(0.25) { continue }
-      view = painted.bytes.map(symbol => {
-        if rng.chance(error_rate / 3.0) { mistake(edit rng, symbol) } else { symbol }
-      })
-
+      view = view_of(edit rng, painted, error_rate)
+      code_view = view_of(edit code_rng, code, error_rate)
       for _ in 0..rng.between(1, max_frames) {
-        glyphs = frame(edit rng, painted, view, error_rate) else continue
+        start = if rng.chance(0.2) { rng.between(1, 5) } else { 0 }
+        end = if rng.chance(0.2) { rng.between(7, 10) } else { 11 }
+        var seen = misread(edit rng, painted[start..end], view[start..end], error_rate)
+        if has_size_codes and end == 11 {
+          size = if code_rng.chance(0.5) { code_rng.between(1, 3) } else { 4 }
+          seen.extend(misread(edit code_rng, code, code_view[..size], error_rate))
+        }
+
+        seen.truncate(reading.max_glyphs)
+        glyphs = reading.Glyphs.of(seen) else continue
         readings.push(Reading { lane: "1", time: readings.size, camera, glyphs })
       }
     }
@@ -107,11 +135,17 @@ data Outcomes {
   miscounted: Int = 0,     // trucks that passed with a container too few or too many
 }
 
-fn drive(seed: Int, trucks: Int, error_rate: F64, max_frames: Int = 3) -> Outcomes {
+fn drive(
+  seed: Int,
+  trucks: Int,
+  error_rate: F64,
+  max_frames: Int = 3,
+  has_size_codes: Bool = false,
+) -> Outcomes {
   var rng = random.new(seed), outcomes = Outcomes {}
   for _ in 0..trucks {
     numbers = load(edit rng)
-    readings = photograph(edit rng, numbers, error_rate, max_frames)
+    readings = photograph(edit rng, numbers, error_rate, max_frames, has_size_codes)
     verdicts = judge(readings)
     var accepted = List<Text>(), listed = List<Text>()
     for found in verdicts {
@@ -163,10 +197,66 @@ test "a truck that lingers for up to 30 frames from each camera still usually pa
   expect outcomes.cleared >= 35
 }
 
+test "size codes send hardly any more trucks to a clerk, and let no more wrong numbers in" {
+  (error_rate, max_extra) = each((0.0, 0), (0.01, 2), (0.05, 8))
+  without = drive(2, 400, error_rate)
+  with_codes = drive(2, 400, error_rate, has_size_codes: true)
+  expect with_codes.referred <= without.referred + max_extra
+  expect with_codes.wrong_numbers <= without.wrong_numbers
+  expect with_codes.miscounted <= without.miscounted
+}
+
+// Any four letters, often ones that digits look like, and a serial that often repeats itself or
+// looks like a size code.
+fn awkward_number(edit rng: Rng) -> Text {
+  letters = if rng.chance(0.5) { "OIZSGBU" } else { all_symbols[10..] }
+  digits = ["24", "125", "0124568", "0123456789"][rng.below(4)]
+  var start = Text()
+  for at in 0..10 {
+    start.push(pick(edit rng, if at < 4 { letters } else { digits }))
+  }
+
+  with_check_digit(start)
+}
+
+// Lists readings with nothing misread, as `readings_of` takes them. They begin no earlier than
+// `first`, and may end anywhere. Several cameras may make the same cut.
+fn cuts_of(edit rng: Rng, painted: Str, first: Int) -> Text {
+  var list = ""
+  for _ in 0..rng.between(1, 3) {
+    start = rng.between(first, if rng.chance(0.6) { 4 } else { 10 })
+    end = rng.between(if rng.chance(0.3) { start + 1 } else { 11 }, painted.size)
+    for camera in 0..rng.between(1, 4) { list.add("{camera}:{painted[start..end]} ") }
+  }
+
+  list
+}
+
+fn accepted_from(list: Str) -> List<Text> {
+  judge(samples.readings_of(list)).filter_map(found => {
+    if found is :accept(valid) { valid.text } else { none }
+  })
+}
+
+test "once a number is read whole, no cut and no size code gets another accepted" (seed: u32) {
+  var rng = random.new(seed)
+  for _ in 0..50 {
+    number = awkward_number(edit rng)
+    var painted = number + size_codes[rng.below(size_codes.size)]
+    if rng.chance(0.3) {
+      painted.truncate(11)
+      for _ in 0..4 { painted.push(pick(edit rng, all_symbols)) }
+    }
+
+    list = "whole:{painted[..rng.between(11, 15)]} {cuts_of(edit rng, painted, 0)}"
+    expect accepted_from(list).all(text => text == number)
+  }
+}
+
 test "the order that readings arrive in makes no difference" {
   var rng = random.new(each(0..100))
   numbers = load(edit rng)
-  var readings = photograph(edit rng, numbers, 0.12, 3)
+  var readings = photograph(edit rng, numbers, 0.12, 3, has_size_codes: each(false, true))
   before = judge(readings)
   rng.shuffle(edit readings)
   expect judge(readings) == before
