@@ -27,7 +27,7 @@ fn stray_cost(glyph: Glyph, columns_passed: Int) -> Int {
 }
 
 // This only breaks ties. Most partial readings are cut off at just one end.
-const loose_end_cost = 1
+pub const loose_end_cost = 1
 
 fn agreement(glyph: Glyph, column: Column, expected: u8) -> Int {
   rate = if expected != unreadable {
@@ -60,6 +60,11 @@ fn fits_of_prefixes(glyphs: Glyphs, template: Template) -> Fits {
   }
 
   fits
+}
+
+// The entry [i] is the best fit of the first i glyphs, if they reach the number's end.
+pub fn fits_to_end(glyphs: Glyphs, template: Template) -> List<Int> {
+  fits_of_prefixes(glyphs, template)[..glyphs.size + 1].map(row => row[width])
 }
 
 // Returns the placement that fits best.

@@ -7,6 +7,7 @@ import ./align { Placement, Template, blank }
 import ./number { width }
 import ./ranking
 import ./reading { Reading, unreadable }
+import ./size_code
 import ./tally { Tally }
 
 // These three are in the units of `Placement.fit`. To count for a container, a reading has to fit
@@ -41,7 +42,7 @@ data Grouping { groups: List<Group>, best_fits: List<Int> }
 
 // Returns the containers, with the best attested first.
 pub fn containers(readings: [Reading]) -> List<Container> {
-  groups = best_grouping(readings).groups
+  groups = best_grouping(size_code.cut_off(readings)).groups
   var found = List<Container>()
   for at, group in groups {
     var is_confusable = false

@@ -1,0 +1,174 @@
+// Cuts size codes, such as 22G1, off the ends of readings.
+//
+// Left on, a code can fill a number's last columns while its first digits pass for letters. One
+// reading often can't show where its number ends, so the passage's other readings help.
+import ./align { Template, blank }
+import ./lookalike
+import ./number { Number, letter_count, width }
+import ./reading { Glyph, Glyphs, Reading, unreadable }
+
+const code_width = 4
+const digit_count = width - letter_count
+
+// What a code may have in each place: a length, a height, and two characters for the type.
+const form: List<Text> = [
+  "1234ABCDEFGHKLMNP",
+  "0123456789CDEFLMNP",
+  "ABCDEFGHIJKLMNOPQRSTUVWXYZ",
+  "0123456789ABCDEFGHIJKLMNOPQRSTUVWXYZ",
+]
+
+// How much better a misread reading has to fit with a code than without, to show that there is one.
+// That's more than one stray character at its end could make it.
+const min_gain = 400
+
+// A reading is taken to be of a known number if it fits half as well as it could.
+const min_known_rate = 3
+
+// The symbols that the passage's codes were seen to have, each with its place in the code.
+type Seen = Set<(Int, u8)>
+
+// The number's glyphs are those before `end`. `fit` is in the units of `Placement.fit`.
+data Split { end: Size, fit: Int }
+
+// Returns the readings without their codes. Misreadings can look like the start of a code, so none
+// is changed unless some reading shows one clearly.
+pub fn cut_off(readings: [Reading]) -> List<Reading> {
+  known = whole_numbers(readings)
+  var seen = Seen()
+  for reading in readings {
+    glyphs = reading.glyphs
+    end = known_end(glyphs, known) else flawless_end(glyphs) else clear_end(glyphs)
+    for place, glyph in glyphs[end..] { seen.add((place, glyph.symbol)) }
+  }
+
+  if seen.is_empty() { return copy readings }
+
+  // A reading that's only a code is left out.
+  readings.filter_map(reading => {
+    glyphs = reading.glyphs
+    end = known_end(glyphs, known)
+      else min(likeliest_end(glyphs, known, seen), flawless_end(glyphs) else glyphs.size)
+    Reading { ..reading, glyphs: try Glyphs.of(copy glyphs[..end]) }
+  })
+}
+
+// The valid numbers that some reading begins with. Lookalikes and stray characters mustn't be
+// allowed for here, since they're how a serial and a code come to pass for a number.
+fn whole_numbers(readings: [Reading]) -> List<Template> {
+  var found = Set<Template>()
+  for reading in readings {
+    if reading.glyphs.size < width { continue }
+    var symbols = blank
+    for column in 0..width { symbols[column] = reading.glyphs[column].symbol }
+    if Number.of(symbols.utf8_lossy()) is not none { found.add(symbols) }
+  }
+
+  found.keys()
+}
+
+// Where the number ends, if the reading is part of a known one, or its end and then a code.
+fn known_end(glyphs: Glyphs, known: [Template]) -> Size? {
+  for end in glyphs.size..=width {
+    if known.any(whole => is_ending(glyphs, whole[..end])) { return glyphs.size }
+  }
+
+  for end in reverse max(glyphs.size - code_width, 1)..glyphs.size {
+    if not known.any(whole => is_ending(glyphs[..end], whole)) { continue }
+    rest = glyphs[end..]
+    if has_form(rest) { return end }
+
+    // A number that lost a digit may be valid by chance, with the code's first as its last.
+    if rest.size >= 2 and has_form(glyphs[end - 1..]) { return end - 1 }
+
+    // A code of any other form needs a match that's too long to be chance.
+    if end > rest.size { return end }
+  }
+
+  none
+}
+
+// Where the number ends, if the reading is one that lost its start and then a code, with nothing
+// misread. It might also be a number with digits for some letters, but nothing in it can show that,
+// and to cut too much only costs evidence.
+fn flawless_end(glyphs: Glyphs) -> Size? {
+  if glyphs.size <= digit_count { return none }
+  split = best_split(glyphs, blank, Seen())
+  is_flawless = split.fit >= -align.loose_end_cost
+  if is_flawless and 0 < split.end < min(glyphs.size, width) { split.end } else { none }
+}
+
+// Where the number ends, taking the reading to have no code unless it clearly has.
+fn clear_end(glyphs: Glyphs) -> Size {
+  split = best_split(glyphs, blank, Seen())
+  gain = split.fit - align.place(glyphs, blank).fit
+  if split.end > 0 and gain >= min_gain { split.end } else { glyphs.size }
+}
+
+// Where the number most likely ends, in a passage that has codes.
+fn likeliest_end(glyphs: Glyphs, known: [Template], seen: Seen) -> Size {
+  splits = known.map(whole => best_split(glyphs, whole, seen))
+  min_fit = min_known_rate * glyphs.sum(glyph => glyph.confidence)
+  if splits.max_by(split => (split.fit, split.end)) is some(best) and best.fit > min_fit {
+    return best.end
+  }
+
+  // A few digits may be all that's seen of a second container, which a cut could hide.
+  if glyphs.size <= digit_count and not glyphs.any(glyph => glyph.symbol.is_letter()) {
+    return glyphs.size
+  }
+
+  best_split(glyphs, blank, seen).end
+}
+
+// In a tie, it prefers no code, and then the longest. One stray character may follow a code.
+fn best_split(glyphs: Glyphs, template: Template, seen: Seen) -> Split {
+  var best = Split { end: glyphs.size, fit: align.place(glyphs, template).fit }
+  fits = align.fits_to_end(glyphs, template)
+  for end in max(glyphs.size - code_width - 1, 0)..glyphs.size {
+    var fit = fits[end]
+    for place, glyph in glyphs[end..] { fit += agreement(glyph, place, seen) }
+    if fit > best.fit { best = Split { end, fit } }
+  }
+
+  best
+}
+
+// A symbol that was seen in this place counts for less than a match in the number does, so that it
+// never pays for a missed column by itself.
+fn agreement(glyph: Glyph, place: Size, seen: Seen) -> Int {
+  rate = if place >= code_width {
+    -1
+  } else if form[place].has(glyph.symbol) {
+    if seen.has((place, glyph.symbol)) { 4 } else { 0 }
+  } else if form[place].bytes.any(symbol => could_be(glyph, symbol)) {
+    -1
+  } else {
+    -4
+  }
+
+  rate * glyph.confidence
+}
+
+// Whether the glyphs are all or the start of a code.
+fn has_form(glyphs: [Glyph]) -> Bool {
+  if glyphs.size > code_width { return false }
+  for place, glyph in glyphs {
+    if not form[place].has(glyph.symbol) { return false }
+  }
+
+  true
+}
+
+fn is_ending(glyphs: [Glyph], text: [u8]) -> Bool {
+  if glyphs.size > text.size { return false }
+  for at, symbol in text.last_items(glyphs.size) {
+    if not could_be(glyphs[at], symbol) { return false }
+  }
+
+  true
+}
+
+fn could_be(glyph: Glyph, symbol: u8) -> Bool {
+  glyph.symbol == unreadable or lookalike.likeness(glyph.symbol, symbol) >= lookalike.twin_likeness
+}
