@@ -29,8 +29,8 @@ test "digits are taken for a code, and not for letters, unless the whole number 
   expect left_of("SNU58264434") == "SNU5826443"
   expect left_of("SNU58264434 SNUS8264434") == "SNU58264434 SNUS8264434"
 
-  // No code begins with 8.
-  expect left_of("TOL54734788") == "TOL54734788"
+  // No code begins with 9.
+  expect left_of("TOL54734709") == "TOL54734709"
 }
 
 test "a similar number doesn't keep a code on another container's reading" {

@@ -125,3 +125,12 @@ test "two containers with size codes are both accepted" {
   second = "left:CSNU582644345G1 right:CSNU582644345G1 top:SNU582644345G1"
   expect judged("{first} {second}") == "CSNU5826443 TEMU6801609"
 }
+
+// These are MSKU5622229 and its code, and KUSG2222922 is valid.
+test "a few digits and a code don't finish a number whose letters are made of digits" {
+  expect judged("a:KU5622229 b:KU5622229 c:KU5622229 a:2922 b:2922 c:2922") == "weak:KUSG2222922"
+}
+
+test "a last letter that's only read as a digit still counts, if the reading goes on to the end" {
+  expect judged("a:TOL54734709 b:TOL54734709") == "TOLS4734709"
+}
