@@ -253,6 +253,19 @@ test "once a number is read whole, no cut and no size code gets another accepted
   }
 }
 
+test "no cut and no size code gets a number accepted when no camera saw how it begins" (seed: u32) {
+  var rng = random.new(seed)
+  for _ in 0..50 {
+    painted = awkward_number(edit rng) + size_codes[rng.below(size_codes.size)]
+    var list = cuts_of(edit rng, painted, 1)
+
+    // Digits alone are the likeliest to be put in the wrong columns.
+    tail = painted[rng.between(4, 9)..rng.between(12, 13)]
+    for camera in 0..3 { list.add("{camera}:{tail} ") }
+    expect accepted_from(list) == []
+  }
+}
+
 test "the order that readings arrive in makes no difference" {
   var rng = random.new(each(0..100))
   numbers = load(edit rng)
