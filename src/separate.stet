@@ -4,9 +4,9 @@
 // the suggestion that explains the most is kept, until none is left that enough readings prefer.
 // The order of the readings makes no difference.
 import ./align { Placement, Template, blank }
-import ./number { width }
+import ./number { letter_count, width }
 import ./ranking
-import ./reading { Reading, unreadable }
+import ./reading { Glyph, Reading, unreadable }
 import ./size_code
 import ./tally { Tally }
 
@@ -31,7 +31,8 @@ const suggestions_per_attempt = 4
 const max_rounds = 6
 
 // The evidence about one container. If it `is_confusable`, it and another may really be one.
-pub data Container { tally: Tally, is_confusable: Bool }
+// Unless it `is_anchored`, some of its readings may belong in later columns than they were given.
+pub data Container { tally: Tally, is_confusable: Bool, is_anchored: Bool }
 
 // `fits` has the reading's fit to each group's template.
 data Member { camera: Text, placement: Placement, fits: List<Int>, preference: Int }
@@ -50,7 +51,7 @@ pub fn containers(readings: [Reading]) -> List<Container> {
       if other != at and are_confusable(groups, at, other) { is_confusable = true }
     }
 
-    found.push(Container { tally: group.tally(), is_confusable })
+    found.push(Container { tally: group.tally(), is_confusable, is_anchored: group.is_anchored() })
   }
 
   found.sorted_by(container => (-container.tally.top_score(), container.tally.consensus()))
@@ -190,6 +191,27 @@ fn Group.standing(self) -> Int {
 
   total
 }
+
+// Whether the readings show that the letters aren't made of a serial's or a size code's digits.
+fn Group.is_anchored(self) -> Bool {
+  @members.any(member => shows_first_letter(member.placement))
+    and @members.any(member => shows_last_letter(member.placement))
+}
+
+fn shows_first_letter(placement: Placement) -> Bool {
+  first = placement.columns[0]
+  is_letter(first) or (first is not none and shows_last_letter(placement))
+}
+
+// A letter is known to be the last if the serial follows it. A digit will do if the reading goes on
+// from it to the end, since a size code in the last columns would have been cut off such a reading.
+fn shows_last_letter(placement: Placement) -> Bool {
+  rest = placement.columns[letter_count - 1..]
+  (is_letter(rest[0]) and rest[1] is not none)
+    or (rest[0] is some(glyph) and glyph.symbol.is_digit() and not rest.has(none))
+}
+
+fn is_letter(column: Glyph?) -> Bool { column is some(glyph) and glyph.symbol.is_letter() }
 
 // Two similar numbers may be two cameras' readings of one container. They're known to be two only
 // if at least two cameras each read both.

@@ -25,6 +25,9 @@ const min_gain = 400
 // A reading is taken to be of a known number if it fits half as well as it could.
 const min_known_rate = 3
 
+// It takes about this many characters for a container to be noticed.
+const min_noticed = 4
+
 // The symbols that the passage's codes were seen to have, each with its place in the code.
 type Seen = Set<(Int, u8)>
 
@@ -114,11 +117,9 @@ fn likeliest_end(glyphs: Glyphs, known: [Template], seen: Seen) -> Size {
   }
 
   // A few digits may be all that's seen of a second container, which a cut could hide.
-  if glyphs.size <= digit_count and not glyphs.any(glyph => glyph.symbol.is_letter()) {
-    return glyphs.size
-  }
-
-  best_split(glyphs, blank, seen).end
+  end = best_split(glyphs, blank, seen).end
+  is_faint = end < min_noticed and not glyphs.any(glyph => glyph.symbol.is_letter())
+  if is_faint { glyphs.size } else { end }
 }
 
 // In a tie, it prefers no code, and then the longest. One stray character may follow a code.

@@ -54,6 +54,7 @@ pub fn judge_passage(passage: Passage, margin: Margin) -> List<Verdict> {
       separate.containers(passage.readings).get(at) is some(container)
         and is_safe(accepted, container.tally, margin)
         and not container.is_confusable
+        and container.is_anchored
         and passage.has_departure
         and not passage.has_overflowed
     }
@@ -69,7 +70,9 @@ pub fn judge_passage(passage: Passage, margin: Margin) -> List<Verdict> {
   containers.map(container => {
     if doubt is some(reason) { return refer(container.tally, reason) }
     if container.is_confusable { return refer(container.tally, :confusable) }
-    judge_container(container.tally, margin)
+    verdict = judge_container(container.tally, margin)
+    if verdict is :accept(_) and not container.is_anchored { return refer(container.tally, :weak) }
+    verdict
   })
 }
 

@@ -131,6 +131,19 @@ test "a few digits and a code don't finish a number whose letters are made of di
   expect judged("a:KU5622229 b:KU5622229 c:KU5622229 a:2922 b:2922 c:2922") == "weak:KUSG2222922"
 }
 
+// The drawn cuts found these. Each number's letters look like digits.
+test "digits and a code don't stand in for a first letter that no camera saw" {
+  texts = each(
+    "ZZ525215122G 5122",
+    "OIU4422420 20L",
+    "OGH2224220 222422020 2020",
+    "GSZ222442322B Z222 2244232 322",
+    "ZO12155504 IZ 1215550 55042",
+  )
+  list = texts.words().map(text => "a:{text} b:{text} c:{text}").join(" ")
+  expect judged(list).words().all(verdict => verdict.contains(":"))
+}
+
 test "a last letter that's only read as a digit still counts, if the reading goes on to the end" {
   expect judged("a:TOL54734709 b:TOL54734709") == "TOLS4734709"
 }
