@@ -147,3 +147,14 @@ test "digits and a code don't stand in for a first letter that no camera saw" {
 test "a last letter that's only read as a digit still counts, if the reading goes on to the end" {
   expect judged("a:TOL54734709 b:TOL54734709") == "TOLS4734709"
 }
+
+// Nothing is misread. The other container's letters weren't seen, and its serial is nearly the
+// same.
+test "parts of two containers don't overrule a whole reading of one" {
+  list = "a:ONEU0222220M5G1 b:ONEU a:2222220 b:2222220 c:2222220"
+  expect judged(list) == "inconsistent:ONEU2222220"
+}
+
+test "a whole reading that's valid but wrong is still overruled by other whole ones" {
+  expect judged("a:MSAU1234565 b:MSKU1234565 c:MSKU1234565 d:MSKU1234565") == "MSKU1234565"
+}
