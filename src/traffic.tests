@@ -253,6 +253,24 @@ test "once a number is read whole, no cut and no size code gets another accepted
   }
 }
 
+test "a whole number isn't replaced by one that's part its own and part another's" (seed: u32) {
+  var rng = random.new(seed)
+  for _ in 0..50 {
+    number = awkward_number(edit rng)
+    start = "{awkward_number(edit rng)[..4]}{number[4..10]}"
+    at = rng.between(4, 9)
+    other = with_check_digit("{start[..at]}{rng.below(10)}{start[at + 1..]}")
+    code = size_codes[rng.below(size_codes.size)]
+
+    var list = "whole:{number}{code} {cuts_of(edit rng, other + code, 1)}"
+    for camera in 0..3 {
+      list.add("{camera}:{other[4..]} {camera}:{number[..rng.between(4, 7)]} ")
+    }
+
+    expect accepted_from(list).all(text => text == number or text == other)
+  }
+}
+
 test "no cut and no size code gets a number accepted when no camera saw how it begins" (seed: u32) {
   var rng = random.new(seed)
   for _ in 0..50 {
