@@ -6,7 +6,7 @@
 import ./align { Placement, Template, blank }
 import ./number { letter_count, width }
 import ./ranking
-import ./reading { Glyph, Reading, unreadable }
+import ./reading { Glyph, Glyphs, Reading, unreadable }
 import ./size_code
 import ./tally { Tally }
 
@@ -32,10 +32,11 @@ const max_rounds = 6
 
 // The evidence about one container. If it `is_confusable`, it and another may really be one.
 // Unless it `is_anchored`, some of its readings may belong in later columns than they were given.
-pub data Container { tally: Tally, is_confusable: Bool, is_anchored: Bool }
+// `whole_texts` has those of its readings that are as long as a number.
+pub data Container { tally: Tally, is_confusable: Bool, is_anchored: Bool, whole_texts: Set<Text> }
 
 // `fits` has the reading's fit to each group's template.
-data Member { camera: Text, placement: Placement, fits: List<Int>, preference: Int }
+data Member { camera: Text, glyphs: Glyphs, placement: Placement, fits: List<Int>, preference: Int }
 data Group { template: Template, members: List<Member> = [] }
 
 // `best_fits` has each reading's fit to the template that suits it best, or 0 if none does.
@@ -51,7 +52,12 @@ pub fn containers(readings: [Reading]) -> List<Container> {
       if other != at and are_confusable(groups, at, other) { is_confusable = true }
     }
 
-    found.push(Container { tally: group.tally(), is_confusable, is_anchored: group.is_anchored() })
+    found.push(Container {
+      tally: group.tally(),
+      is_confusable,
+      is_anchored: group.is_anchored(),
+      whole_texts: group.whole_texts(),
+    })
   }
 
   found.sorted_by(container => (-container.tally.top_score(), container.tally.consensus()))
@@ -144,6 +150,7 @@ fn assign(readings: [Reading], templates: [Template]) -> Grouping {
       at = fits.find(best) else panic("a positive fit is one of the fits")
       groups[at].members.push(Member {
         camera: reading.camera,
+        glyphs: reading.glyphs,
         placement: placements[at],
         fits,
         preference,
@@ -190,6 +197,11 @@ fn Group.standing(self) -> Int {
   }
 
   total
+}
+
+fn Group.whole_texts(self) -> Set<Text> {
+  texts = @members.map(member => member.glyphs.map(glyph => u8(glyph.symbol)).utf8_lossy())
+  Set.of(texts.filter(text => text.size >= width))
 }
 
 // Whether the readings show that the letters aren't made of a serial's or a size code's digits.

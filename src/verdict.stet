@@ -55,6 +55,7 @@ pub fn judge_passage(passage: Passage, margin: Margin) -> List<Verdict> {
         and is_safe(accepted, container.tally, margin)
         and not container.is_confusable
         and container.is_anchored
+        and not is_contradicted(accepted, container)
         and passage.has_departure
         and not passage.has_overflowed
     }
@@ -71,9 +72,18 @@ pub fn judge_passage(passage: Passage, margin: Margin) -> List<Verdict> {
     if doubt is some(reason) { return refer(container.tally, reason) }
     if container.is_confusable { return refer(container.tally, :confusable) }
     verdict = judge_container(container.tally, margin)
-    if verdict is :accept(_) and not container.is_anchored { return refer(container.tally, :weak) }
+    :accept(accepted) = verdict else return verdict
+    if not container.is_anchored { return refer(container.tally, :weak) }
+    if is_contradicted(accepted, container) { return refer(container.tally, :inconsistent) }
     verdict
   })
+}
+
+// If every whole reading is of some other valid number, there's no sign that they're misread. The
+// parts that outvote them may be another container's.
+fn is_contradicted(accepted: Number, container: Container) -> Bool {
+  not container.whole_texts.is_empty()
+    and container.whole_texts.all(text => text != accepted.text and Number.of(text) is not none)
 }
 
 // The number is valid, no other comes close, and the readings gave points to each of its
