@@ -8,6 +8,7 @@ import ./number { Number, letter_count, width }
 import ./reading { Glyph, Glyphs, Reading, unreadable }
 
 const code_width = 4
+const max_cut = code_width + 1  // One stray character may follow a code.
 const digit_count = width - letter_count
 
 // What a code may have in each place: a length, a height, and two characters for the type.
@@ -76,7 +77,7 @@ fn known_end(glyphs: Glyphs, known: [Template]) -> Size? {
     if known.any(whole => is_ending(glyphs, whole[..end])) { return glyphs.size }
   }
 
-  for end in reverse max(glyphs.size - code_width, 1)..glyphs.size {
+  for end in reverse max(glyphs.size - max_cut, 1)..glyphs.size {
     if not known.any(whole => is_ending(glyphs[..end], whole)) { continue }
     rest = glyphs[end..]
     if has_form(rest) { return end }
@@ -122,11 +123,11 @@ fn likeliest_end(glyphs: Glyphs, known: [Template], seen: Seen) -> Size {
   if is_faint { glyphs.size } else { end }
 }
 
-// In a tie, it prefers no code, and then the longest. One stray character may follow a code.
+// In a tie, it prefers no code, and then the longest.
 fn best_split(glyphs: Glyphs, template: Template, seen: Seen) -> Split {
   var best = Split { end: glyphs.size, fit: align.place(glyphs, template).fit }
   fits = align.fits_to_end(glyphs, template)
-  for end in max(glyphs.size - code_width - 1, 0)..glyphs.size {
+  for end in max(glyphs.size - max_cut, 0)..glyphs.size {
     var fit = fits[end]
     for place, glyph in glyphs[end..] { fit += agreement(glyph, place, seen) }
     if fit > best.fit { best = Split { end, fit } }

@@ -33,7 +33,8 @@ fn main() {
 }
 
 // The most that one connection may hold: 64 lanes of 1000 readings, each as long as it can be, and
-// from a camera of its own. Every eighth lane is noise, which is the slowest to separate.
+// from a camera of its own. Every eighth lane is noise, which is the slowest to separate. In lane
+// 1, half of the readings have lost their start.
 fn fill_every_lane(edit connection: listener.Connection) {
   var rng = random.new(1)
   for lane in 0..64 {
@@ -41,7 +42,8 @@ fn fill_every_lane(edit connection: listener.Connection) {
     connection.send("ARRIVE {name} 0\n")
     for camera in 0..1000 {
       noise = "MSKU{rng.below(1_000_000_000_000).zero_pad(12)}"
-      text = if lane % 8 == 0 { noise } else { "CSQU305438322G11" }
+      coded = if camera % 2 == 0 { "CSQU305438322G11" } else { "U305438322G1" }
+      text = if lane % 8 == 0 { noise } else if lane == 1 { coded } else { "CSQU305438322G11" }
       connection.send(read_line(name, 5, camera.zero_pad(32), text))
     }
 
