@@ -1,7 +1,11 @@
 # Notes
 
 ## Open questions
-None.
+- **Do any size codes at this gate begin with 0 or 5 to 9?** It's assumed that they don't. Allowing
+  them would send more numbers to a clerk when their last letter is only read as a digit.
+- **Is it acceptable that readings without size codes pass slightly less often?** Some can't be told
+  from readings that rules 7 to 9 cover, and those rules were put first. In simulated traffic that
+  costs 3 trucks in 5000 with 1 character in 100 misread, and 13 with 5 in 100.
 
 ## Rules that must always hold
 1. An accepted number has four letters, seven digits and a correct check digit.
@@ -10,6 +14,11 @@ None.
 4. The check digit is never used to make up a character when no camera saw it or a lookalike.
 5. When the readings leave it unclear whether there are one or two containers, a clerk is asked.
 6. Every passage that ends gets one answer: accepted numbers, or a short list for a clerk.
+7. If no character is misread and some camera read a container's whole number, no other number is
+   accepted for that container, however the other readings are cut and whatever size code follows.
+8. A size code is no evidence for any character of the number. README.md has the limits on finding one.
+9. Where the readings can't show which characters are the number's, a clerk is asked.
+10. Size codes send hardly any more trucks to a clerk than the same readings would without them.
 
 ## Other rules
 - Two valid numbers score "too closely" if they're less than 700 points apart, which `--margin`
@@ -26,6 +35,11 @@ None.
 - A lane's cameras and sensors share one connection. Lanes belong to their connection, and open
   passages end with it, unanswered.
 - Any four letters are accepted. The fourth needn't be U, J or Z, and owners' codes aren't looked up.
+- A digit may stand for the first letter only in a reading that also shows where the letters end. A
+  reading shows that if the serial follows its last letter, or if it has a digit for that letter and
+  then the whole serial. Without such a reading, a clerk is asked.
+- A reading of just a size code is ignored if another reading shows a code. Otherwise it's treated as
+  any other text is.
 - Two parts of a number are joined only if they overlap by more than one character.
 - A reading that fits two containers about equally, such as an owner's code that they share, counts
   for neither.

@@ -34,7 +34,7 @@ A request is a line of words, ended by LF or CR LF, and each gets one reply, in 
 
 - A `lane` or a `camera` is up to 32 letters, digits, `-`, `_` and `.`.
 - A `time` is whole milliseconds on the gate's clock, and says when the mark or the picture was taken.
-- `text` is all or part of one container's number: 1 to 16 capitals and digits, with `?` for a character that couldn't be read. `confidences` has a number from 0 to 100 for each, with commas between. A size code may follow the number, but other text from the container's side may be taken for part of a second number.
+- `text` is all or part of one container's number: 1 to 16 capitals and digits, with `?` for a character that couldn't be read. `confidences` has a number from 0 to 100 for each, with commas between. All or the start of a size code, such as 22G1, may follow the number, even if the number's start is cut off. Other text from the container's side may be taken for part of a second number.
 
 A passage has the lane's readings from its arrival up to, but not including, its departure. Send `ARRIVE` before them, and `DEPART` once the cameras have reported. A reading that was sent before `DEPART` but taken after it is left out, and may be sent again for the next truck.
 
@@ -47,9 +47,9 @@ A passage's reply is `PASSAGE lane arrived ended readings n`, where `readings` i
 |-|-|
 | `close` | Another valid number scores within the margin |
 | `check_digit` | The cameras are sure of a number that fails its check digit |
-| `inconsistent` | The readings disagree too much, even with the best number |
+| `inconsistent` | The readings disagree too much, even with the best number, or every whole one is of another valid number |
 | `incomplete` | Some character wasn't read at all |
-| `weak` | There's no more evidence than one reading's, or too little for some character |
+| `weak` | There's no more evidence than one reading's, or too little for some character, or for where the letters begin and end |
 | `confusable` | This and another line may be one container, read in two ways |
 | `crowded` | There seem to be more than two containers, so it may be two trucks |
 | `no_departure` | The next truck arrived, and this one had no departure mark |
@@ -75,26 +75,40 @@ Lanes belong to their connection, so send a lane's marks and readings on the sam
 
 ## How it decides
 1. **src/gate.stet** collects a passage's readings.
-2. **src/separate.stet** sorts them by container, using **src/align.stet** to line each up with a number's 11 columns, despite cut ends and missed or stray characters.
-3. **src/tally.stet** gives points. A character gives its own symbol 10 times its confidence. It gives a twin, such as 0 for O, 9 times, and another lookalike, such as 3 for 8, 5 times (**src/lookalike.stet**). One camera counts for at most two sure readings, since it repeats its mistakes.
-4. **src/ranking.stet** finds the best of all the valid numbers (**src/number.stet**, ISO 6346).
-5. **src/verdict.stet** accepts it if it leads by the margin and none of the other reasons applies. The margin is 700 points, and `--margin POINTS` changes it.
+2. **src/size_code.stet** cuts any size codes off them. It goes by each reading's shape, the numbers that were read whole, and the codes that other readings show.
+3. **src/separate.stet** sorts them by container, using **src/align.stet** to line each up with a number's 11 columns, despite cut ends and missed or stray characters.
+4. **src/tally.stet** gives points. A character gives its own symbol 10 times its confidence. It gives a twin, such as 0 for O, 9 times, and another lookalike, such as 3 for 8, 5 times (**src/lookalike.stet**). One camera counts for at most two sure readings, since it repeats its mistakes.
+5. **src/ranking.stet** finds the best of all the valid numbers (**src/number.stet**, ISO 6346).
+6. **src/verdict.stet** accepts it if it leads by the margin and none of the other reasons applies. The margin is 700 points, and `--margin POINTS` changes it.
 
 ## What's proved
 - An accepted number has four letters, seven digits and the standard's check digit, and its `ACCEPT` line has exactly that number. Putting the lines together into a reply is only tested.
-- On the points that its container was given, an accepted number leads every other valid number by at least the margin, and has at least 300 points for each character. Sorting the readings by container, lining them up and giving the points are only tested.
+- On the points that its container was given, an accepted number leads every other valid number by at least the margin, and has at least 300 points for each character. Cutting off size codes, sorting the readings by container, lining them up and giving the points are only tested.
 - A passage holds only readings of its own lane that were taken while it lasted, and all such readings that weren't refused. A lane's passages don't overlap, and a request changes no other lane. Parsing the requests, and keeping connections apart, are only tested.
-- A passage that's judged gets a verdict for each container that was found, or one if none was. Nothing is accepted from a passage that lacks its departure or ran out of room, or for a container that was found to be confusable.
+- A passage that's judged gets a verdict for each container that was found, or one if none was. Nothing is accepted from a passage that lacks its departure or ran out of room, or for a container that was found to be confusable, to lack a reading that places its letters, or to have been read whole only as other valid numbers. Finding those is only tested.
 
 ## What's only tested
 Everything else, including that good readings are accepted, that the containers are counted rightly, and that an accepted number is the one that's painted. The last two can't always hold. A second container that's barely glimpsed may be missed, and the check digit lets about one wrong number in eleven through if the cameras agree on it.
 
-These are the results for made-up cameras (src/traffic.tests), which also drop characters and cut readings short, with 5000 trucks in each row. Half of the trucks have two containers, and a tenth have consecutive numbers. The thresholds were tuned on this traffic, and haven't been tried on real cameras.
+It's tested, on drawn numbers, cuts and size codes, that if nothing is misread and a camera read a container's whole number, no other number is accepted for it.
 
-| Characters misread | Passed rightly | Sent to a clerk | Wrong numbers accepted | Passed with a wrong count |
-|-|-:|-:|-:|-:|
-| 1 in 100 | 4617 | 381 | 0 | 2 |
-| 5 in 100 | 4247 | 747 | 2 | 4 |
-| 12 in 100 | 2954 | 2032 | 13 | 4 |
+These are the results for made-up cameras (src/traffic.tests), which also drop characters and cut readings short, with 5000 trucks in each row. Half of the trucks have two containers, and a tenth have consecutive numbers. The thresholds were tuned on such traffic, and haven't been tried on real cameras.
 
-A truck with 16 readings takes about 4 ms, and one with 1000 up to 0.3 s, during which other connections are served. With one connection's lanes all full, the server used 26 MB.
+| Characters misread | Size codes | Passed rightly | Sent to a clerk | Wrong numbers accepted | Passed with a wrong count |
+|-|-|-:|-:|-:|-:|
+| 1 in 100 | no | 4614 | 384 | 0 | 2 |
+| 1 in 100 | yes | 4607 | 391 | 0 | 2 |
+| 5 in 100 | no | 4234 | 760 | 2 | 4 |
+| 5 in 100 | yes | 4185 | 808 | 3 | 4 |
+| 12 in 100 | no | 2931 | 2055 | 13 | 4 |
+| 12 in 100 | yes | 2718 | 2258 | 26 | 4 |
+
+A truck with 16 readings takes about 4 ms, and one with 1000 up to 0.5 s, during which other connections are served. With one connection's lanes all full, the server used 26 MB.
+
+## Limits with size codes
+These matter when no camera read the whole number rightly.
+
+- `SNU58264434` may be SNUS8264434 with 5 for S, or the end of CSNU5826443 and the 4 of a code. It's taken for the second, so such readings alone go to a clerk, even if the container has no code.
+- A code is expected to begin with a length from ISO 6346: 1 to 4, or a letter such as L. One that begins with another digit, such as 9510, may be taken for the number's last digits.
+- A reading of up to seven digits that ends in the first one or two of a code looks like any other digits, unless another reading shows the code and four digits or more come before it. It can then finish a wrong number, if it also overlaps another part by chance and the check digit fits.
+- If a reading also misreads or drops a character, part of its code may be left on and count as the number's. That's why the table has more clerks and wrong numbers with codes, and it's worse with fewer frames.
