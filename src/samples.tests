@@ -1,7 +1,31 @@
 // Makes readings for the other tests.
+import random { Rng }
 import ./align { Placement }
+import ./gate { Gate }
 import ./reading { Confidence, Glyphs, Reading, Time }
 import ./tally { Tally }
+import ./verdict { Verdict }
+
+pub const size_codes = [
+  "22G1", "42G1", "45G1", "45R1", "L5G1", "22T6", "20B0", "42P3", "M5G1", "4EG1",
+]
+
+pub const all_symbols = "0123456789ABCDEFGHIJKLMNOPQRSTUVWXYZ"
+
+// This is written apart from the code's own check digit.
+pub fn with_check_digit(start: Str) -> Text {
+  var total = 0
+  for at, symbol in start.bytes {
+    value = "0123456789A.BCDEFGHIJK.LMNOPQRSTU.VWXYZ".find(symbol) else panic("not a symbol")
+    total += value * 2.pow(at)
+  }
+
+  "{start}{total % 11 % 10}"
+}
+
+pub fn pick(edit rng: Rng, symbols: Str) -> u8 {
+  rng.choice(symbols.bytes) else panic("no symbols")
+}
 
 // Every character has the same confidence, but one that follows a `~` has only 30.
 pub fn glyphs(text: Str, confidence: Confidence = 90) -> Glyphs {
@@ -44,4 +68,12 @@ pub fn readings_of(list: Str, confidence: Confidence = 90) -> List<Reading> {
   }
 
   readings
+}
+
+// Judges the readings as one passage, at the default margin.
+pub fn judge(readings: [Reading]) -> List<Verdict> {
+  var lanes = Gate.new()
+  _ = lanes.arrive("1", 0)
+  for sample in readings { lanes.add(sample) }
+  verdict.judge_passage(lanes.depart("1", 5000), verdict.default_margin)
 }

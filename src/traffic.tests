@@ -1,32 +1,14 @@
 // Drives made-up trucks past made-up cameras, and compares the verdicts with what was painted.
-// The cameras' mistakes and the check digit are written out here, apart from the code's own.
+// The cameras' mistakes are written out here, apart from the code's own table of lookalikes.
 import random { Rng }
-import ./gate { Gate }
 import ./reading { Glyph, Reading }
-import ./samples
-import ./verdict { Verdict }
+import ./samples { all_symbols, judge, pick, size_codes, with_check_digit }
 
 const owners = ["MSKU", "MSCU", "CMAU", "TGHU", "HLXU", "OOLU", "PCIU", "EGHU", "WHLU", "ONEU"]
 
 const confusions = [
   "0OD8Q", "1I7L", "2Z7", "38B", "5S6", "6G8", "MWNH", "EFP", "UV", "CG", "KX", "4A",
 ]
-
-const size_codes = ["22G1", "42G1", "45G1", "45R1", "L5G1", "22T6", "20B0", "42P3", "M5G1", "4EG1"]
-
-const all_symbols = "0123456789ABCDEFGHIJKLMNOPQRSTUVWXYZ"
-
-fn with_check_digit(start: Str) -> Text {
-  var total = 0
-  for at, symbol in start.bytes {
-    value = "0123456789A.BCDEFGHIJK.LMNOPQRSTU.VWXYZ".find(symbol) else panic("not a symbol")
-    total += value * 2.pow(at)
-  }
-
-  "{start}{total % 11 % 10}"
-}
-
-fn pick(edit rng: Rng, symbols: Str) -> u8 { rng.choice(symbols.bytes) else panic("no symbols") }
 
 // Half of the trucks have two containers, whose numbers are often related.
 fn load(edit rng: Rng) -> List<Text> {
@@ -120,13 +102,6 @@ fn photograph(
   readings
 }
 
-fn judge(readings: [Reading]) -> List<Verdict> {
-  var lanes = Gate.new()
-  _ = lanes.arrive("1", 0)
-  for sample in readings { lanes.add(sample) }
-  verdict.judge_passage(lanes.depart("1", 5000), verdict.default_margin)
-}
-
 data Outcomes {
   cleared: Int = 0,        // trucks that passed with just the right numbers
   referred: Int = 0,       // trucks that needed a clerk
@@ -204,84 +179,6 @@ test "size codes send hardly any more trucks to a clerk, and let no more wrong n
   expect with_codes.referred <= without.referred + max_extra
   expect with_codes.wrong_numbers <= without.wrong_numbers
   expect with_codes.miscounted <= without.miscounted
-}
-
-// Any four letters, often ones that digits look like, and a serial that often repeats itself or
-// looks like a size code.
-fn awkward_number(edit rng: Rng) -> Text {
-  letters = if rng.chance(0.5) { "OIZSGBU" } else { all_symbols[10..] }
-  digits = ["24", "125", "0124568", "0123456789"][rng.below(4)]
-  var start = Text()
-  for at in 0..10 {
-    start.push(pick(edit rng, if at < 4 { letters } else { digits }))
-  }
-
-  with_check_digit(start)
-}
-
-// Lists readings with nothing misread, as `readings_of` takes them. They begin no earlier than
-// `first`, and may end anywhere. Several cameras may make the same cut.
-fn cuts_of(edit rng: Rng, painted: Str, first: Int) -> Text {
-  var list = ""
-  for _ in 0..rng.between(1, 3) {
-    start = rng.between(first, if rng.chance(0.6) { 4 } else { 10 })
-    end = rng.between(if rng.chance(0.3) { start + 1 } else { 11 }, painted.size)
-    for camera in 0..rng.between(1, 4) { list.add("{camera}:{painted[start..end]} ") }
-  }
-
-  list
-}
-
-fn accepted_from(list: Str) -> List<Text> {
-  judge(samples.readings_of(list)).filter_map(found => {
-    if found is :accept(valid) { valid.text } else { none }
-  })
-}
-
-test "once a number is read whole, no cut and no size code gets another accepted" (seed: u32) {
-  var rng = random.new(seed)
-  for _ in 0..50 {
-    number = awkward_number(edit rng)
-    var painted = number + size_codes[rng.below(size_codes.size)]
-    if rng.chance(0.3) {
-      painted.truncate(11)
-      for _ in 0..4 { painted.push(pick(edit rng, all_symbols)) }
-    }
-
-    list = "whole:{painted[..rng.between(11, 15)]} {cuts_of(edit rng, painted, 0)}"
-    expect accepted_from(list).all(text => text == number)
-  }
-}
-
-test "a whole number isn't replaced by one that's part its own and part another's" (seed: u32) {
-  var rng = random.new(seed)
-  for _ in 0..50 {
-    number = awkward_number(edit rng)
-    start = "{awkward_number(edit rng)[..4]}{number[4..10]}"
-    at = rng.between(4, 9)
-    other = with_check_digit("{start[..at]}{rng.below(10)}{start[at + 1..]}")
-    code = size_codes[rng.below(size_codes.size)]
-
-    var list = "whole:{number}{code} {cuts_of(edit rng, other + code, 1)}"
-    for camera in 0..3 {
-      list.add("{camera}:{other[4..]} {camera}:{number[..rng.between(4, 7)]} ")
-    }
-
-    expect accepted_from(list).all(text => text == number or text == other)
-  }
-}
-
-test "no cut and no size code gets a number accepted when no camera saw how it begins" (seed: u32) {
-  var rng = random.new(seed)
-  for _ in 0..50 {
-    painted = awkward_number(edit rng) + size_codes[rng.below(size_codes.size)]
-    var list = cuts_of(edit rng, painted, 1)
-
-    // Digits alone are the likeliest to be put in the wrong columns.
-    tail = painted[rng.between(4, 9)..rng.between(12, 13)]
-    for camera in 0..3 { list.add("{camera}:{tail} ") }
-    expect accepted_from(list) == []
-  }
 }
 
 test "the order that readings arrive in makes no difference" {
