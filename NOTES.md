@@ -30,8 +30,9 @@
 - A truck with no readings goes to a clerk, with a reason of its own, since the server can't tell an
   empty truck from dead cameras.
 - A second container is worth a clerk if one reading has about four sure characters that fit no known
-  container, or clearly shows a number that differs from a known one only in its last three digits.
-  Less than that is ignored, so a container can be missed.
+  container, or surely shows a number that differs from a known one only in its last three digits,
+  even by one lookalike. Less than that is ignored, so a container can be missed.
+- A character is read surely if its confidence is over 50.
 - A lane's cameras and sensors share one connection. Lanes belong to their connection, and open
   passages end with it, unanswered.
 - Any four letters are accepted. The fourth needn't be U, J or Z, and owners' codes aren't looked up.

@@ -112,3 +112,4 @@ These matter when no camera read the whole number rightly.
 - A code is expected to begin with a length from ISO 6346: 1 to 4, or a letter such as L. One that begins with another digit, such as 9510, may be taken for the number's last digits.
 - A reading of up to seven digits that ends in the first one or two of a code looks like any other digits, unless another reading shows the code and four digits or more come before it. It can then finish a wrong number, if it also overlaps another part by chance and the check digit fits.
 - If a reading also misreads or drops a character, part of its code may be left on and count as the number's. That's why the table has more clerks and wrong numbers with codes, and it's worse with fewer frames.
+- With no letter before a serial, its last digits may be cut off along with the code. If that's the only reading of a second container of the same series, the container is missed.

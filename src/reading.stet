@@ -13,6 +13,8 @@ pub type Symbol = u8 where it is '0'..='9' | 'A'..='Z' | '?'
 // One character of a reading.
 pub data Glyph { symbol: Symbol, confidence: Confidence }
 
+pub fn Glyph.is_sure(self) -> Bool { @confidence > 50 }
+
 pub type Glyphs = List<Glyph> where 1 <= it.size <= max_glyphs
 
 // Milliseconds on the gate's own clock, which its sensors and cameras share.

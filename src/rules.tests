@@ -1,7 +1,11 @@
 // Tries the rules in NOTES.md on drawn numbers and readings. Unlike the rates in traffic.tests,
 // these have to hold for every passage that's drawn.
 import random { Rng }
+import ./reading { Confidence }
 import ./samples { all_symbols, judge, pick, size_codes, with_check_digit }
+import ./verdict { Verdict }
+
+const lookalike_digits = "06 08 09 17 27 35 38 56 68 89"
 
 // Any four letters, often ones that digits look like, and a serial that often repeats itself or
 // looks like a size code.
@@ -29,11 +33,11 @@ fn cuts_of(edit rng: Rng, painted: Str, first: Int) -> Text {
   list
 }
 
-fn accepted_from(list: Str) -> List<Text> {
-  judge(samples.readings_of(list)).filter_map(found => {
-    if found is :accept(valid) { valid.text } else { none }
-  })
+fn accepted_in(verdicts: [Verdict]) -> List<Text> {
+  verdicts.filter_map(found => if found is :accept(valid) { valid.text } else { none })
 }
+
+fn accepted_from(list: Str) -> List<Text> { accepted_in(judge(samples.readings_of(list))) }
 
 test "once a number is read whole, no cut and no size code gets another accepted" (seed: u32) {
   var rng = random.new(seed)
@@ -78,5 +82,64 @@ test "no cut and no size code gets a number accepted when no camera saw how it b
     tail = painted[rng.between(4, 9)..rng.between(12, 13)]
     for camera in 0..3 { list.add("{camera}:{tail} ") }
     expect accepted_from(list) == []
+  }
+}
+
+fn looks_alike(a: u8, b: u8) -> Bool {
+  a == b or lookalike_digits.words().any(pair => pair.has(a) and pair.has(b))
+}
+
+// Two valid numbers that are the same before the column `first`, and differ in up to three digits.
+// In half of the pairs, those are all lookalikes.
+fn similar_numbers(edit rng: Rng, first: Int) -> (Text, Text) {
+  is_lookalike = rng.chance(0.5)
+  loop {
+    number = awkward_number(edit rng)
+    var start = copy number.bytes[..10]
+    for _ in 0..rng.between(1, 2) { start[rng.between(first, 9)] = pick(edit rng, "0123456789") }
+    other = with_check_digit(start.utf8_lossy())
+    is_alike = List.filled_by(11, at => looks_alike(number[at], other[at])).all(alike => alike)
+    if other != number and (is_alike or not is_lookalike) { return (number, other) }
+  }
+}
+
+// Half of the containers have a size code.
+fn any_code(edit rng: Rng) -> Text {
+  if rng.chance(0.5) { size_codes[rng.below(size_codes.size)] } else { "" }
+}
+
+fn sure_confidence(edit rng: Rng) -> Confidence { rng.between(51, 100) }
+
+// Each camera reads the whole number up to three times, with any part of what follows it.
+fn whole_readings(edit rng: Rng, painted: Str, cameras: Int) -> Text {
+  var list = ""
+  for camera in 0..cameras {
+    for _ in 0..rng.between(1, 3) {
+      list.add("{camera}:{painted[..rng.between(11, painted.size)]} ")
+    }
+  }
+
+  list
+}
+
+// Whether both numbers were accepted, or else a clerk was asked and no third one was accepted.
+fn accounts_for(list: Str, confidence: Confidence, a: Str, b: Str) -> Bool {
+  verdicts = judge(samples.readings_of(list, confidence))
+  accepted = accepted_in(verdicts)
+  accepted.all(text => text == a or text == b)
+    and (accepted.size < verdicts.size or (accepted.has(a) and accepted.has(b)))
+}
+
+test "a second container of the same series is never lost, if it's surely read once" (seed: u32) {
+  var rng = random.new(seed)
+  for _ in 0..10 {
+    (number, other) = similar_numbers(edit rng, 8)
+    code = any_code(edit rng)
+    var list = whole_readings(edit rng, number + code, rng.between(1, 4))
+    list.add(cuts_of(edit rng, number + code, 0))
+
+    // Only a letter before the serial shows where a code begins. README.md gives that limit.
+    list.add("0:{other[rng.between(0, if code.is_empty() { 4 } else { 3 })..]}{code}")
+    expect accounts_for(list, sure_confidence(edit rng), number, other)
   }
 }

@@ -4,17 +4,20 @@
 // the suggestion that explains the most is kept, until none is left that enough readings prefer.
 // The order of the readings makes no difference.
 import ./align { Placement, Template, blank }
-import ./number { letter_count, width }
+import ./number { Number, letter_count, width }
 import ./ranking
 import ./reading { Glyph, Glyphs, Reading, unreadable }
 import ./size_code
 import ./tally { Tally }
 
-// These three are in the units of `Placement.fit`. To count for a container, a reading has to fit
+// These four are in the units of `Placement.fit`. To count for a container, a reading has to fit
 // it better than one matching character could, so two parts of a number are joined only if they
 // overlap. It also has to prefer it to any other by more than one lookalike could make it.
 const min_fit = 601
 const clear_preference = 501
+
+// One sure character makes a reading prefer its own symbol to a lookalike by at least this much.
+const lookalike_preference = 251
 
 // How much its readings have to prefer a container in all, for it to be more than a misreading.
 const min_standing = 1500
@@ -77,8 +80,27 @@ fn best_grouping(readings: [Reading]) -> Grouping {
 
   // Misreadings seldom turn a number into another of its series, so one clear reading of such a
   // neighbor is enough to report it.
-  neighbor = suggestions(readings, best.templates(), best).first() else return best
-  assign(readings, best.templates() + [neighbor])
+  if suggestions(readings, best.templates(), best).first() is some(neighbor) {
+    return assign(readings, best.templates() + [neighbor])
+  }
+
+  // No reading can clearly prefer a neighbor that differs in just one lookalike.
+  lookalike = best.groups.flat_map(group => group.neighbors()).min() else return best
+  assign(readings, best.templates() + [lookalike], min_preference: lookalike_preference)
+}
+
+// The other valid numbers of the group's series whose ends its readings surely show.
+fn Group.neighbors(self) -> List<Template> {
+  @members.filter_map(member => {
+    var shown = @template
+    for column in series_width..width {
+      glyph = try member.placement.columns[column]
+      if glyph.symbol != shown[column] and not glyph.is_sure() { return none }
+      shown[column] = glyph.symbol
+    }
+
+    if shown != @template and Number.of(shown.utf8_lossy()) is not none { shown } else { none }
+  })
 }
 
 fn Grouping.templates(self) -> List<Template> { @groups.map(group => group.template) }
@@ -91,7 +113,7 @@ fn suggestions(readings: [Reading], bases: [Template], grouping: Grouping) -> Li
       template = in_series_of(base, reading)
       fit = align.place(reading.glyphs, template).fit
       gain = fit - grouping.best_fits[at]
-      if is_clear(fit, gain) { gains.get_or_insert(template, 0) += gain }
+      if fit >= min_fit and gain >= clear_preference { gains.get_or_insert(template, 0) += gain }
     }
   }
 
@@ -132,7 +154,11 @@ fn settle(readings: [Reading], take templates: List<Template>) -> Grouping {
 
 // A reading that could be of two containers, such as the owner's code that they share, counts for
 // neither.
-fn assign(readings: [Reading], templates: [Template]) -> Grouping {
+fn assign(
+  readings: [Reading],
+  templates: [Template],
+  min_preference: Int = clear_preference,
+) -> Grouping {
   var groups = templates.map(template => Group { template }), best_fits = List<Int>()
   for reading in readings {
     placements = templates.map(template => align.place(reading.glyphs, template))
@@ -146,7 +172,7 @@ fn assign(readings: [Reading], templates: [Template]) -> Grouping {
 
     best_fits.push(best)
     preference = best - second
-    if is_clear(best, preference) {
+    if best >= min_fit and preference >= min_preference {
       at = fits.find(best) else panic("a positive fit is one of the fits")
       groups[at].members.push(Member {
         camera: reading.camera,
@@ -160,8 +186,6 @@ fn assign(readings: [Reading], templates: [Template]) -> Grouping {
 
   Grouping { groups, best_fits }
 }
-
-fn is_clear(fit: Int, preference: Int) -> Bool { fit >= min_fit and preference >= clear_preference }
 
 // The best valid number, in the columns that were seen. A misreading with a wrong check digit
 // therefore can't be a template, and gains little by having a group of its own.

@@ -60,3 +60,15 @@ test "one reading of the next number in a series is enough to report it" {
     == "PCIU4806458! PCIU4806463!"
   expect found("a:EGHU5374705 b:EGHU5374705 a:EGHU537471") == "EGHU5374705! EGHU537471?!"
 }
+
+// A remainder of 0 and one of 10 both give the check digit 0, so these differ in just a 6 and an 8.
+test "a sure reading of a neighbor is enough, even if one lookalike is all that differs" {
+  first = "a:ONEU1351460 b:ONEU1351460 c:ONEU1351460 ".repeat(each(1, 5))
+  expect found("{first} a:ONEU1351480") == "ONEU1351460! ONEU1351480!"
+  expect found("{first} a:1351480") == "????1351480! ONEU1351460!"
+}
+
+test "a lookalike that's doubtful, or that no check digit bears out, is no neighbor" {
+  other = each("ONEU13514~80", "ONEU135148", "ONEU1351430", "ONEU1351468")
+  expect found("a:ONEU1351460 b:ONEU1351460 c:ONEU1351460 a:{other}") == "ONEU1351460"
+}
