@@ -32,6 +32,10 @@
 - A second container is worth a clerk if one reading has about four sure characters that fit no known
   container, or surely shows a number that differs from a known one only in its last three digits,
   even by one lookalike. Less than that is ignored, so a container can be missed.
+- A valid number that two cameras read whole, one of them surely, is never just outvoted, unless it
+  has the same serial as the best one. A clerk is asked, whatever the margin.
+- If a whole reading of a valid number has to be shifted to fit the best one, a clerk is asked, unless
+  two cameras read the best one whole and only one read the other.
 - A character is read surely if its confidence is over 50.
 - A lane's cameras and sensors share one connection. Lanes belong to their connection, and open
   passages end with it, unanswered.

@@ -47,7 +47,7 @@ A passage's reply is `PASSAGE lane arrived ended readings n`, where `readings` i
 |-|-|
 | `close` | Another valid number scores within the margin |
 | `check_digit` | The cameras are sure of a number that fails its check digit |
-| `inconsistent` | The readings disagree too much, even with the best number, or every whole one is of another valid number |
+| `inconsistent` | The readings disagree too much, even with the best number, or another valid number was read whole, and may be the right one or a second container's |
 | `incomplete` | Some character wasn't read at all |
 | `weak` | There's no more evidence than one reading's, or too little for some character, or for where the letters begin and end |
 | `confusable` | This and another line may be one container, read in two ways |
@@ -80,6 +80,7 @@ Lanes belong to their connection, so send a lane's marks and readings on the sam
 4. **src/tally.stet** gives points. A character gives its own symbol 10 times its confidence. It gives a twin, such as 0 for O, 9 times, and another lookalike, such as 3 for 8, 5 times (**src/lookalike.stet**). One camera counts for at most two sure readings, since it repeats its mistakes.
 5. **src/ranking.stet** finds the best of all the valid numbers (**src/number.stet**, ISO 6346).
 6. **src/verdict.stet** accepts it if it leads by the margin and none of the other reasons applies. The margin is 700 points, and `--margin POINTS` changes it.
+7. **src/rival.stet** looks at the readings once more, as they were sent, for another valid number that was read whole and that the steps above were unfair to.
 
 ## What's proved
 - An accepted number has four letters, seven digits and the standard's check digit, and its `ACCEPT` line has exactly that number. Putting the lines together into a reply is only tested.

@@ -4,6 +4,10 @@ pub const width = 11
 pub const letter_count = 4
 pub const modulus = 11
 
+// Containers that were built together often travel together. They're of one series, and their
+// numbers begin with this many characters in common.
+pub const series_width = 8
+
 pub type Column = Int where 0 <= it < width
 pub type Remainder = Int where 0 <= it < modulus
 
@@ -27,6 +31,11 @@ pub fn Number.of(text: Str) -> Number? {
 
   Number { text }
 }
+
+pub fn Number.series(self) -> [u8] { @text.bytes[..series_width] }
+
+// The six digits and the check digit.
+pub fn Number.serial(self) -> [u8] { @text.bytes[letter_count..] }
 
 // Returns the symbols that a number may have in this column.
 pub fn alphabet(column: Column) -> [u8] {

@@ -143,3 +143,51 @@ test "a second container of the same series is never lost, if it's surely read o
     expect accounts_for(list, sure_confidence(edit rng), number, other)
   }
 }
+
+test "a second container is never lost, if two cameras surely read its serial" (seed: u32) {
+  var rng = random.new(seed)
+  for _ in 0..5 {
+    (number, other) = similar_numbers(edit rng, 4)
+    code = any_code(edit rng)
+    var list = whole_readings(edit rng, number + code, 4) + cuts_of(edit rng, number + code, 0)
+    list.add(whole_readings(edit rng, other + code, 2))
+    expect accounts_for(list, sure_confidence(edit rng), number, other)
+  }
+}
+
+// Two valid numbers that are the same, once a character is taken out of each.
+fn shifted_numbers(edit rng: Rng) -> (Text, Text) {
+  loop {
+    number = awkward_number(edit rng)
+    (first, last, symbols) = if rng.chance(0.8) {
+      (4, 10, all_symbols[..10])
+    } else {
+      (0, 3, all_symbols[10..])
+    }
+
+    var other = copy number.bytes
+    _ = other.remove(rng.between(first, last))
+    other.insert(rng.between(first, last), pick(edit rng, symbols))
+    text = other.utf8_lossy()
+    if text != number and text == with_check_digit(text[..10]) { return (number, text) }
+  }
+}
+
+test "the server never chooses between two numbers that were read equally well" (seed: u32) {
+  var rng = random.new(seed)
+  for _ in 0..10 {
+    (number, other) = if rng.chance(0.6) {
+      shifted_numbers(edit rng)
+    } else {
+      similar_numbers(edit rng, 4)
+    }
+
+    code = any_code(edit rng).first_bytes(rng.between(1, 4))
+    var list = ""
+    for camera in 0..rng.between(1, 3) {
+      list.add("{camera}:{number}{code} other{camera}:{other}{code} ")
+    }
+
+    expect accounts_for(list.repeat(rng.between(1, 2)), rng.between(20, 100), number, other)
+  }
+}

@@ -4,7 +4,7 @@
 // the suggestion that explains the most is kept, until none is left that enough readings prefer.
 // The order of the readings makes no difference.
 import ./align { Placement, Template, blank }
-import ./number { Number, letter_count, width }
+import ./number { Number, letter_count, series_width, width }
 import ./ranking
 import ./reading { Glyph, Glyphs, Reading, unreadable }
 import ./size_code
@@ -21,10 +21,6 @@ const lookalike_preference = 251
 
 // How much its readings have to prefer a container in all, for it to be more than a misreading.
 const min_standing = 1500
-
-// Containers that were built together often travel together. They're of one series, and their
-// numbers begin with this many characters in common.
-const series_width = 8
 
 const certain = 1_000_000  // more points than a reading can outweigh
 

@@ -153,7 +153,7 @@ fn agreement(glyph: Glyph, place: Size, seen: Seen) -> Int {
 }
 
 // Whether the glyphs are all or the start of a code.
-fn has_form(glyphs: [Glyph]) -> Bool {
+pub fn has_form(glyphs: [Glyph]) -> Bool {
   if glyphs.size > code_width { return false }
   for place, glyph in glyphs {
     if not form[place].has(glyph.symbol) { return false }

@@ -1,7 +1,7 @@
 // Adds up the evidence for each symbol in each column of one container's number.
 import ./align { Placement, Template, blank }
 import ./lookalike { symbol_limit }
-import ./number { width }
+import ./number { Number, width }
 
 // A camera tends to repeat its own mistakes, so in each column its readings together count for no
 // more confidence than this.
@@ -47,6 +47,12 @@ pub fn Tally.consensus(self) -> Template {
 // The score of the consensus, which no number can beat.
 pub fn Tally.top_score(self) -> Int {
   @points.sum(points => points.max() else panic("a column has symbols"))
+}
+
+pub fn Tally.score(self, scored: Number) -> Int {
+  var total = 0
+  for column, symbol in scored.text.bytes { total += @points[column][symbol] }
+  total
 }
 
 // What a number's columns score, from this one on.

@@ -4,6 +4,7 @@ import ./gate { Passage }
 import ./number { Number, width }
 import ./ranking { Candidate }
 import ./reading { unreadable }
+import ./rival
 import ./separate { Container }
 import ./tally { Tally }
 
@@ -68,6 +69,8 @@ pub fn judge_passage(passage: Passage, margin: Margin) -> List<Verdict> {
     return [:clerk(doubt else nothing_found, blank, [])]
   }
 
+  sightings = rival.sightings(passage.readings)
+  leaders = containers.map(container => ranking.best_candidates(container.tally, 1)[0].number)
   containers.map(container => {
     if doubt is some(reason) { return refer(container.tally, reason) }
     if container.is_confusable { return refer(container.tally, :confusable) }
@@ -75,7 +78,8 @@ pub fn judge_passage(passage: Passage, margin: Margin) -> List<Verdict> {
     :accept(accepted) = verdict else return verdict
     if not container.is_anchored { return refer(container.tally, :weak) }
     if is_contradicted(accepted, container) { return refer(container.tally, :inconsistent) }
-    verdict
+    other = rival.find(sightings, leaders, accepted) else return verdict
+    refer_with(container.tally, other)
   })
 }
 
@@ -132,4 +136,14 @@ fn refer(tally: Tally, reason: Reason) -> Verdict {
   seen = tally.consensus()
   gaps = seen.count(symbol => symbol == unreadable)
   :clerk(reason, seen, ranking.best_candidates(tally, if gaps <= 1 { max_candidates } else { 0 }))
+}
+
+// The rival may have too few points to be listed, but the clerk needs to see it.
+fn refer_with(tally: Tally, other: Number) -> Verdict {
+  var candidates = ranking.best_candidates(tally, max_candidates)
+  if not candidates.any(candidate => candidate.number == other) {
+    candidates[max_candidates - 1] = Candidate { number: other, score: tally.score(other) }
+  }
+
+  :clerk(:inconsistent, tally.consensus(), candidates)
 }

@@ -158,3 +158,32 @@ test "parts of two containers don't overrule a whole reading of one" {
 test "a whole reading that's valid but wrong is still overruled by other whole ones" {
   expect judged("a:MSAU1234565 b:MSKU1234565 c:MSKU1234565 d:MSKU1234565") == "MSKU1234565"
 }
+
+// Lined up with either number, the other reading loses a digit and gives its own few points.
+test "two whole readings aren't made to agree by shifting one of them" {
+  var gate = gate_with("a:EQSF5932759 b:EQSF5327594")
+  [:clerk(:inconsistent, _, candidates)] =
+    judge_passage(gate.depart("1", 5000), default_margin) else panic("no clerk")
+  expect candidates.map(candidate => candidate.number.text).has("EQSF5932759")
+  expect candidates.map(candidate => candidate.number.text).has("EQSF5327594")
+  expect candidates.size == 3 and candidates.map(candidate => -candidate.score).is_sorted()
+
+  expect judged("a:EQSF5932759 b:EQSF5327594 c:EQSF5932759") == "EQSF5932759"
+}
+
+test "another serial that two cameras are sure of may be a second container's" {
+  first = "a:YHNM2804843 b:YHNM2804843 c:YHNM2804843 d:YHNM2804843"
+  expect judged("{first} a:YHNM2384843 b:YHNM2384843") == "inconsistent:YHNM2804843"
+  expect judged("{first} a:YHNM2384843 a:YHNM2384843") == "YHNM2804843"
+  expect judged("{first} a:YHNM2~3~84843 b:YHNM2~3~84843") == "YHNM2804843"
+}
+
+test "other letters that two cameras are sure of are only outvoted" {
+  expect judged("a:MSKU9070323 b:MSKU9070323 ".repeat(2) + "c:WSKU9070323 d:WSKU9070323")
+    == "MSKU9070323"
+}
+
+test "a rival holds up only the container that it's like" {
+  list = "a:EQSF5932759 b:EQSF5327594 a:CSQU3054383 a:CSQU3054383"
+  expect judged(list) == "CSQU3054383 inconsistent:EQSF5327594"
+}
