@@ -36,6 +36,9 @@
   has the same serial as the best one. A clerk is asked, whatever the margin.
 - If a whole reading of a valid number has to be shifted to fit the best one, a clerk is asked, unless
   two cameras read the best one whole and only one read the other.
+- A number isn't accepted if it could be another one that was read whole, with a digit or two dropped
+  and a size code's first digits in their place, unless one of its own whole readings rules that out.
+  Two containers of one series are let off if two cameras each read both.
 - A character is read surely if its confidence is over 50.
 - A lane's cameras and sensors share one connection. Lanes belong to their connection, and open
   passages end with it, unanswered.

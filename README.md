@@ -107,10 +107,11 @@ These are the results for made-up cameras (src/traffic.tests), which also drop c
 A truck with 16 readings takes about 4 ms, and one with 1000 up to 0.5 s, during which other connections are served. With one connection's lanes all full, the server used 26 MB.
 
 ## Limits with size codes
-These matter when no camera read the whole number rightly.
+The first four matter most when no camera read the whole number rightly.
 
 - `SNU58264434` may be SNUS8264434 with 5 for S, or the end of CSNU5826443 and the 4 of a code. It's taken for the second, so such readings alone go to a clerk, even if the container has no code.
 - A code is expected to begin with a length from ISO 6346: 1 to 4, or a letter such as L. One that begins with another digit, such as 9510, may be taken for the number's last digits.
 - A reading of up to seven digits that ends in the first one or two of a code looks like any other digits, unless another reading shows the code and four digits or more come before it. It can then finish a wrong number, if it also overlaps another part by chance and the check digit fits.
 - If a reading also misreads or drops a character, part of its code may be left on and count as the number's. That's why the table has more clerks and wrong numbers with codes, and it's worse with fewer frames.
 - With no letter before a serial, its last digits may be cut off along with the code. If that's the only reading of a second container of the same series, the container is missed.
+- Even beside a right whole reading, several readings that drop the same character and end in a code can pass for a second container. That takes readings that also lost their start, or a number of the same series that two cameras seem to read as well as the real one, such as BACB2222274 beside BACB222222745G1. Catching those too would send many more real pairs to a clerk.

@@ -28,11 +28,16 @@ pub fn find(all: [Sighting], leaders: [Number], best: Number) -> Number? {
 }
 
 fn Sighting.is_rival(self, all: [Sighting], leaders: [Number], best: Number) -> Bool {
+  // Two containers of one series often differ as if by a code. They're both accepted only if two
+  // cameras each read both.
+  is_neighbor = @number.series() == best.series()
+  if leaders.has(@number) and is_neighbor { return false }
+  if may_end_in_code(all, best, @number) { return true }
   if leaders.has(@number) { return false }
 
   // Misreadings seldom make another number of the series, so it may be a second container's.
   is_sure = @reading.glyphs[..width].all(glyph => glyph.is_sure())
-  if is_sure and @number.series() == best.series() { return true }
+  if is_sure and is_neighbor { return true }
   if leaders.max_by(leader => @placed_on(leader).fit) != best { return false }
 
   // So may one that two cameras agree on, unless it only has other letters.
@@ -41,6 +46,26 @@ fn Sighting.is_rival(self, all: [Sighting], leaders: [Number], best: Number) -> 
 
   // A reading that's shifted to fit gives its own number hardly any points, so count the cameras.
   @is_shifted_by(best) and (is_confirmed or not has_two_cameras(all, best))
+}
+
+// Whether every whole reading of `best` could be of `other`, with a digit or two dropped and then
+// the start of a code. A code's third character is a letter, so it can't make up for more.
+fn may_end_in_code(all: [Sighting], best: Number, other: Number) -> Bool {
+  [width - 1, width - 2].any(end => {
+    size_code.can_start_with(best.text[end])
+      and is_within(best.text.bytes[..end], other.text.bytes)
+      and all.all(own => own.number != best or size_code.has_form(own.reading.glyphs[end..]))
+  })
+}
+
+// Whether `part` is `whole` with some of its characters left out.
+fn is_within(part: [u8], whole: [u8]) -> Bool {
+  var matched = 0
+  for symbol in whole {
+    if part.get(matched) == symbol { matched += 1 }
+  }
+
+  matched == part.size
 }
 
 fn Sighting.placed_on(self, leader: Number) -> Placement {

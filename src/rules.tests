@@ -191,3 +191,34 @@ test "the server never chooses between two numbers that were read equally well" 
     expect accounts_for(list.repeat(rng.between(1, 2)), rng.between(20, 100), number, other)
   }
 }
+
+// A number, its code, and a reading of both that dropped a digit or two and still begins with a
+// valid number.
+fn valid_by_chance(edit rng: Rng) -> (Text, Text, Text) {
+  loop {
+    number = awkward_number(edit rng)
+    code = size_codes[rng.below(size_codes.size)]
+    var left = copy number.bytes
+    for _ in 0..rng.between(1, 2) { _ = left.remove(rng.between(4, left.size - 1)) }
+    text = left.utf8_lossy() + code
+    if text[..11] != number and text[..11] == with_check_digit(text[..10]) {
+      return (number, code, text)
+    }
+  }
+}
+
+test "a code never makes up for digits that were dropped, if a camera read them all" (seed: u32) {
+  var rng = random.new(seed)
+  for _ in 0..10 {
+    (number, code, dropped) = valid_by_chance(edit rng)
+    var list = whole_readings(edit rng, number + code, rng.between(1, 2))
+    for camera in 0..rng.between(1, 4) {
+      start = if rng.chance(0.5) { rng.between(1, 4) } else { 0 }
+      end = if rng.chance(0.5) { rng.between(12, dropped.size) } else { 11 }
+      list.add("other{camera}:{dropped[start..end]} ".repeat(rng.between(1, 2)))
+    }
+
+    verdicts = judge(samples.readings_of(list, rng.between(40, 100)))
+    expect accepted_in(verdicts).all(text => text == number)
+  }
+}

@@ -152,6 +152,8 @@ fn agreement(glyph: Glyph, place: Size, seen: Seen) -> Int {
   rate * glyph.confidence
 }
 
+pub fn can_start_with(symbol: u8) -> Bool { form[0].has(symbol) }
+
 // Whether the glyphs are all or the start of a code.
 pub fn has_form(glyphs: [Glyph]) -> Bool {
   if glyphs.size > code_width { return false }

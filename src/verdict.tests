@@ -187,3 +187,28 @@ test "a rival holds up only the container that it's like" {
   list = "a:EQSF5932759 b:EQSF5327594 a:CSQU3054383 a:CSQU3054383"
   expect judged(list) == "CSQU3054383 inconsistent:EQSF5327594"
 }
+
+// The container is SEGU4244806. Without one of its 4s, and with the code's first 2, it's valid too.
+test "the start of a size code doesn't finish a reading that dropped a digit" {
+  dropped = each("b:SEGU4248062", "b:SEGU4248062 c:SEGU4248062 d:SEGU42480622")
+  var gate = gate_with("a:SEGU4244806{each("", "2", "22G1")} {dropped}")
+  [:clerk(_, _, candidates)] =
+    judge_passage(gate.depart("1", 5000), default_margin) else panic("no clerk")
+  expect candidates.any(candidate => candidate.number.text == "SEGU4244806")
+}
+
+test "a number whose own code was read isn't taken for one that dropped a digit" {
+  expect judged("a:SEGU4244806 b:SEGU424806222G1 c:SEGU4248062") == "SEGU4248062"
+}
+
+test "readings that dropped digits and end in a code don't make a second container" {
+  list = "a:XENN681212822G b:XENN681212822G c:XENN6212822 c:XENN6212822 a:822 b:822"
+  expect judged(list) == "XENN6812128 inconsistent:XENN6212822"
+}
+
+// The second is the first without its last two digits, and with a 2 and a 3.
+test "two containers of one series both pass, though one's last digits could be a code" {
+  (first, second) = ("MSKU1234565{each("", "22G1")}", "MSKU1234523{each("", "22G1")}")
+  list = "a:{first} a:{second} b:{first} b:{second}"
+  expect judged(list) == "MSKU1234523 MSKU1234565"
+}
