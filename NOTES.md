@@ -46,6 +46,8 @@
 - A digit may stand for the first letter only in a reading that also shows where the letters end. A
   reading shows that if the serial follows its last letter, or if it has a digit for that letter and
   then the whole serial. Without such a reading, a clerk is asked.
+- A `?` inside a reading may be skipped as a stray mark. But if the check digit is 1 to 4, as a code's
+  first may be, each character has to be read without such a skip. Otherwise a clerk is asked.
 - A reading of just a size code is ignored if another reading shows a code. Otherwise it's treated as
   any other text is.
 - Two parts of a number are joined only if they overlap by more than one character.

@@ -49,7 +49,7 @@ A passage's reply is `PASSAGE lane arrived ended readings n`, where `readings` i
 | `check_digit` | The cameras are sure of a number that fails its check digit |
 | `inconsistent` | The readings disagree too much, even with the best number, or another valid number was read whole, and may be the right one or a second container's |
 | `incomplete` | Some character wasn't read at all |
-| `weak` | There's no more evidence than one reading's, or too little for some character, or for where the letters begin and end |
+| `weak` | There's no more evidence than one reading's, or too little for some character, for where the letters begin and end, or for where the serial ends |
 | `confusable` | This and another line may be one container, read in two ways |
 | `crowded` | There seem to be more than two containers, so it may be two trucks |
 | `no_departure` | The next truck arrived, and this one had no departure mark |
@@ -90,6 +90,8 @@ Lanes belong to their connection, so send a lane's marks and readings on the sam
 
 ## What's only tested
 Everything else, including that good readings are accepted, that the containers are counted rightly, and that an accepted number is the one that's painted. The last two can't always hold. A second container that's barely glimpsed may be missed, and the check digit lets about one wrong number in eleven through if the cameras agree on it.
+
+A few digits with no letter may fit in several places if the serial repeats itself. They can then be counted for a character that no camera saw, if the check digit agrees.
 
 It's tested, on drawn numbers, cuts and size codes, that if nothing is misread and a camera read a container's whole number, no other number is accepted for it.
 

@@ -222,3 +222,31 @@ test "a code never makes up for digits that were dropped, if a camera read them 
     expect accepted_in(verdicts).all(text => text == number)
   }
 }
+
+// A number with a `?` for one character, and perhaps a code. In half of them, leaving out the `?`
+// gives a valid number.
+fn with_gap(edit rng: Rng) -> Text {
+  is_tempting = rng.chance(0.5)
+  loop {
+    number = awkward_number(edit rng)
+    at = rng.between(if is_tempting { 4 } else { 0 }, 10)
+    painted = "{number[..at]}?{number[at + 1..]}{any_code(edit rng)}"
+    closed = painted.replace("?", "")
+    if not is_tempting or closed.starts_with(with_check_digit(closed[..10])) { return painted }
+  }
+}
+
+// Each reading has the last letter's column. A few digits alone may fit in several places, and
+// README.md gives that limit.
+test "nothing is accepted if there's a character that no camera could read" (seed: u32) {
+  var rng = random.new(seed)
+  for _ in 0..10 {
+    painted = with_gap(edit rng)
+    var list = whole_readings(edit rng, painted, rng.between(1, 3))
+    for camera in 0..rng.between(0, 3) {
+      list.add("{camera}:{painted[rng.below(4)..rng.between(11, painted.size)]} ")
+    }
+
+    expect accepted_from(list) == []
+  }
+}

@@ -220,15 +220,46 @@ fn Group.standing(self) -> Int {
 }
 
 fn Group.whole_texts(self) -> Set<Text> {
-  texts = @members.map(member => member.glyphs.map(glyph => u8(glyph.symbol)).utf8_lossy())
-  Set.of(texts.filter(text => text.size >= width))
+  Set.of(@members.map(member => member.text()).filter(text => text.size >= width))
 }
 
-// Whether the readings show that the letters aren't made of a serial's or a size code's digits.
+// Whether the readings show that the letters aren't made of a serial's or a size code's digits, and
+// that the check digit isn't a code's.
 fn Group.is_anchored(self) -> Bool {
   @members.any(member => shows_first_letter(member.placement))
     and @members.any(member => shows_last_letter(member.placement))
+    and not @may_hide_gap()
 }
+
+// Skipping a character that couldn't be read moves the rest up, and may bring in a code's first. So
+// if the check digit could be that, each column has to be read without such a skip.
+fn Group.may_hide_gap(self) -> Bool {
+  if not size_code.can_start_with(@template[width - 1]) { return false }
+  var is_read = [false; width]
+  for member in @members {
+    if member.skips_gap() { continue }
+    for column, glyph in member.placement.columns {
+      if (glyph?.symbol else unreadable) != unreadable { is_read[column] = true }
+    }
+  }
+
+  is_read.has(false)
+}
+
+// A mark beside the number does no harm, as long as the letters end where they should.
+fn Member.skips_gap(self) -> Bool {
+  columns = @placement.columns
+  text = @text()
+  inside = if is_letter(columns[letter_count - 1]) {
+    text.trim_chars("?")
+  } else {
+    text.trim_suffix("?")
+  }
+
+  inside.count("?") > columns.count(glyph => glyph?.symbol == unreadable)
+}
+
+fn Member.text(self) -> Text { @glyphs.map(glyph => u8(glyph.symbol)).utf8_lossy() }
 
 fn shows_first_letter(placement: Placement) -> Bool {
   first = placement.columns[0]

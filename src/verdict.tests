@@ -212,3 +212,25 @@ test "two containers of one series both pass, though one's last digits could be 
   list = "a:{first} a:{second} b:{first} b:{second}"
   expect judged(list) == "MSKU1234523 MSKU1234565"
 }
+
+// The drawn gaps found these. Each is a number with a `?` and a code, and is valid without the `?`.
+test "a size code doesn't make up for a character that couldn't be read" {
+  texts = each(
+    "ZMAG39?82002",
+    "?LKT15655232",
+    "ISB?51251534",
+    "SCZO?555510 ZO?5555102",
+    "VELN993690?4 LN993690?",
+    "CNUX96642?2 CNUX96642?22 NUX96642?2",
+  )
+  list = texts.words().map(text => "a:{text} b:{text}").join(" ")
+  expect judged(list).words().all(verdict => verdict.contains(":"))
+}
+
+test "a stray mark is still skipped, unless a code may then be taken for the check digit" {
+  text = each("?CSQU3054383", "CSQU3054383?", "CSQU305438322G?")
+  expect judged("a:{text} b:{text}") == "CSQU3054383"
+  expect judged("a:MSKU?1234565 b:MSKU?1234565") == "MSKU1234565"
+  expect judged("a:CSQU?3054383 b:CSQU?3054383") == "weak:CSQU3054383"
+  expect judged("a:CSQU?3054383 b:CSQU3054383") == "CSQU3054383"
+}
