@@ -39,6 +39,8 @@
 - A number isn't accepted if it could be another one that was read whole, with a digit or two dropped
   and a size code's first digits in their place, unless one of its own whole readings rules that out.
   Two containers of one series are let off if two cameras each read both.
+- A reading that's exactly the end of a known number and the start of a code is no sign of a second
+  container, even if it's also a valid serial of that series.
 - A character is read surely if its confidence is over 50.
 - A lane's cameras and sensors share one connection. Lanes belong to their connection, and open
   passages end with it, unanswered.

@@ -47,7 +47,7 @@ A passage's reply is `PASSAGE lane arrived ended readings n`, where `readings` i
 |-|-|
 | `close` | Another valid number scores within the margin |
 | `check_digit` | The cameras are sure of a number that fails its check digit |
-| `inconsistent` | The readings disagree too much, even with the best number, or another valid number was read whole, and may be the right one or a second container's |
+| `inconsistent` | The readings disagree too much, even with the best number, or another valid number was read, which may be the right one or a second container's |
 | `incomplete` | Some character wasn't read at all |
 | `weak` | There's no more evidence than one reading's, or too little for some character, for where the letters begin and end, or for where the serial ends |
 | `confusable` | This and another line may be one container, read in two ways |
@@ -115,5 +115,5 @@ The first four matter most when no camera read the whole number rightly.
 - A code is expected to begin with a length from ISO 6346: 1 to 4, or a letter such as L. One that begins with another digit, such as 9510, may be taken for the number's last digits.
 - A reading of up to seven digits that ends in the first one or two of a code looks like any other digits, unless another reading shows the code and four digits or more come before it. It can then finish a wrong number, if it also overlaps another part by chance and the check digit fits.
 - If a reading also misreads or drops a character, part of its code may be left on and count as the number's. That's why the table has more clerks and wrong numbers with codes, and it's worse with fewer frames.
-- With no letter before a serial, its last digits may be cut off along with the code. If that's the only reading of a second container of the same series, the container is missed.
+- Digits with no letter before them may be cut off along with a code. If that's all that was read of a second container, and it's less than a whole serial of the first one's series, the container may be missed.
 - Even beside a right whole reading, several readings that drop the same character and end in a code can pass for a second container. That takes readings that also lost their start, or a number of the same series that two cameras seem to read as well as the real one, such as BACB2222274 beside BACB222222745G1. Catching those too would send many more real pairs to a clerk.

@@ -4,28 +4,60 @@
 // reading of another number may be outvoted there, or lose a character and then seem to agree. So
 // this goes by the readings as they were sent.
 import ./align { Placement }
-import ./number { Number, width }
-import ./reading { Reading }
+import ./number { Number, letter_count, width }
+import ./reading { Glyph, Reading }
 import ./size_code
 
 // A reading of a whole valid number, and at most a size code after it.
-pub type Sighting { number: Number, reading: Reading }
+type Sighting { number: Number, reading: Reading }
 
-pub fn sightings(readings: [Reading]) -> List<Sighting> {
-  readings.filter_map(reading => Sighting { number: try whole_number(reading), reading })
+fn sightings(readings: [Reading]) -> List<Sighting> {
+  readings.filter_map(reading => Sighting { number: try finished_number("", reading), reading })
 }
 
-fn whole_number(reading: Reading) -> Number? {
+// The valid number that begins with `start`, if the reading is the rest of it and at most a code.
+fn finished_number(start: [u8], reading: Reading) -> Number? {
+  end = width - start.size
   glyphs = reading.glyphs
-  if glyphs.size < width or not size_code.has_form(glyphs[width..]) { return none }
-  Number.of(glyphs[..width].map(glyph => u8(glyph.symbol)).utf8_lossy())
+  if glyphs.size < end or not size_code.has_form(glyphs[end..]) { return none }
+  Number.of(concat([start, symbols(glyphs[..end])]).utf8_lossy())
 }
 
 // Returns a number that keeps `best` from being accepted. `leaders` has each container's best.
-pub fn find(all: [Sighting], leaders: [Number], best: Number) -> Number? {
-  rivals = all.filter(sighting => sighting.is_rival(all, leaders, best))
-  rivals.min_by(rival => rival.number.text[..])?.number
+pub fn find(readings: [Reading], leaders: [Number], best: Number) -> Number? {
+  all = sightings(readings)
+  whole = all.filter(sighting => sighting.is_rival(all, leaders, best)).map(rival => rival.number)
+  parts = readings.filter_map(reading => lost_neighbor(reading, leaders, best))
+  (whole + parts).min_by(rival => rival.text[..])
 }
+
+// Another number of the series, if the reading surely shows its serial. In a reading that lost its
+// start, the digits that differ may have been cut off as a code.
+fn lost_neighbor(reading: Reading, leaders: [Number], best: Number) -> Number? {
+  letters = reading.glyphs.find_where(glyph => not glyph.symbol.is_letter()) else return none
+  if letters >= letter_count { return none }
+  start = best.text.bytes[..letter_count - letters]
+  other = try finished_number(start, reading)
+  if other.series() != best.series() or is_ending_of(best, reading) { return none }
+
+  is_sure = reading.glyphs[..width - start.size].all(glyph => glyph.is_sure())
+  is_found = leaders.any(leader => leader.serial() == other.serial())
+  if is_sure and not is_found { other } else { none }
+}
+
+// Whether the reading is just the end of the number, and at most a code.
+fn is_ending_of(whole: Number, reading: Reading) -> Bool {
+  glyphs = reading.glyphs
+  for end in 1..=glyphs.size {
+    if size_code.has_form(glyphs[end..]) and whole.text.ends_with(symbols(glyphs[..end])) {
+      return true
+    }
+  }
+
+  false
+}
+
+fn symbols(glyphs: [Glyph]) -> List<u8> { glyphs.map(glyph => u8(glyph.symbol)) }
 
 fn Sighting.is_rival(self, all: [Sighting], leaders: [Number], best: Number) -> Bool {
   // Two containers of one series often differ as if by a code. They're both accepted only if two

@@ -130,6 +130,12 @@ fn accounts_for(list: Str, confidence: Confidence, a: Str, b: Str) -> Bool {
     and (accepted.size < verdicts.size or (accepted.has(a) and accepted.has(b)))
 }
 
+// Whether the text is also just what a camera could make of the number's last digits and a code's
+// first, as 3333002 is of OOLU3333300. By rule 10, that's no sign of a second container.
+fn may_be_end_of(number: Str, text: Str) -> Bool {
+  [5, 6].any(end => number.ends_with(text[..end]) and text[end] is '1'..='4')
+}
+
 test "a second container of the same series is never lost, if it's surely read once" (seed: u32) {
   var rng = random.new(seed)
   for _ in 0..10 {
@@ -137,9 +143,9 @@ test "a second container of the same series is never lost, if it's surely read o
     code = any_code(edit rng)
     var list = whole_readings(edit rng, number + code, rng.between(1, 4))
     list.add(cuts_of(edit rng, number + code, 0))
-
-    // Only a letter before the serial shows where a code begins. README.md gives that limit.
-    list.add("0:{other[rng.between(0, if code.is_empty() { 4 } else { 3 })..]}{code}")
+    glimpse = "{other[rng.between(0, 4)..]}{code.first_bytes(rng.between(0, 4))}"
+    if may_be_end_of(number, glimpse) { continue }
+    list.add("0:{glimpse}")
     expect accounts_for(list, sure_confidence(edit rng), number, other)
   }
 }

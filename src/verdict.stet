@@ -69,7 +69,6 @@ pub fn judge_passage(passage: Passage, margin: Margin) -> List<Verdict> {
     return [:clerk(doubt else nothing_found, blank, [])]
   }
 
-  sightings = rival.sightings(passage.readings)
   leaders = containers.map(container => ranking.best_candidates(container.tally, 1)[0].number)
   containers.map(container => {
     if doubt is some(reason) { return refer(container.tally, reason) }
@@ -78,7 +77,7 @@ pub fn judge_passage(passage: Passage, margin: Margin) -> List<Verdict> {
     :accept(accepted) = verdict else return verdict
     if not container.is_anchored { return refer(container.tally, :weak) }
     if is_contradicted(accepted, container) { return refer(container.tally, :inconsistent) }
-    other = rival.find(sightings, leaders, accepted) else return verdict
+    other = rival.find(passage.readings, leaders, accepted) else return verdict
     refer_with(container.tally, other)
   })
 }

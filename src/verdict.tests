@@ -234,3 +234,15 @@ test "a stray mark is still skipped, unless a code may then be taken for the che
   expect judged("a:CSQU?3054383 b:CSQU?3054383") == "weak:CSQU3054383"
   expect judged("a:CSQU?3054383 b:CSQU3054383") == "CSQU3054383"
 }
+
+// The drawn series found these. Each last reading is another valid serial, and is cut too short.
+test "a second container of the series isn't lost because its serial looks like a code" {
+  (painted, serial) = each(("GOBU4224224", "4224121"), ("SSFA4244420", "4244440L5"))
+  expect judged("a:{painted} b:{painted} a:{serial}") == "inconsistent:{painted}"
+  expect judged("a:CUFP021968942G b:CUFP0219689 a:P0219647") == "inconsistent:CUFP0219689"
+}
+
+// OOLU3333002 is valid too.
+test "a number's own end and its code aren't taken for a second container's serial" {
+  expect judged("a:OOLU333330022T6 b:OOLU3333300 a:33330022") == "OOLU3333300"
+}
