@@ -1,7 +1,7 @@
 // Tries the rules in NOTES.md on drawn numbers and readings. Unlike the rates in traffic.tests,
 // these have to hold for every passage that's drawn.
 import random { Rng }
-import ./reading { Confidence }
+import ./reading { Confidence, Glyph }
 import ./samples { all_symbols, judge, pick, size_codes, with_check_digit }
 import ./verdict { Verdict }
 
@@ -40,7 +40,7 @@ fn accepted_in(verdicts: [Verdict]) -> List<Text> {
 fn accepted_from(list: Str) -> List<Text> { accepted_in(judge(samples.readings_of(list))) }
 
 test "once a number is read whole, no cut and no size code gets another accepted" (seed: u32) {
-  var rng = random.new(seed)
+  var rng = random.new(seed), passed = 0
   for _ in 0..50 {
     number = awkward_number(edit rng)
     var painted = number + size_codes[rng.below(size_codes.size)]
@@ -50,12 +50,58 @@ test "once a number is read whole, no cut and no size code gets another accepted
     }
 
     list = "whole:{painted[..rng.between(11, 15)]} {cuts_of(edit rng, painted, 0)}"
-    expect accepted_from(list).all(text => text == number)
+    accepted = accepted_from(list)
+    expect accepted.all(text => text == number)
+    passed += accepted.size
+  }
+
+  // One whole reading and some cuts are enough about half of the time.
+  expect passed >= 5
+}
+
+// At a confidence of 70, two readings put a character just the margin ahead of its lookalikes.
+test "a number that two cameras read whole passes, whatever the cuts and the code" (seed: u32) {
+  var rng = random.new(seed)
+  for _ in 0..20 {
+    number = awkward_number(edit rng)
+    painted = number + any_code(edit rng)
+    list = whole_readings(edit rng, painted, 2) + cuts_of(edit rng, painted, 0)
+    verdicts = judge(samples.readings_of(list, rng.between(70, 100)))
+    expect verdicts.size == 1 and accepted_in(verdicts) == [number]
+  }
+}
+
+test "two containers pass if two cameras read both whole, whatever the codes" (seed: u32) {
+  var rng = random.new(seed)
+  for _ in 0..5 {
+    numbers = [awkward_number(edit rng), awkward_number(edit rng)]
+    var list = ""
+    for number in numbers {
+      list.add(whole_readings(edit rng, number + any_code(edit rng), 2))
+    }
+
+    verdicts = judge(samples.readings_of(list))
+    expect verdicts.size == 2 and accepted_in(verdicts).sorted() == numbers.sorted()
+  }
+}
+
+test "no confidences get another number accepted, if nothing is misread" (seed: u32) {
+  var rng = random.new(seed)
+  for _ in 0..10 {
+    number = awkward_number(edit rng)
+    painted = number + any_code(edit rng)
+    var readings =
+      samples.readings_of(whole_readings(edit rng, painted, 1) + cuts_of(edit rng, painted, 0))
+    for edit sample in readings {
+      sample.glyphs = sample.glyphs.map(glyph => Glyph { ..glyph, confidence: rng.between(0, 100) })
+    }
+
+    expect accepted_in(judge(readings)).all(text => text == number)
   }
 }
 
 test "a whole number isn't replaced by one that's part its own and part another's" (seed: u32) {
-  var rng = random.new(seed)
+  var rng = random.new(seed), passed = 0
   for _ in 0..50 {
     number = awkward_number(edit rng)
     start = "{awkward_number(edit rng)[..4]}{number[4..10]}"
@@ -68,8 +114,12 @@ test "a whole number isn't replaced by one that's part its own and part another'
       list.add("{camera}:{other[4..]} {camera}:{number[..rng.between(4, 7)]} ")
     }
 
-    expect accepted_from(list).all(text => text == number or text == other)
+    accepted = accepted_from(list)
+    expect accepted.all(text => text == number or text == other)
+    passed += accepted.size
   }
+
+  expect passed >= 1
 }
 
 test "no cut and no size code gets a number accepted when no camera saw how it begins" (seed: u32) {
