@@ -34,12 +34,14 @@ spec fn Lane.is_own(self, name: Str) -> Bool {
 }
 
 // The passage begins at its lane's last mark and ends at the new one. A lane's marks never go back,
-// so its passages don't overlap. No reading that was taken in time is left out.
+// so its passages don't overlap. No reading that was taken in time is left out, and nor is the
+// news that one was refused for lack of room.
 spec fn Passage.is_cut_from(self, before: Gate, name: Str, time: Time) -> Bool {
   before.lanes.get(name) is some(lane)
     and @lane == name
     and @arrived == lane.last_mark
     and @ended == time
+    and @has_overflowed == lane.has_overflowed
     and @readings == lane.readings.filter(reading => reading.time < time)
 }
 
@@ -47,6 +49,7 @@ spec fn Gate.has_new_mark(self, before: Gate, name: Str, time: Time) -> Bool {
   @lanes.get(name) is some(lane)
     and lane.last_mark == time
     and lane.readings.is_empty()
+    and not lane.has_overflowed
     and (if before.lanes.get(name) is some(earlier) { earlier.last_mark <= time })
 }
 
@@ -58,12 +61,34 @@ spec fn Gate.differs_only_in(self, before: Gate, name: Str) -> Bool {
 
 spec fn Gate.has_truck(self, name: Str) -> Bool { @lanes.get(name)?.has_truck == true }
 
+// Why README.md says that an arrival is refused. Any other has to be taken.
+spec fn Gate.arrival_refusal(self, name: Str, time: Time) -> Refusal? {
+  lane = @lanes.get(name) else return if @lanes.size < 64 { none } else { :too_many_lanes }
+  is_early = time < lane.last_mark or (time == lane.last_mark and lane.has_truck)
+  if is_early { :out_of_order } else { none }
+}
+
+// The same for a reading.
+spec fn Gate.reading_refusal(self, reading: Reading) -> Refusal? {
+  lane = @lanes.get(reading.lane) else return :no_truck
+  if reading.time < lane.last_mark { return :late }
+  if not lane.has_truck { return :no_truck }
+  if lane.readings.has(reading) { return :duplicate }
+  if lane.readings.size < 1000 { none } else { :too_many_readings }
+}
+
 pub fn Gate.new() -> Gate { Gate {} }
 
 // Begins a passage. If the truck before it has no departure mark, this ends that truck's passage
 // and returns it.
 pub fn Gate.arrive(edit self, name: Str, time: Time) -> Passage? fails Refusal {
   claim @differs_only_in(old self, name)
+  claim if (old self).arrival_refusal(name, time) is some(expected) {
+    fails refusal and refusal == expected
+  } else {
+    succeeds
+  }
+
   claim if fails {
     identical(self, old self)
   } else {
@@ -90,10 +115,21 @@ pub fn Gate.arrive(edit self, name: Str, time: Time) -> Passage? fails Refusal {
 // Adds a reading to the passage in its lane.
 pub fn Gate.add(edit self, take reading: Reading) fails Refusal {
   claim @differs_only_in(old self, (old reading).lane)
+  claim if (old self).reading_refusal(old reading) is some(expected) {
+    fails refusal and refusal == expected
+  } else {
+    succeeds
+  }
+
+  claim @lanes.size == (old @lanes).size
   claim every name, before in old @lanes {
     @lanes.get(name) is some(after)
       and after.last_mark == before.last_mark
       and after.has_truck == before.has_truck
+      and after.has_overflowed
+        == (before.has_overflowed
+          or (name == (old reading).lane
+            and (old self).reading_refusal(old reading) == :too_many_readings))
       and after.readings
         == if succeeds and name == (old reading).lane {
           before.readings + [old reading]
@@ -126,7 +162,9 @@ pub fn Gate.depart(edit self, name: Str, time: Time) -> Passage fails Refusal {
     @has_new_mark(old self, name, time) and not @has_truck(name)
   }
 
-  claim if succeeds { result.is_cut_from(old self, name, time) }
+  claim if succeeds {
+    result.is_cut_from(old self, name, time) and result.has_departure
+  }
 
   lane = @lanes.get(name) else fail Refusal.no_truck
   if not lane.has_truck { fail Refusal.no_truck }
