@@ -99,6 +99,8 @@ data Prefix { symbols: [u8; width], remainder: Remainder, score: Int, outlook: I
 
 // Returns the best `count` numbers, best first. Ties are in alphabetical order.
 pub fn best_candidates(tally: Tally, count: Size) -> List<Candidate> {
+  claim result.size <= count
+
   finishes = best_finishes(tally)
   var prefixes: List<Prefix> = [Prefix { symbols: [0; width], remainder: 0, score: 0, outlook: 0 }]
   for column in 0..width {

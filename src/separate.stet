@@ -43,6 +43,8 @@ data Grouping { groups: List<Group>, best_fits: List<Int> }
 
 // Returns the containers, with the best attested first.
 pub fn containers(readings: [Reading]) -> List<Container> {
+  claim result.size <= 4
+
   groups = best_grouping(size_code.cut_off(readings)).groups
   var found = List<Container>()
   for at, group in groups {
@@ -63,14 +65,18 @@ pub fn containers(readings: [Reading]) -> List<Container> {
 }
 
 fn best_grouping(readings: [Reading]) -> Grouping {
+  claim result.groups.size <= max_groups
+
   var best = assign(readings, [])
   for _ in 0..max_attempts {
-    if best.groups.size == max_groups { return best }
+    invariant best.groups.size < max_groups
+
     known = best.templates()
     trials = suggestions(readings, [blank] + known, best)
       .map(template => settle(readings, known + [template]))
     trial = trials.max_by(trial => trial.best_fits.sum()) else break
     if trial.best_fits.sum() <= best.best_fits.sum() { break }
+    if trial.groups.size == max_groups { return trial }
     best = trial
   }
 
@@ -133,6 +139,8 @@ fn in_series_of(base: Template, reading: Reading) -> Template {
 // Assigns the readings to the templates and remakes the templates from their readings, until
 // nothing changes. Then it drops any groups that too few readings prefer, weakest first.
 fn settle(readings: [Reading], take templates: List<Template>) -> Grouping {
+  claim result.groups.size <= (old templates).size
+
   loop {
     var grouping = assign(readings, templates)
     for _ in 0..max_rounds {
@@ -155,6 +163,8 @@ fn assign(
   templates: [Template],
   min_preference: Int = clear_preference,
 ) -> Grouping {
+  claim result.groups.size == templates.size
+
   var groups = templates.map(template => Group { template }), best_fits = List<Int>()
   for reading in readings {
     placements = templates.map(template => align.place(reading.glyphs, template))

@@ -50,6 +50,20 @@ pub type Verdict =
 // Returns a verdict for each container, or just one if none was found.
 pub fn judge_passage(passage: Passage, margin: Margin) -> List<Verdict> {
   claim result.size == max(separate.containers(passage.readings).size, 1)
+  claim result.size <= 4
+  claim every verdict in result { has_short_list(verdict) }
+
+  // No truck passes with more than two containers, or with a third line beside them.
+  claim every a in 0..result.size {
+    every b in 0..a {
+      if result[a] is :accept(_) and result[b] is :accept(_) { result.size == 2 }
+    }
+  }
+
+  claim if reason_to_stop(passage, separate.containers(passage.readings)) is some(expected) {
+    every verdict in result { verdict is :clerk(reason, _, _) and reason == expected }
+  }
+
   claim every at, verdict in result {
     if verdict is :accept(accepted) {
       separate.containers(passage.readings).get(at) is some(container)
@@ -98,6 +112,19 @@ spec fn is_safe(accepted: Number, tally: Tally, margin: Int) -> Bool {
     and every column in 0..11 { tally.points[column][text[column]] >= 300 }
 }
 
+spec fn has_short_list(verdict: Verdict) -> Bool {
+  if verdict is :clerk(_, _, candidates) { candidates.size <= 3 } else { true }
+}
+
+// What README.md gives as the reason for every line of the passage. It's crowded if there are three
+// containers even when the confusable ones are taken for one.
+spec fn reason_to_stop(passage: Passage, containers: [Container]) -> Reason? {
+  if not passage.has_departure { return :no_departure }
+  if passage.has_overflowed { return :too_many_readings }
+  distinct = containers.count(container => not container.is_confusable)
+  if distinct >= 2 and containers.size >= 3 { :crowded } else { none }
+}
+
 // Returns a reason to think that the passage's readings aren't all of one truck's.
 fn passage_doubt(passage: Passage, containers: [Container]) -> Reason? {
   if not passage.has_departure { return :no_departure }
@@ -111,6 +138,7 @@ fn passage_doubt(passage: Passage, containers: [Container]) -> Reason? {
 
 fn judge_container(tally: Tally, margin: Margin) -> Verdict {
   claim if result is :accept(accepted) { is_safe(accepted, tally, margin) }
+  claim has_short_list(result)
 
   if tally.consensus().has(unreadable) { return refer(tally, :incomplete) }
 
@@ -132,6 +160,8 @@ fn judge_container(tally: Tally, margin: Margin) -> Verdict {
 
 // The check digit can fill one gap. With more, any list would be arbitrary, and mislead the clerk.
 fn refer(tally: Tally, reason: Reason) -> Verdict {
+  claim result is :clerk(given, _, _) and given == reason and has_short_list(result)
+
   seen = tally.consensus()
   gaps = seen.count(symbol => symbol == unreadable)
   :clerk(reason, seen, ranking.best_candidates(tally, if gaps <= 1 { max_candidates } else { 0 }))
@@ -139,6 +169,8 @@ fn refer(tally: Tally, reason: Reason) -> Verdict {
 
 // The rival may have too few points to be listed, but the clerk needs to see it.
 fn refer_with(tally: Tally, other: Number) -> Verdict {
+  claim result is :clerk(_, _, _) and has_short_list(result)
+
   var candidates = ranking.best_candidates(tally, max_candidates)
   if not candidates.any(candidate => candidate.number == other) {
     candidates[max_candidates - 1] = Candidate { number: other, score: tally.score(other) }
