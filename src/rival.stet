@@ -10,13 +10,24 @@ import ./size_code
 
 // A reading of a whole valid number, and at most a size code after it.
 type Sighting { number: Number, reading: Reading }
+  claim is_whole(@reading) and @number.text.bytes == shown(@reading)
 
 fn sightings(readings: [Reading]) -> List<Sighting> {
+  claim are_sightings_of(result, readings)
+
   readings.filter_map(reading => Sighting { number: try finished_number("", reading), reading })
 }
 
 // The valid number that begins with `start`, if the reading is the rest of it and at most a code.
 fn finished_number(start: [u8], reading: Reading) -> Number? {
+  claim if start.is_empty() {
+    if result is some(whole) {
+      is_whole(reading) and whole.text.bytes == shown(reading)
+    } else {
+      not is_whole(reading)
+    }
+  }
+
   end = width - start.size
   glyphs = reading.glyphs
   if glyphs.size < end or not size_code.has_form(glyphs[end..]) { return none }
@@ -25,6 +36,8 @@ fn finished_number(start: [u8], reading: Reading) -> Number? {
 
 // Returns a number that keeps `best` from being accepted. `leaders` has each container's best.
 pub fn find(readings: [Reading], leaders: [Number], best: Number) -> Number? {
+  claim if result is none { is_unrivaled(best, readings, leaders) }
+
   all = sightings(readings)
   whole = all.filter(sighting => sighting.is_rival(all, leaders, best)).map(rival => rival.number)
   parts = readings.filter_map(reading => lost_neighbor(reading, leaders, best))
@@ -60,6 +73,12 @@ fn is_ending_of(whole: Number, reading: Reading) -> Bool {
 fn symbols(glyphs: [Glyph]) -> List<u8> { glyphs.map(glyph => u8(glyph.symbol)) }
 
 fn Sighting.is_rival(self, all: [Sighting], leaders: [Number], best: Number) -> Bool {
+  claim every readings: List<Reading> {
+    if are_sightings_of(all, readings) and all.has(self) and not result {
+      is_unrivaled_by(best, @reading, readings, leaders)
+    }
+  }
+
   // Two containers of one series often differ as if by a code. They're both accepted only if two
   // cameras each read both.
   is_neighbor = @number.series() == best.series()
@@ -70,7 +89,7 @@ fn Sighting.is_rival(self, all: [Sighting], leaders: [Number], best: Number) -> 
   // Misreadings seldom make another number of the series, so it may be a second container's.
   is_sure = @reading.glyphs[..width].all(glyph => glyph.is_sure())
   if is_sure and is_neighbor { return true }
-  if leaders.max_by(leader => @placed_on(leader).fit) != best { return false }
+  if nearest(@reading, leaders) is some(leader) and leader != best { return false }
 
   // So may one that two cameras agree on, unless it only has other letters.
   is_confirmed = has_two_cameras(all, @number)
@@ -83,6 +102,13 @@ fn Sighting.is_rival(self, all: [Sighting], leaders: [Number], best: Number) -> 
 // Whether every whole reading of `best` could be of `other`, with a digit or two dropped and then
 // the start of a code. A code's third character is a letter, so it can't make up for more.
 fn may_end_in_code(all: [Sighting], best: Number, other: Number) -> Bool {
+  claim every readings: List<Reading> {
+    if are_sightings_of(all, readings)
+        and may_be_dropped_from(best.text.bytes, other.text.bytes, readings) {
+      result
+    }
+  }
+
   [width - 1, width - 2].any(end => {
     size_code.can_start_with(best.text[end])
       and is_within(best.text.bytes[..end], other.text.bytes)
@@ -92,25 +118,112 @@ fn may_end_in_code(all: [Sighting], best: Number, other: Number) -> Bool {
 
 // Whether `part` is `whole` with some of its characters left out.
 fn is_within(part: [u8], whole: [u8]) -> Bool {
+  claim if any at in 0..whole.size { part == whole.without(at) } { result }
+
   var matched = 0
-  for symbol in whole {
+  for done, symbol in whole {
+    invariant 0 <= matched <= part.size
+    invariant every at in 0..whole.size {
+      if part == whole.without(at) {
+        matched >= if done <= at { done } else { done - 1 }
+      }
+    }
+
     if part.get(matched) == symbol { matched += 1 }
   }
 
   matched == part.size
 }
 
-fn Sighting.placed_on(self, leader: Number) -> Placement {
+pub fn nearest(reading: Reading, leaders: [Number]) -> Number? {
+  claim if result is some(leader) { leaders.has(leader) } else { leaders.is_empty() }
+
+  leaders.max_by(leader => placed_on(reading, leader).fit)
+}
+
+fn placed_on(reading: Reading, leader: Number) -> Placement {
   var template = align.blank
   for column in 0..width { template[column] = leader.text[column] }
-  align.place(@reading.glyphs, template)
+  align.place(reading.glyphs, template)
 }
 
 fn Sighting.is_shifted_by(self, leader: Number) -> Bool {
-  @placed_on(leader).columns.filter_map(glyph => glyph) != @reading.glyphs[..width]
+  placed_on(@reading, leader).columns.filter_map(glyph => glyph) != @reading.glyphs[..width]
 }
 
 fn has_two_cameras(all: [Sighting], whole: Number) -> Bool {
+  claim every a in all {
+    every b in all {
+      if a.number == whole and b.number == whole and a.reading.camera != b.reading.camera { result }
+    }
+  }
+
   first = all.first_where(sighting => sighting.number == whole) else return false
   all.any(sighting => sighting.number == whole and sighting.reading.camera != first.reading.camera)
+}
+
+// A reading's first 11 characters.
+pub spec fn shown(reading: Reading) -> [u8] {
+  reading.glyphs.first_items(11).map(glyph => u8(glyph.symbol))
+}
+
+// The reading is a valid number, and at most a size code follows it.
+pub spec fn is_whole(reading: Reading) -> Bool {
+  reading.glyphs.size >= 11
+    and number.is_valid(shown(reading))
+    and size_code.is_code(reading.glyphs[11..])
+}
+
+pub spec fn is_surely_whole(reading: Reading) -> Bool {
+  is_whole(reading) and every glyph in reading.glyphs[..11] { glyph.confidence > 50 }
+}
+
+spec fn are_sightings_of(all: [Sighting], readings: [Reading]) -> Bool {
+  (every sighting in all { readings.has(sighting.reading) }) and every reading in readings {
+    if is_whole(reading) {
+      any sighting in all { sighting.reading == reading }
+    }
+  }
+}
+
+// Another camera read the same number whole.
+pub spec fn is_confirmed(reading: Reading, readings: [Reading]) -> Bool {
+  any other in readings {
+    other.camera != reading.camera and is_whole(other) and shown(other) == shown(reading)
+  }
+}
+
+// Every whole reading of `text` could be of `other`, with a character dropped and then a code.
+pub spec fn may_be_dropped_from(text: [u8], other: [u8], readings: [Reading]) -> Bool {
+  text.size == 11
+    and (any at in 0..other.size { text[..10] == other.without(at) })
+    and text[10] is '1'..='4'
+    and every own in readings {
+      if is_whole(own) and shown(own) == text { size_code.is_code(own.glyphs[10..]) }
+    }
+}
+
+// What `best` needs of one whole reading, unless that's of a container's best number.
+pub spec fn is_unrivaled_by(
+  best: Number,
+  reading: Reading,
+  readings: [Reading],
+  leaders: [Number],
+) -> Bool {
+  text = best.text.bytes
+  other = shown(reading)
+  is_leader = any leader in leaders { leader.text.bytes == other }
+  (if may_be_dropped_from(text, other, readings) { is_leader and other[..8] == text[..8] })
+    and (if is_surely_whole(reading) and not is_leader {
+      other[..8] != text[..8]
+        and (if is_confirmed(reading, readings) and (nearest(reading, leaders) else best) == best {
+          other[4..] == text[4..]
+        })
+    })
+}
+
+pub spec fn is_unrivaled(best: Number, readings: [Reading], leaders: [Number]) -> Bool {
+  every reading in readings {
+    if is_whole(reading) { is_unrivaled_by(best, reading, readings, leaders) }
+  }
 }

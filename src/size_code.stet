@@ -152,10 +152,16 @@ fn agreement(glyph: Glyph, place: Size, seen: Seen) -> Int {
   rate * glyph.confidence
 }
 
-pub fn can_start_with(symbol: u8) -> Bool { form[0].has(symbol) }
+pub fn can_start_with(symbol: u8) -> Bool {
+  claim result == fits_place(0, symbol)
+
+  form[0].has(symbol)
+}
 
 // Whether the glyphs are all or the start of a code.
 pub fn has_form(glyphs: [Glyph]) -> Bool {
+  claim result == is_code(glyphs)
+
   if glyphs.size > code_width { return false }
   for place, glyph in glyphs {
     if not form[place].has(glyph.symbol) { return false }
@@ -175,4 +181,18 @@ fn is_ending(glyphs: [Glyph], text: [u8]) -> Bool {
 
 fn could_be(glyph: Glyph, symbol: u8) -> Bool {
   glyph.symbol == unreadable or lookalike.likeness(glyph.symbol, symbol) >= lookalike.twin_likeness
+}
+
+// All or the start of a code, in ISO 6346's own terms.
+pub spec fn is_code(glyphs: [Glyph]) -> Bool {
+  glyphs.size <= 4 and every place, glyph in glyphs { fits_place(place, glyph.symbol) }
+}
+
+pub spec fn fits_place(place: Int, symbol: u8) -> Bool {
+  match place {
+    0 => symbol is '1'..='4' | 'A'..='H' | 'K'..='N' | 'P'
+    1 => symbol is '0'..='9' | 'C'..='F' | 'L'..='N' | 'P'
+    2 => symbol is 'A'..='Z'
+    else => symbol is '0'..='9' | 'A'..='Z'
+  }
 }

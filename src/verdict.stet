@@ -3,7 +3,7 @@ import ./align { Template, blank }
 import ./gate { Passage }
 import ./number { Number, width }
 import ./ranking { Candidate }
-import ./reading { unreadable }
+import ./reading { Reading, unreadable }
 import ./rival
 import ./separate { Container }
 import ./tally { Tally }
@@ -67,14 +67,13 @@ pub fn judge_passage(passage: Passage, margin: Margin) -> List<Verdict> {
   claim every at, verdict in result {
     if verdict is :accept(accepted) {
       separate.containers(passage.readings).get(at) is some(container)
-        and is_safe(accepted, container.tally, margin)
-        and not container.is_confusable
-        and container.is_anchored
-        and not is_contradicted(accepted, container)
+        and may_accept(accepted, container, margin)
         and passage.has_departure
         and not passage.has_overflowed
     }
   }
+
+  claim agrees_with_readings(result, passage.readings)
 
   containers = separate.containers(passage.readings)
   doubt = passage_doubt(passage, containers)
@@ -83,24 +82,87 @@ pub fn judge_passage(passage: Passage, margin: Margin) -> List<Verdict> {
     return [:clerk(doubt else nothing_found, blank, [])]
   }
 
-  leaders = containers.map(container => ranking.best_candidates(container.tally, 1)[0].number)
-  containers.map(container => {
-    if doubt is some(reason) { return refer(container.tally, reason) }
-    if container.is_confusable { return refer(container.tally, :confusable) }
-    verdict = judge_container(container.tally, margin)
-    :accept(accepted) = verdict else return verdict
-    if not container.is_anchored { return refer(container.tally, :weak) }
-    if is_contradicted(accepted, container) { return refer(container.tally, :inconsistent) }
-    other = rival.find(passage.readings, leaders, accepted) else return verdict
-    refer_with(container.tally, other)
-  })
+  if doubt is some(reason) {
+    return containers.map(container => refer(container.tally, reason))
+  }
+
+  judge_all(containers, passage.readings, margin)
 }
+
+fn judge_all(containers: [Container], readings: [Reading], margin: Margin) -> List<Verdict> {
+  claim result.size == containers.size
+  claim every at, verdict in result {
+    has_short_list(verdict)
+      and if verdict is :accept(accepted) {
+        may_accept(accepted, containers[at], margin)
+      } else {
+        true
+      }
+  }
+
+  claim agrees_with_readings(result, readings)
+
+  var leaders = List<Number>()
+  for container in containers { leaders.push(best_of(container.tally).number) }
+
+  var verdicts = List<Verdict>()
+  for done, container in containers {
+    invariant verdicts.size == done
+    invariant every at, verdict in verdicts {
+      has_short_list(verdict)
+        and if verdict is :accept(accepted) {
+          may_accept(accepted, containers[at], margin)
+        } else {
+          true
+        }
+    }
+
+    invariant are_unrivaled(verdicts, readings, leaders)
+
+    verdicts.push(judge_among(container, readings, leaders, margin))
+  }
+
+  proof unrivaled_agree(verdicts, readings, leaders)
+  verdicts
+}
+
+// `leaders` has the best number of each of the passage's containers.
+fn judge_among(
+  container: Container,
+  readings: [Reading],
+  leaders: [Number],
+  margin: Margin,
+) -> Verdict {
+  claim has_short_list(result)
+  claim if result is :accept(accepted) {
+    accepted == best_of(container.tally).number
+      and may_accept(accepted, container, margin)
+      and rival.is_unrivaled(accepted, readings, leaders)
+  }
+
+  if container.is_confusable { return refer(container.tally, :confusable) }
+  verdict = judge_container(container.tally, margin)
+  :accept(accepted) = verdict else return verdict
+  if not container.is_anchored { return refer(container.tally, :weak) }
+  if is_contradicted(accepted, container) { return refer(container.tally, :inconsistent) }
+  other = rival.find(readings, leaders, accepted) else return verdict
+  refer_with(container.tally, other)
+}
+
+fn best_of(tally: Tally) -> Candidate { ranking.best_candidates(tally, 1)[0] }
 
 // If every whole reading is of some other valid number, there's no sign that they're misread. The
 // parts that outvote them may be another container's.
 fn is_contradicted(accepted: Number, container: Container) -> Bool {
   not container.whole_texts.is_empty()
     and container.whole_texts.all(text => text != accepted.text and Number.of(text) is not none)
+}
+
+spec fn may_accept(accepted: Number, container: Container, margin: Int) -> Bool {
+  is_safe(accepted, container.tally, margin)
+    and not container.is_confusable
+    and container.is_anchored
+    and not is_contradicted(accepted, container)
 }
 
 // The number is valid, no other comes close, and the readings gave points to each of its
@@ -110,6 +172,52 @@ spec fn is_safe(accepted: Number, tally: Tally, margin: Int) -> Bool {
   number.is_valid(text)
     and tally.leads_by(text, margin)
     and every column in 0..11 { tally.points[column][text[column]] >= 300 }
+}
+
+// This is about the readings as they were sent, however they're then cut, sorted and lined up.
+spec fn agrees_with_readings(verdicts: [Verdict], readings: [Reading]) -> Bool {
+  (if passes(verdicts) {
+    every reading in readings {
+      if rival.is_surely_whole(reading) { accounts_for(verdicts, reading, readings) }
+    }
+  })
+    and every verdict in verdicts {
+      if verdict is :accept(accepted) { owes_nothing_to_code(accepted, readings, verdicts.size) }
+    }
+}
+
+// The truck goes through with no clerk.
+spec fn passes(verdicts: [Verdict]) -> Bool {
+  not verdicts.is_empty() and verdicts.all(verdict => verdict is :accept(_))
+}
+
+// The number that was read is accepted, or else it's no sign of another container. It is one if
+// it's of an accepted number's series, or if two cameras read it and no accepted number has its
+// serial.
+spec fn accounts_for(verdicts: [Verdict], reading: Reading, readings: [Reading]) -> Bool {
+  text = rival.shown(reading)
+  accepts(verdicts, text, 0, 11)
+    or (not accepts(verdicts, text, 0, 8)
+      and (if rival.is_confirmed(reading, readings) { accepts(verdicts, text, 4, 11) }))
+}
+
+// Some accepted number is the same as `text` in these columns.
+spec fn accepts(verdicts: [Verdict], text: [u8], start: Int, end: Int) -> Bool {
+  any verdict in verdicts {
+    verdict is :accept(accepted) and accepted.text.bytes.slice(start, end) == text.slice(start, end)
+  }
+}
+
+// The number isn't just another that was read whole, with a character dropped and a code's first in
+// its place, unless that's of the same series and the passage has a second line.
+spec fn owes_nothing_to_code(accepted: Number, readings: [Reading], lines: Int) -> Bool {
+  text = accepted.text.bytes
+  every reading in readings {
+    other = rival.shown(reading)
+    if rival.is_whole(reading) and rival.may_be_dropped_from(text, other, readings) {
+      other == text or (other[..8] == text[..8] and lines >= 2)
+    }
+  }
 }
 
 spec fn has_short_list(verdict: Verdict) -> Bool {
@@ -137,12 +245,15 @@ fn passage_doubt(passage: Passage, containers: [Container]) -> Reason? {
 }
 
 fn judge_container(tally: Tally, margin: Margin) -> Verdict {
-  claim if result is :accept(accepted) { is_safe(accepted, tally, margin) }
+  claim if result is :accept(accepted) {
+    is_safe(accepted, tally, margin) and accepted == best_of(tally).number
+  }
+
   claim has_short_list(result)
 
   if tally.consensus().has(unreadable) { return refer(tally, :incomplete) }
 
-  best = ranking.best_candidates(tally, 1)[0]
+  best = best_of(tally)
   if tally.top_score() - best.score > max_correction { return refer(tally, :check_digit) }
   if best.score < min_score { return refer(tally, :weak) }
   if best.score * 100 < tally.unanimous_score * min_agreement_percent {
@@ -177,4 +288,51 @@ fn refer_with(tally: Tally, other: Number) -> Verdict {
   }
 
   :clerk(:inconsistent, tally.consensus(), candidates)
+}
+
+spec fn are_unrivaled(verdicts: [Verdict], readings: [Reading], leaders: [Number]) -> Bool {
+  every at, verdict in verdicts {
+    if verdict is :accept(accepted) {
+      leaders.get(at) == accepted and rival.is_unrivaled(accepted, readings, leaders)
+    }
+  }
+}
+
+proof fn unrivaled_agree(verdicts: [Verdict], readings: [Reading], leaders: [Number]) {
+  require verdicts.size == leaders.size, are_unrivaled(verdicts, readings, leaders)
+  claim agrees_with_readings(verdicts, readings)
+
+  prove every reading in readings {
+    if passes(verdicts) and rival.is_surely_whole(reading) {
+      accounts_for(verdicts, reading, readings)
+    }
+  } by {
+    is_accounted_for(verdicts, readings, leaders, reading)
+  }
+}
+
+// The number is a leader, or else the leader that it's nearest to has dismissed it.
+proof fn is_accounted_for(
+  verdicts: [Verdict],
+  readings: [Reading],
+  leaders: [Number],
+  reading: Reading,
+) {
+  require verdicts.size == leaders.size, are_unrivaled(verdicts, readings, leaders)
+  require passes(verdicts), readings.has(reading), rival.is_surely_whole(reading)
+  claim accounts_for(verdicts, reading, readings)
+
+  prove every at, leader in leaders {
+    verdicts[at] == :accept(leader) and rival.is_unrivaled_by(leader, reading, readings, leaders)
+  }
+
+  text = rival.shown(reading)
+  if leaders.find_where(leader => leader.text.bytes == text) is some(at) {
+    prove verdicts[at] is :accept(accepted)
+      and accepted.text.bytes.slice(0, 11) == text.slice(0, 11)
+  } else if rival.is_confirmed(reading, readings) {
+    at = leaders.find(rival.nearest(reading, leaders) else leaders[0]) else 0
+    prove verdicts[at] is :accept(accepted)
+      and accepted.text.bytes.slice(4, 11) == text.slice(4, 11)
+  }
 }
