@@ -13,6 +13,13 @@ pub const blank: Template = [unreadable; width]
 // character adds 6 if it's the same and 1 if it's similar, and takes 4 away if it's different.
 pub data Placement { columns: [Glyph?; width], fit: Int }
 
+// Lining a reading up makes up no character.
+pub spec fn Placement.is_made_of(self, glyphs: [Glyph]) -> Bool {
+  every column in 0..width {
+    if @columns[column] is some(glyph) { glyphs.has(glyph) }
+  }
+}
+
 const neutral_likeness = 4
 
 // Skipping a character or a column always costs more than one wrong character does, so that a
@@ -69,6 +76,8 @@ pub fn fits_to_end(glyphs: Glyphs, template: Template) -> List<Int> {
 
 // Returns the placement that fits best.
 pub fn place(glyphs: Glyphs, template: Template) -> Placement {
+  claim result.is_made_of(glyphs)
+
   fits = fits_of_prefixes(glyphs, template)
 
   var end = width, fit = fits[glyphs.size][width]
@@ -83,6 +92,12 @@ pub fn place(glyphs: Glyphs, template: Template) -> Placement {
   // Walk back along the steps that gave that fit.
   var columns: [Glyph?; width] = [none; width], left = glyphs.size
   while left > 0 and end > 0 {
+    invariant 0 <= end <= width and 0 <= left <= glyphs.size
+    invariant every at in 0..end { columns[at] is none }
+    invariant every at in 0..width {
+      if columns[at] is some(placed) { glyphs.has(placed) }
+    }
+
     glyph = glyphs[left - 1]
     column = end - 1
     if fits[left][end] == fits[left - 1][column] + agreement(glyph, column, template[column]) {

@@ -4,11 +4,12 @@
 // the suggestion that explains the most is kept, until none is left that enough readings prefer.
 // The order of the readings makes no difference.
 import ./align { Placement, Template, blank }
+import ./lookalike { symbol_limit }
 import ./number { Number, letter_count, series_width, width }
 import ./ranking
 import ./reading { Glyph, Glyphs, Reading, unreadable }
 import ./size_code
-import ./tally { Tally }
+import ./tally { Tally, speaks_for }
 
 // These four are in the units of `Placement.fit`. To count for a container, a reading has to fit
 // it better than one matching character could, so two parts of a number are joined only if they
@@ -44,6 +45,7 @@ data Grouping { groups: List<Group>, best_fits: List<Int> }
 // Returns the containers, with the best attested first.
 pub fn containers(readings: [Reading]) -> List<Container> {
   claim result.size <= 4
+  claim every container in result { container.tally.is_from(readings) }
 
   groups = best_grouping(size_code.cut_off(readings)).groups
   var found = List<Container>()
@@ -65,11 +67,11 @@ pub fn containers(readings: [Reading]) -> List<Container> {
 }
 
 fn best_grouping(readings: [Reading]) -> Grouping {
-  claim result.groups.size <= max_groups
+  claim result.groups.size <= max_groups and are_from(result.groups, readings)
 
   var best = assign(readings, [])
   for _ in 0..max_attempts {
-    invariant best.groups.size < max_groups
+    invariant best.groups.size < max_groups and are_from(best.groups, readings)
 
     known = best.templates()
     trials = suggestions(readings, [blank] + known, best)
@@ -139,7 +141,7 @@ fn in_series_of(base: Template, reading: Reading) -> Template {
 // Assigns the readings to the templates and remakes the templates from their readings, until
 // nothing changes. Then it drops any groups that too few readings prefer, weakest first.
 fn settle(readings: [Reading], take templates: List<Template>) -> Grouping {
-  claim result.groups.size <= (old templates).size
+  claim result.groups.size <= (old templates).size and are_from(result.groups, readings)
 
   loop {
     var grouping = assign(readings, templates)
@@ -163,7 +165,7 @@ fn assign(
   templates: [Template],
   min_preference: Int = clear_preference,
 ) -> Grouping {
-  claim result.groups.size == templates.size
+  claim result.groups.size == templates.size and are_from(result.groups, readings)
 
   var groups = templates.map(template => Group { template }), best_fits = List<Int>()
   for reading in readings {
@@ -205,9 +207,32 @@ fn template_of(tally: Tally) -> Template {
   template
 }
 
+// Every character that the groups have lined up is one of the readings'.
+spec fn are_from(groups: [Group], readings: [Reading]) -> Bool {
+  every group in groups {
+    every member in group.members {
+      any reading in readings { member.placement.is_made_of(reading.glyphs) }
+    }
+  }
+}
+
+spec fn Group.accounts_for(self, tally: Tally) -> Bool {
+  every column in 0..width {
+    every symbol in 0..symbol_limit {
+      tally.points[column][symbol] == 0 or any member in @members {
+        member.placement.columns[column] is some(glyph) and speaks_for(glyph, symbol)
+      }
+    }
+  }
+}
+
 fn Group.tally(self) -> Tally {
+  claim @accounts_for(result)
+
   var tally = Tally {}
   for _, members in @members.group_by(member => member.camera) {
+    invariant @accounts_for(tally)
+
     tally.add_camera(members.map(member => member.placement))
   }
 

@@ -38,6 +38,13 @@ data Split { end: Size, fit: Int }
 // Returns the readings without their codes. Misreadings can look like the start of a code, so none
 // is changed unless some reading shows one clearly.
 pub fn cut_off(readings: [Reading]) -> List<Reading> {
+  claim result.size <= readings.size
+  claim every cut in result {
+    any whole in readings {
+      cut.camera == whole.camera and cut.glyphs.is_prefix_of(whole.glyphs)
+    }
+  }
+
   known = whole_numbers(readings)
   var seen = Seen()
   for reading in readings {

@@ -2,6 +2,7 @@
 import ./align { Placement, Template, blank }
 import ./lookalike { symbol_limit }
 import ./number { Number, width }
+import ./reading { Glyph, Reading }
 
 // A camera tends to repeat its own mistakes, so in each column its readings together count for no
 // more confidence than this.
@@ -16,16 +17,52 @@ pub data Tally {
 
 // Adds all of one camera's readings.
 pub fn Tally.add_camera(edit self, placements: [Placement]) {
+  claim @gained_only_from(old self, placements)
+
   for column in 0..width {
+    invariant @gained_only_from(old self, placements)
+
     glyphs = placements.filter_map(placement => placement.columns[column])
     confidence = glyphs.sum(glyph => glyph.confidence)
     @unanimous_score += min(confidence, max_camera_confidence) * lookalike.identical_likeness
     divisor = max(confidence, max_camera_confidence)
     for symbol in number.alphabet(column) {
+      invariant @gained_only_from(old self, placements)
+
       points = glyphs.sum(glyph => glyph.confidence * lookalike.likeness(glyph.symbol, symbol))
       @points[column][symbol] += points * max_camera_confidence / divisor
     }
   }
+}
+
+// A symbol gets points in a column only from a character that's placed there and looks like it.
+pub spec fn Tally.gained_only_from(self, before: Tally, placements: [Placement]) -> Bool {
+  every column in 0..width {
+    every symbol in 0..symbol_limit {
+      @points[column][symbol] == before.points[column][symbol] or any placement in placements {
+        placement.columns[column] is some(glyph) and speaks_for(glyph, symbol)
+      }
+    }
+  }
+}
+
+// Every symbol that has points was read, or else a lookalike was.
+pub spec fn Tally.is_from(self, readings: [Reading]) -> Bool {
+  every column in 0..width {
+    every symbol in 0..symbol_limit { @points[column][symbol] == 0 or was_seen(symbol, readings) }
+  }
+}
+
+pub spec fn was_seen(symbol: Int, readings: [Reading]) -> Bool {
+  any reading in readings {
+    any glyph in reading.glyphs { speaks_for(glyph, symbol) }
+  }
+}
+
+pub spec fn speaks_for(glyph: Glyph, symbol: Int) -> Bool {
+  0 <= symbol < symbol_limit
+    and glyph.confidence > 0
+    and lookalike.likeness(glyph.symbol, u8(symbol)) > 0
 }
 
 // The leading symbol of each column, whatever the check digit says.

@@ -6,7 +6,7 @@ import ./ranking { Candidate }
 import ./reading { Reading, unreadable }
 import ./rival
 import ./separate { Container }
-import ./tally { Tally }
+import ./tally { Tally, was_seen }
 
 // How many points a number has to lead every other valid number by.
 pub type Margin = Int where it >= 1
@@ -74,6 +74,13 @@ pub fn judge_passage(passage: Passage, margin: Margin) -> List<Verdict> {
   }
 
   claim agrees_with_readings(result, passage.readings)
+
+  // The check digit makes up no character.
+  claim every verdict in result {
+    if verdict is :accept(accepted) {
+      every column in 0..11 { was_seen(accepted.text[column], passage.readings) }
+    }
+  }
 
   containers = separate.containers(passage.readings)
   doubt = passage_doubt(passage, containers)
