@@ -1,3 +1,4 @@
+import random
 import ./samples { glyphs }
 
 fn template_of(text: Str) -> Template {
@@ -54,4 +55,35 @@ test "a placement keeps the reading's order" (sample: Glyphs, is_blank: Bool) {
   for glyph in place(sample, template).columns.filter_map(glyph => glyph) {
     rest = rest[(rest.find(glyph) else panic("out of order")) + 1..]
   }
+}
+
+// What it costs to skip a glyph, with this many columns behind it.
+fn skipping(glyph: Glyph, column: Int) -> Int {
+  (200 + 3 * glyph.confidence) / if column == 0 or column == 11 { 2 } else { 1 }
+}
+
+// Tries every way to line the glyphs up with a whole number, from this column on.
+fn best_fit(rest: [Glyph], text: Str, column: Int) -> Int {
+  first = rest.first() else return if column == 11 { 0 } else { -1 }
+  skipped = best_fit(rest[1..], text, column) - skipping(first, column)
+  if column == 11 { return skipped }
+  gain = first.confidence * (lookalike.likeness(first.symbol, text[column]) - 4)
+  missed = best_fit(rest, text, column + 1) - 500
+  max(best_fit(rest[1..], text, column + 1) + gain, max(skipped, missed))
+}
+
+test "the fit is the best of all the ways to line a reading up" (seed: u32) {
+  var rng = random.new(seed)
+  text = "CSQU3054383"
+  sample = List.filled_by(rng.between(1, 5), at => Glyph {
+    symbol: if rng.chance(0.7) {
+      text[(Int(seed) + at) % 11]
+    } else {
+      samples.pick(edit rng, "CO3853")
+    },
+    confidence: rng.between(0, 100),
+  })
+
+  best = List.filled_by(12, start => best_fit(sample, text, start) - min(start, 1)).max()
+  expect best == place(sample, template_of(text)).fit
 }

@@ -4,7 +4,7 @@ import ./align { Placement }
 import ./gate { Gate }
 import ./reading { Confidence, Glyphs, Reading, Time }
 import ./tally { Tally }
-import ./verdict { Verdict }
+import ./verdict { Margin, Verdict }
 
 pub const size_codes = [
   "22G1", "42G1", "45G1", "45R1", "L5G1", "22T6", "20B0", "42P3", "M5G1", "4EG1",
@@ -70,10 +70,10 @@ pub fn readings_of(list: Str, confidence: Confidence = 90) -> List<Reading> {
   readings
 }
 
-// Judges the readings as one passage, at the default margin.
-pub fn judge(readings: [Reading]) -> List<Verdict> {
+// Judges the readings as one passage.
+pub fn judge(readings: [Reading], margin: Margin = verdict.default_margin) -> List<Verdict> {
   var lanes = Gate.new()
   _ = lanes.arrive("1", 0)
   for sample in readings { lanes.add(sample) }
-  verdict.judge_passage(lanes.depart("1", 5000), verdict.default_margin)
+  verdict.judge_passage(lanes.depart("1", 5000), margin)
 }
