@@ -1,4 +1,5 @@
 // These tests run the real main on a simulated network and clock.
+import random
 import tasks
 import server/scenarios { checkpoint, close, send_sigterm, wait, write_bytes }
 
@@ -127,5 +128,86 @@ test "a shutdown doesn't wait for a truck to leave" with scenarios {
     expect since.exit_codes() == [0]
     expect checkpoint().at - since.at < 4000
     expect send("a", "") == "BYE shutting_down\n"
+  })
+}
+
+// The model's numbers are nothing alike, and are always read whole and rightly.
+const model_numbers: List<Text> = ["CSQU3054383", "MSKU9070323", "TOLA4712788"]
+
+data Frame { time: Int, camera: Text, number: Text }
+data ModelLane { mark: Int = -1, has_truck: Bool = false, frames: List<Frame> = [] }
+
+// Like the other two, this returns the reply as `outline` gives it.
+fn ModelLane.arrive(edit self, name: Str, time: Int) -> List<Text> {
+  if time < @mark or (time == @mark and @has_truck) { return ["ERR out_of_order"] }
+  reply: List<Text> = if @has_truck { @passage(name, time, has_departure: false) } else { ["OK"] }
+  self = ModelLane { mark: time, has_truck: true }
+  reply
+}
+
+fn ModelLane.depart(edit self, name: Str, time: Int) -> List<Text> {
+  if not @has_truck { return ["ERR no_truck"] }
+  if time <= @mark { return ["ERR out_of_order"] }
+  reply = @passage(name, time, has_departure: true)
+  self = ModelLane { mark: time }
+  reply
+}
+
+fn ModelLane.add(edit self, frame: Frame) -> List<Text> {
+  if frame.time < @mark { return ["ERR late"] }
+  if not @has_truck { return ["ERR no_truck"] }
+  if @frames.has(frame) { return ["ERR duplicate"] }
+  @frames.push(frame)
+  ["OK"]
+}
+
+fn ModelLane.passage(self, name: Str, ended: Int, has_departure: Bool) -> List<Text> {
+  frames = @frames.filter(frame => frame.time < ended)
+  seen = model_numbers.filter(number => frames.any(frame => frame.number == number))
+  doubt = if not has_departure { "no_departure" } else if seen.size == 3 { "crowded" } else { "" }
+  var lines = seen.map(number => {
+    if doubt != "" { return "CLERK {doubt} {number}" }
+    is_repeated = frames.count(frame => frame.number == number) >= 2
+    if is_repeated { "ACCEPT {number}" } else { "CLERK weak {number}" }
+  })
+
+  if lines.is_empty() {
+    lines.push("CLERK {if doubt == "" { "no_readings" } else { doubt }} ???????????")
+  }
+
+  lines.push("PASSAGE {name} {@mark} {ended} {frames.size} {lines.size}")
+  lines.sorted()
+}
+
+// A reply's lines in alphabetical order, without the clerk's candidates.
+fn outline(reply: Str) -> List<Text> {
+  reply.lines().map(line => line.words().filter(word => not word.contains(":")).join(" ")).sorted()
+}
+
+test "every reply agrees with a plain model of two gates' lanes" (seed: u32) with scenarios {
+  with_server(() => {
+    var rng = random.new(seed), lanes = Map<(Text, Text), ModelLane>()
+    for step in 0..120 {
+      gate = if rng.chance(0.8) { "a" } else { "b" }
+      name = if rng.chance(0.7) { "1" } else { "2" }
+      time = step / 8 + rng.below(3)  // so that many times are equal or out of order
+      edit lane = lanes.get_or_insert((gate, name), ModelLane {})
+      (line, expected) = match rng.below(10) {
+        0 | 1 if not lane.has_truck or rng.chance(0.3) =>
+          ("ARRIVE {name} {time}\n", lane.arrive(name, time))
+        2 => ("DEPART {name} {time}\n", lane.depart(name, time))
+        else => {
+          frame = Frame {
+            time,
+            camera: "{rng.below(2)}",
+            number: model_numbers[rng.below(2) * rng.between(1, 2)],
+          }
+
+          (read_line(name, time, frame.camera, frame.number), lane.add(frame))
+        }
+      }
+
+      expect outline(send(gate, line)) == expected
+    }
   })
 }

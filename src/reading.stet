@@ -24,6 +24,10 @@ pub data Reading { lane: Text, time: Time, camera: Text, glyphs: Glyphs }
 
 // Pairs text such as "MS?U" with confidences such as "90,85,0,99".
 pub fn parse_glyphs(text: Str, confidences: Str) -> Glyphs? {
+  claim if result is some(glyphs) {
+    glyphs.size == text.size and every at, glyph in glyphs { glyph.symbol == text[at] }
+  }
+
   numbers = confidences.split(',').list()
   if numbers.size != text.size { return none }
 
