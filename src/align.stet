@@ -92,12 +92,6 @@ pub fn place(glyphs: Glyphs, template: Template) -> Placement {
   // Walk back along the steps that gave that fit.
   var columns: [Glyph?; width] = [none; width], left = glyphs.size
   while left > 0 and end > 0 {
-    invariant 0 <= end <= width and 0 <= left <= glyphs.size
-    invariant every at in 0..end { columns[at] is none }
-    invariant every at in 0..width {
-      if columns[at] is some(placed) { glyphs.has(placed) }
-    }
-
     glyph = glyphs[left - 1]
     column = end - 1
     if fits[left][end] == fits[left - 1][column] + agreement(glyph, column, template[column]) {

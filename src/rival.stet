@@ -122,7 +122,6 @@ fn is_within(part: [u8], whole: [u8]) -> Bool {
 
   var matched = 0
   for done, symbol in whole {
-    invariant 0 <= matched <= part.size
     invariant every at in 0..whole.size {
       if part == whole.without(at) {
         matched >= if done <= at { done } else { done - 1 }

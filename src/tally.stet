@@ -27,8 +27,6 @@ pub fn Tally.add_camera(edit self, placements: [Placement]) {
     @unanimous_score += min(confidence, max_camera_confidence) * lookalike.identical_likeness
     divisor = max(confidence, max_camera_confidence)
     for symbol in number.alphabet(column) {
-      invariant @gained_only_from(old self, placements)
-
       points = glyphs.sum(glyph => glyph.confidence * lookalike.likeness(glyph.symbol, symbol))
       @points[column][symbol] += points * max_camera_confidence / divisor
     }

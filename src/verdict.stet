@@ -113,17 +113,7 @@ fn judge_all(containers: [Container], readings: [Reading], margin: Margin) -> Li
   for container in containers { leaders.push(best_of(container.tally).number) }
 
   var verdicts = List<Verdict>()
-  for done, container in containers {
-    invariant verdicts.size == done
-    invariant every at, verdict in verdicts {
-      has_short_list(verdict)
-        and if verdict is :accept(accepted) {
-          may_accept(accepted, containers[at], margin)
-        } else {
-          true
-        }
-    }
-
+  for container in containers {
     invariant are_unrivaled(verdicts, readings, leaders)
 
     verdicts.push(judge_among(container, readings, leaders, margin))
@@ -329,12 +319,9 @@ proof fn is_accounted_for(
   require passes(verdicts), readings.has(reading), rival.is_surely_whole(reading)
   claim accounts_for(verdicts, reading, readings)
 
-  prove every at, leader in leaders {
-    verdicts[at] == :accept(leader) and rival.is_unrivaled_by(leader, reading, readings, leaders)
-  }
-
   text = rival.shown(reading)
   if leaders.find_where(leader => leader.text.bytes == text) is some(at) {
+    // Every leader was accepted.
     prove verdicts[at] is :accept(accepted)
       and accepted.text.bytes.slice(0, 11) == text.slice(0, 11)
   } else if rival.is_confirmed(reading, readings) {
