@@ -246,3 +246,39 @@ test "a second container of the series isn't lost because its serial looks like 
 test "a number's own end and its code aren't taken for a second container's serial" {
   expect judged("a:OOLU333330022T6 b:OOLU3333300 a:33330022") == "OOLU3333300"
 }
+
+test "a character is sure from a confidence of 51" {
+  list = "a:ONEU1351460 b:ONEU1351460 c:ONEU1351460 d:ONEU1351460 a:ONEU1351480"
+  expect judged(list, 50) == "ONEU1351460"
+  expect judged(list, 51) == "confusable:ONEU1351460 confusable:ONEU1351480"
+  expect judged("a:GOBU4224224 b:GOBU4224224 a:4224~12~1") == "GOBU4224224"
+}
+
+test "a number needs just more points than one perfect reading gives" {
+  expect judged("a:CSQU3054383 b:CSQU3054383", 50, margin: 1) == "weak:CSQU3054383"
+  expect judged("a:CSQU3054383 b:CSQU3054383", 51, margin: 1) == "CSQU3054383"
+}
+
+// Each of the number's characters has 2000 points.
+test "the check digit overrules up to 700 points, and a number needs 85% of a unanimous score" {
+  (wrong_points, unanimous_score, expected) = each(
+    (2700, 22_000, "accept"),
+    (2701, 22_000, "check_digit"),
+    (0, 25_882, "accept"),
+    (0, 25_883, "inconsistent"),
+  )
+  var tally = samples.tally_of(["CSQU3054383", "CSQU3054383"], 100)
+  tally.points[4]['4'] = wrong_points
+  tally.unanimous_score = unanimous_score
+  expect expected
+    == if judge_container(tally, 1) is :clerk(reason, _, _) { reason.name } else { "accept" }
+}
+
+// The 6 that was read gives the rival's 2 nothing, and the 5 gives its 3 half.
+test "a rival is listed last, with the points that it has" {
+  :clerk(_, _, candidates) = refer_with(
+    samples.tally_of(["MSKU1234565"]),
+    Number.of("MSKU1234523") else panic("not valid"),
+  ) else panic("no clerk")
+  expect candidates[2].number.text == "MSKU1234523" and candidates[2].score == 9 * 900 + 450
+}
