@@ -4,8 +4,11 @@
 - **Do any size codes at this gate begin with 0 or 5 to 9?** It's assumed that they don't. Allowing
   them would send more numbers to a clerk when their last letter is only read as a digit.
 - **Is it acceptable that readings without size codes pass slightly less often?** Some can't be told
-  from readings that rules 7 to 9 cover, and those rules were put first. In simulated traffic that
-  costs 3 trucks in 5000 with 1 character in 100 misread, and 13 with 5 in 100.
+  from readings that rules 2, 5 and 7 to 9 cover, and those rules were put first. In simulated
+  traffic that costs 3 trucks in 5000 with 1 character in 100 misread, and 19 with 5 in 100.
+- **Should rule 8 or rule 10 give way for two numbers of one series?** If two cameras each seem to
+  read both, both are accepted, though one may be the other with a digit dropped and a code. Asking
+  a clerk would cost about 45 more trucks in 5000, with codes and 5 characters in 100 misread.
 
 ## Rules that must always hold
 1. An accepted number has four letters, seven digits and a correct check digit.

@@ -80,36 +80,47 @@ Lanes belong to their connection, so send a lane's marks and readings on the sam
 4. **src/tally.stet** gives points. A character gives its own symbol 10 times its confidence. It gives a twin, such as 0 for O, 9 times, and another lookalike, such as 3 for 8, 5 times (**src/lookalike.stet**). One camera counts for at most two sure readings, since it repeats its mistakes.
 5. **src/ranking.stet** finds the best of all the valid numbers (**src/number.stet**, ISO 6346).
 6. **src/verdict.stet** accepts it if it leads by the margin and none of the other reasons applies. The margin is 700 points, and `--margin POINTS` changes it.
-7. **src/rival.stet** looks at the readings once more, as they were sent, for another valid number that was read whole and that the steps above were unfair to.
+7. **src/rival.stet** looks at the readings once more, as they were sent, for another valid number that was read and that the steps above were unfair to.
 
 ## What's proved
-- An accepted number has four letters, seven digits and the standard's check digit, and its `ACCEPT` line has exactly that number. Putting the lines together into a reply is only tested.
-- On the points that its container was given, an accepted number leads every other valid number by at least the margin, and has at least 300 points for each character. Cutting off size codes, sorting the readings by container, lining them up and giving the points are only tested.
-- A passage holds only readings of its own lane that were taken while it lasted, and all such readings that weren't refused. A lane's passages don't overlap, and a request changes no other lane. Parsing the requests, and keeping connections apart, are only tested.
-- A passage that's judged gets a verdict for each container that was found, or one if none was. Nothing is accepted from a passage that lacks its departure or ran out of room, or for a container that was found to be confusable, to lack a reading that places its letters, or to have been read whole only as other valid numbers. Finding those is only tested.
+The numbers are those of the rules in NOTES.md. The proofs are about calls that return, so it's only tested that judging a passage ends and doesn't panic. A *whole reading* is a valid number, followed at most by a size code or its start.
+
+- **The number (1).** An accepted number has four letters, seven digits and the standard's check digit, and its `ACCEPT` line has exactly that number. Putting the lines together into a reply is only tested.
+- **Close calls (2).** On the points that its container was given, an accepted number leads every other valid number by at least the margin. That those points are the right ones is only tested.
+- **Lanes and passages (3).** A passage holds only readings of its own lane that were taken while it lasted, and all such readings that weren't refused. A lane's passages don't overlap, and a request changes no other lane. A mark or a reading is refused only for the reasons in the table above, and a passage says whether it had its departure and whether a reading was refused for lack of room. A parsed reading has the characters that were sent. The rest of parsing, and keeping connections apart, are only tested.
+- **Nothing made up (4).** Each character of an accepted number has at least 300 points, and some reading of the passage has that character or a lookalike, with a confidence over 0. Cutting only shortens a reading, and a character gives points only in the column where it's lined up. That it's the right column, and which characters look alike, are only tested.
+- **One container or two (5).** If a truck passes with no clerk, every number that has a sure whole reading was accepted, or else it differs from each accepted one in its first eight characters. If a second camera also read it whole, some accepted number has its serial. This is checked on every passage, on the readings as they were sent, and it's proved that no truck gets past the check. Containers that weren't read whole are only tested.
+- **The answer (6).** A passage that's judged gets one to four lines, one for each container that was found or one if none was, and each lists at most three candidates. If two numbers are accepted, there's no third line. Nothing is accepted from a passage that lacks its departure, ran out of room or is crowded, and each line gives that reason. Nor is a container accepted if it was found to be confusable, to lack readings that place its characters, or to have been read whole only as other valid numbers. Finding those, and counting the containers, are only tested.
+- **Size codes (8).** Take a number that has a whole reading, drop one character and add the first digit of a code. If that gives another number, it isn't accepted, unless a whole reading of it rules that out, or the two are of one series and the passage has a second line. This too is checked on every passage, and proved not to be missed. Other ways for a code to pass for part of a number are only tested.
 
 ## What's only tested
-Everything else, including that good readings are accepted, that the containers are counted rightly, and that an accepted number is the one that's painted. The last two can't always hold. A second container that's barely glimpsed may be missed, and the check digit lets about one wrong number in eleven through if the cameras agree on it.
+Everything else, including that good readings are accepted, that the containers are counted rightly, and that an accepted number is the one that's painted. The last two can't always hold. A second container that's barely glimpsed may be missed, and the check digit lets about one wrong number in eleven through if the cameras agree on it. A few digits with no letter may also fit in several places if the serial repeats itself, and then be counted for a character that no camera saw.
 
-A few digits with no letter may fit in several places if the serial repeats itself. They can then be counted for a character that no camera saw, if the check digit agrees.
+These are tested on drawn numbers, cuts and size codes (src/rules.tests):
 
-It's tested, on drawn numbers, cuts and size codes, that if nothing is misread and a camera read a container's whole number, no other number is accepted for it.
+- If nothing is misread and a camera read a container's whole number, no other number is accepted for it (7). If two cameras did, with a confidence of 70 or more, it passes (10).
+- The server doesn't choose between two similar numbers that were read equally well (2).
+- Nothing is accepted if every camera has a `?` for the same character, and no reading begins after the last letter (4 and 9).
+- A second container isn't lost if one camera surely read its serial and it's of the same series, or if two read it whole (5). The exception is a serial that's also exactly the first number's end and the start of a code.
+- Beside a right whole reading, other cameras' readings that dropped a digit or two and end in a code get no wrong number accepted (8).
+
+The scores (src/points.tests), the lining up (src/align.tests) and the replies on several lanes and connections (src/main.tests) are each compared with a plain model.
 
 These are the results for made-up cameras (src/traffic.tests), which also drop characters and cut readings short, with 5000 trucks in each row. Half of the trucks have two containers, and a tenth have consecutive numbers. The thresholds were tuned on such traffic, and haven't been tried on real cameras.
 
 | Characters misread | Size codes | Passed rightly | Sent to a clerk | Wrong numbers accepted | Passed with a wrong count |
 |-|-|-:|-:|-:|-:|
 | 1 in 100 | no | 4614 | 384 | 0 | 2 |
-| 1 in 100 | yes | 4607 | 391 | 0 | 2 |
-| 5 in 100 | no | 4234 | 760 | 2 | 4 |
-| 5 in 100 | yes | 4185 | 808 | 3 | 4 |
-| 12 in 100 | no | 2931 | 2055 | 13 | 4 |
-| 12 in 100 | yes | 2718 | 2258 | 26 | 4 |
+| 1 in 100 | yes | 4606 | 392 | 0 | 2 |
+| 5 in 100 | no | 4228 | 766 | 2 | 4 |
+| 5 in 100 | yes | 4169 | 824 | 3 | 4 |
+| 12 in 100 | no | 2927 | 2059 | 13 | 4 |
+| 12 in 100 | yes | 2702 | 2275 | 25 | 4 |
 
 A truck with 16 readings takes about 4 ms, and one with 1000 up to 0.5 s, during which other connections are served. With one connection's lanes all full, the server used 26 MB.
 
 ## Limits with size codes
-The first four matter most when no camera read the whole number rightly.
+The first four matter most when no camera read the whole number rightly, but they can also hide or add a second container.
 
 - `SNU58264434` may be SNUS8264434 with 5 for S, or the end of CSNU5826443 and the 4 of a code. It's taken for the second, so such readings alone go to a clerk, even if the container has no code.
 - A code is expected to begin with a length from ISO 6346: 1 to 4, or a letter such as L. One that begins with another digit, such as 9510, may be taken for the number's last digits.

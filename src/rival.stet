@@ -1,4 +1,4 @@
-// Looks for a valid number that a camera read whole, and that the points don't do justice to.
+// Looks for another valid number that a camera read, and that the points don't do justice to.
 //
 // Readings get their points after they've been cut, sorted and lined up to suit the best number. A
 // reading of another number may be outvoted there, or lose a character and then seem to agree. So
