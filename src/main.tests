@@ -17,6 +17,11 @@ fn read_line(lane: Str, time: Int, camera: Str, text: Str) -> Text {
   "READ {lane} {time} {camera} {text} {List.filled(text.size, "90"[..]).join(",")}\n"
 }
 
+// Two cameras' readings in lane 1, which is enough for a number to be accepted.
+fn read_twice(time: Int, text: Str) -> Text {
+  read_line("1", time, "left", text) + read_line("1", time, "rear", text)
+}
+
 test "a departure is answered with its passage's numbers" with scenarios {
   with_server(() => {
     expect send("a", "ARRIVE 1 100\r\n") == "OK\n"
@@ -91,6 +96,19 @@ test "halves of a number aren't joined across lanes, passages or connections" wi
     // In one passage, they are joined.
     whole = "ARRIVE 1 0\n{read_line("1", 1, "left", "TOLU4734")}{tail}DEPART 1 9\n"
     expect send("c", whole).ends_with("ACCEPT TOLU4734787\n")
+  })
+}
+
+test "two trucks aren't passed as one because the marks between them were refused" with scenarios {
+  with_server(() => {
+    _ = send("a", "ARRIVE 1 1000\n" + read_twice(1100, "MSKU9070323"))
+    expect send("a", "DEPART 1 900\nARRIVE 1 950\n") == "ERR out_of_order\n".repeat(2)
+    _ = send("a", read_twice(1200, "CSQU3054383"))
+    expect outline(send("a", "DEPART 1 1500\n")) == [
+      "CLERK no_departure CSQU3054383",
+      "CLERK no_departure MSKU9070323",
+      "PASSAGE 1 1000 1500 4 2",
+    ]
   })
 }
 
