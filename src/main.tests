@@ -229,3 +229,27 @@ test "every reply agrees with a plain model of two gates' lanes" (seed: u32) wit
     }
   })
 }
+
+// Each truck has one container. The clock may be set back at any time, and departures may be lost.
+test "a truck passes only with its own number, whatever the clock does" (seed: u32) with scenarios {
+  with_server(() => {
+    var rng = random.new(seed), time = 10_000, is_steady = true
+    for truck in 0..12 {
+      number = model_numbers[truck % 3]
+      for step in 0..3 {
+        // An arrival at just the time of the one before would be taken for a repeat of it.
+        time += 100
+        if truck > 0 and rng.chance(0.1) {
+          time -= 100 * rng.between(1, 5) + 1
+          is_steady = false
+        }
+
+        if step == 2 and truck > 0 and rng.chance(0.1) { continue }
+        lines = ["ARRIVE 1 {time}\n", read_twice(time, number), "DEPART 1 {time}\n"]
+        reply = send("a", lines[step])
+        expect reply.lines().all(line => not line.starts_with("ACCEPT") or line.ends_with(number))
+        if step == 2 and is_steady { expect reply.ends_with("ACCEPT {number}\n") }
+      }
+    }
+  })
+}
