@@ -52,7 +52,7 @@ A passage's reply is `PASSAGE lane arrived ended readings n`, where `readings` i
 | `weak` | There's no more evidence than one reading's, or too little for some character, for where the letters begin and end, or for where the serial ends |
 | `confusable` | This and another line may be one container, read in two ways |
 | `crowded` | There seem to be more than two containers, so it may be two trucks |
-| `no_departure` | The next truck arrived, and this one had no departure mark |
+| `no_departure` | The next truck arrived, and this one had no departure mark. An `ARRIVE` that's refused for an earlier time counts too, since the clock may have been set back |
 | `too_many_readings` | Some readings were refused for lack of room |
 | `no_readings` | The truck is empty, or the cameras failed |
 | `unreadable` | There were readings, but too poor to show a container |
@@ -87,7 +87,7 @@ The numbers are those of the rules in NOTES.md. The proofs are about calls that 
 
 - **The number (1).** An accepted number has four letters, seven digits and the standard's check digit, and its `ACCEPT` line has exactly that number. Putting the lines together into a reply is only tested.
 - **Close calls (2).** On the points that its container was given, an accepted number leads every other valid number by at least the margin. That those points are the right ones is only tested.
-- **Lanes and passages (3).** A passage holds only readings of its own lane that were taken while it lasted, and all such readings that weren't refused. A lane's passages don't overlap, and a request changes no other lane. A mark or a reading is refused only for the reasons in the table above, and a passage says whether it had its departure and whether a reading was refused for lack of room. A parsed reading has the characters that were sent. The rest of parsing, and keeping connections apart, are only tested.
+- **Lanes and passages (3).** A passage holds only readings of its own lane that were taken while it lasted, and all such readings that weren't refused. A lane's passages don't overlap, and a request changes no other lane. A mark or a reading is refused only for the reasons in the table above, and a passage says whether another arrival came before its departure, even a refused one, and whether a reading was refused for lack of room. A parsed reading has the characters that were sent. The rest of parsing, and keeping connections apart, are only tested.
 - **Nothing made up (4).** Each character of an accepted number has at least 300 points, and some reading of the passage has that character or a lookalike, with a confidence over 0. Cutting only shortens a reading, and a character gives points only in the column where it's lined up. That it's the right column, and which characters look alike, are only tested.
 - **One container or two (5).** If a truck passes with no clerk, every number that has a sure whole reading was accepted, or else it differs from each accepted one in its first eight characters. If a second camera also read it whole, some accepted number has its serial. This is checked on every passage, on the readings as they were sent, and it's proved that no truck gets past the check. Containers that weren't read whole are only tested.
 - **The answer (6).** A passage that's judged gets one to four lines, one for each container that was found or one if none was, and each lists at most three candidates. If two numbers are accepted, there's no third line. Nothing is accepted from a passage that lacks its departure, ran out of room or is crowded, and each line gives that reason. Nor is a container accepted if it was found to be confusable, to lack readings that place its characters, or to have been read whole only as other valid numbers. Finding those, and counting the containers, are only tested.

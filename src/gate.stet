@@ -11,18 +11,20 @@ pub type Passage {
   pub readonly lane: Text,
   pub readonly arrived: Time,
   pub readonly ended: Time,
-  pub readonly has_departure: Bool,   // false if the next truck's arrival ended it
+  pub readonly has_departure: Bool,   // false if another arrival was sent while it was open
   pub readonly has_overflowed: Bool,  // true if a reading was refused for lack of room
   pub readonly readings: List<Reading>,
 }
   // Every reading was taken in this lane, while this truck was in it.
   claim every reading in @readings { reading.lane == @lane and @arrived <= reading.time < @ended }
 
-// While there's a truck in the lane, `last_mark` is when it arrived.
+// While there's a truck in the lane, `last_mark` is when it arrived. If an earlier arrival was
+// refused since, the clock may have been set back, and the lane `may_have_next_truck`.
 type Lane {
   last_mark: Time,
   has_truck: Bool,
   has_overflowed: Bool = false,
+  may_have_next_truck: Bool = false,
   readings: List<Reading> = [],
 }
 
@@ -50,6 +52,7 @@ spec fn Gate.has_new_mark(self, before: Gate, name: Str, time: Time) -> Bool {
     and lane.last_mark == time
     and lane.readings.is_empty()
     and not lane.has_overflowed
+    and not lane.may_have_next_truck
     and (if before.lanes.get(name) is some(earlier) { earlier.last_mark <= time })
 }
 
@@ -77,6 +80,16 @@ spec fn Gate.reading_refusal(self, reading: Reading) -> Refusal? {
   if lane.readings.size < 1000 { none } else { :too_many_readings }
 }
 
+// Any arrival but a repeat may be the next truck's, even if it's refused.
+spec fn Gate.after_refused_arrival(self, name: Str, time: Time) -> Lane? {
+  lane = try @lanes.get(name)
+  if lane.has_truck and time != lane.last_mark {
+    Lane { ..lane, may_have_next_truck: true }
+  } else {
+    lane
+  }
+}
+
 pub fn Gate.new() -> Gate { Gate {} }
 
 // Begins a passage. If the truck before it has no departure mark, this ends that truck's passage
@@ -90,7 +103,7 @@ pub fn Gate.arrive(edit self, name: Str, time: Time) -> Passage? fails Refusal {
   }
 
   claim if fails {
-    identical(self, old self)
+    @lanes.get(name) == (old self).after_refused_arrival(name, time)
   } else {
     @has_new_mark(old self, name, time) and @has_truck(name)
   }
@@ -101,7 +114,8 @@ pub fn Gate.arrive(edit self, name: Str, time: Time) -> Passage? fails Refusal {
   }
 
   var unfinished: Passage? = none
-  if @lanes.get(name) is some(lane) {
+  if edit @lanes.get(name) is some(lane) {
+    if lane.has_truck and time < lane.last_mark { lane.may_have_next_truck = true }
     if not lane.is_in_order(time) { fail Refusal.out_of_order }
     if lane.has_truck { unfinished = lane.passage(name, time, has_departure: false) }
   } else if @lanes.size >= max_lanes {
@@ -126,6 +140,7 @@ pub fn Gate.add(edit self, take reading: Reading) fails Refusal {
     @lanes.get(name) is some(after)
       and after.last_mark == before.last_mark
       and after.has_truck == before.has_truck
+      and after.may_have_next_truck == before.may_have_next_truck
       and after.has_overflowed
         == (before.has_overflowed
           or (name == (old reading).lane
@@ -163,14 +178,15 @@ pub fn Gate.depart(edit self, name: Str, time: Time) -> Passage fails Refusal {
   }
 
   claim if succeeds {
-    result.is_cut_from(old self, name, time) and result.has_departure
+    result.is_cut_from(old self, name, time)
+      and result.has_departure != (old @lanes)[name].may_have_next_truck
   }
 
   lane = @lanes.get(name) else fail Refusal.no_truck
   if not lane.has_truck { fail Refusal.no_truck }
   if not lane.is_in_order(time) { fail Refusal.out_of_order }
 
-  passage = lane.passage(name, time, has_departure: true)
+  passage = lane.passage(name, time, has_departure: not lane.may_have_next_truck)
   @lanes[name] = Lane { last_mark: time, has_truck: false }
   passage
 }

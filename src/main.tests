@@ -153,10 +153,17 @@ test "a shutdown doesn't wait for a truck to leave" with scenarios {
 const model_numbers: List<Text> = ["CSQU3054383", "MSKU9070323", "TOLA4712788"]
 
 data Frame { time: Int, camera: Text, number: Text }
-data ModelLane { mark: Int = -1, has_truck: Bool = false, frames: List<Frame> = [] }
+
+data ModelLane {
+  mark: Int = -1,
+  has_truck: Bool = false,
+  is_doubtful: Bool = false,
+  frames: List<Frame> = [],
+}
 
 // Like the other two, this returns the reply as `outline` gives it.
 fn ModelLane.arrive(edit self, name: Str, time: Int) -> List<Text> {
+  if time < @mark { @is_doubtful = true }
   if time < @mark or (time == @mark and @has_truck) { return ["ERR out_of_order"] }
   reply: List<Text> = if @has_truck { @passage(name, time, has_departure: false) } else { ["OK"] }
   self = ModelLane { mark: time, has_truck: true }
@@ -166,7 +173,7 @@ fn ModelLane.arrive(edit self, name: Str, time: Int) -> List<Text> {
 fn ModelLane.depart(edit self, name: Str, time: Int) -> List<Text> {
   if not @has_truck { return ["ERR no_truck"] }
   if time <= @mark { return ["ERR out_of_order"] }
-  reply = @passage(name, time, has_departure: true)
+  reply = @passage(name, time, has_departure: not @is_doubtful)
   self = ModelLane { mark: time }
   reply
 }
