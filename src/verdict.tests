@@ -155,6 +155,12 @@ test "parts of two containers don't overrule a whole reading of one" {
   expect judged(list) == "inconsistent:ONEU2222220"
 }
 
+// OGIG2721111 is valid too, and is one container's letters with the other's serial.
+test "nor do they if there's a second reading of it, with a character that couldn't be read" {
+  list = "a:OGIG212111745G1 b:OGIG212111? a:2721111 b:2721111 c:2721111"
+  expect judged(list) == "inconsistent:OGIG2721111"
+}
+
 test "a whole reading that's valid but wrong is still overruled by other whole ones" {
   expect judged("a:MSAU1234565 b:MSKU1234565 c:MSKU1234565 d:MSKU1234565") == "MSKU1234565"
 }
