@@ -166,6 +166,8 @@ pub spec fn shown(reading: Reading) -> [u8] {
   reading.glyphs.first_items(11).map(glyph => u8(glyph.symbol))
 }
 
+pub spec fn begins_with_number(reading: Reading) -> Bool { number.is_valid(shown(reading)) }
+
 // The reading is a valid number, and at most a size code follows it.
 pub spec fn is_whole(reading: Reading) -> Bool {
   reading.glyphs.size >= 11

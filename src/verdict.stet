@@ -75,6 +75,11 @@ pub fn judge_passage(passage: Passage, margin: Margin) -> List<Verdict> {
 
   claim agrees_with_readings(result, passage.readings)
 
+  // If a camera read a valid number, no truck passes with only numbers that were pieced together.
+  claim if passes(result) and passage.readings.any(reading => rival.begins_with_number(reading)) {
+    any reading in passage.readings { accepts(result, rival.shown(reading), 0, 11) }
+  }
+
   // The check digit makes up no character.
   claim every verdict in result {
     if verdict is :accept(accepted) {
