@@ -37,6 +37,8 @@
   even by one lookalike. Less than that is ignored, so a container can be missed.
 - A valid number that two cameras read whole, one of them surely, is never just outvoted, unless it
   has the same serial as the best one. A clerk is asked, whatever the margin.
+- Parts alone never overrule a valid number that was read whole. That takes a whole reading of the
+  best number too, with no `?`, and with at most one wrong character that leaves it invalid.
 - If a whole reading of a valid number has to be shifted to fit the best one, a clerk is asked, unless
   two cameras read the best one whole and only one read the other.
 - A number isn't accepted if it could be another one that was read whole, with a digit or two dropped

@@ -5,7 +5,7 @@
 // this goes by the readings as they were sent.
 import ./align { Placement }
 import ./number { Number, letter_count, width }
-import ./reading { Glyph, Reading }
+import ./reading { Glyph, Reading, unreadable }
 import ./size_code
 
 // A reading of a whole valid number, and at most a size code after it.
@@ -41,7 +41,54 @@ pub fn find(readings: [Reading], leaders: [Number], best: Number) -> Number? {
   all = sightings(readings)
   whole = all.filter(sighting => sighting.is_rival(all, leaders, best)).map(rival => rival.number)
   parts = readings.filter_map(reading => lost_neighbor(reading, leaders, best))
-  (whole + parts).min_by(rival => rival.text[..])
+  (whole + parts + overruled(readings, all, leaders, best)).min_by(rival => rival.text[..])
+}
+
+// The other numbers that readings of `best`'s container begin with. Parts alone can't overrule
+// them, since they may be of two containers. That takes a reading of all of `best`, with at most
+// one flaw.
+fn overruled(
+  readings: [Reading],
+  all: [Sighting],
+  leaders: [Number],
+  best: Number,
+) -> List<Number> {
+  claim if result.is_empty() and are_sightings_of(all, readings) {
+    overrules_none(best, readings, leaders)
+  }
+
+  if all.any(sighting => sighting.number == best) { return [] }
+  misreadings = readings.filter(reading => is_misreading_of(best, reading))
+  readings.filter_map(reading => {
+    other = try opening_number(reading)
+    if leaders.has(other) or (nearest(reading, leaders) else best) != best { return none }
+    if misreadings.all(own => is_misreading_of(other, own)) { other } else { none }
+  })
+}
+
+// Whether the reading begins with all of the number but for one wrong character, and so is invalid.
+fn is_misreading_of(whole: Number, reading: Reading) -> Bool {
+  claim if result { is_read_in(whole.text.bytes, reading) }
+
+  if reading.glyphs.size < width or opening_number(reading) is not none { return false }
+  text = symbols(reading.glyphs[..width])
+  for column in 0..width {
+    invariant every done in 0..column { text[done] == whole.text[done] }
+
+    if text[column] != whole.text[column] {
+      return text[column] != unreadable and text[column + 1..] == whole.text.bytes[column + 1..]
+    }
+  }
+
+  false
+}
+
+// The valid number that the reading begins with, whatever follows it.
+fn opening_number(reading: Reading) -> Number? {
+  claim (result is not none) == begins_with_number(reading)
+  claim if result is some(opening) { opening.text.bytes == shown(reading) }
+
+  Number.of(symbols(reading.glyphs.first_items(width)).utf8_lossy())
 }
 
 // Another number of the series, if the reading surely shows its serial. In a reading that lost its
@@ -223,8 +270,31 @@ pub spec fn is_unrivaled_by(
     })
 }
 
+// The reading begins with `text`, or with no valid number and just one character misread.
+pub spec fn is_read_in(text: [u8], reading: Reading) -> Bool {
+  seen = shown(reading)
+  seen == text
+    or (seen.size == 11 and text.size == 11 and not number.is_valid(seen) and any flaw in 0..11 {
+      seen[flaw] != '?' and every at in 0..11 { at == flaw or seen[at] == text[at] }
+    })
+}
+
+pub spec fn was_read(whole: Number, readings: [Reading]) -> Bool {
+  any reading in readings { is_read_in(whole.text.bytes, reading) }
+}
+
+// Unless `best` was read whole, each number that was read is a leader or is nearer to another one.
+pub spec fn overrules_none(best: Number, readings: [Reading], leaders: [Number]) -> Bool {
+  was_read(best, readings) or every reading in readings {
+    if begins_with_number(reading) {
+      (nearest(reading, leaders) else best) != best
+        or any leader in leaders { leader.text.bytes == shown(reading) }
+    }
+  }
+}
+
 pub spec fn is_unrivaled(best: Number, readings: [Reading], leaders: [Number]) -> Bool {
-  every reading in readings {
+  overrules_none(best, readings, leaders) and every reading in readings {
     if is_whole(reading) { is_unrivaled_by(best, reading, readings, leaders) }
   }
 }

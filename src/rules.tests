@@ -114,6 +114,10 @@ test "a whole number isn't replaced by one that's part its own and part another'
       list.add("{camera}:{other[4..]} {camera}:{number[..rng.between(4, 7)]} ")
     }
 
+    // A character that couldn't be read, or a mark before the number, is no misreading.
+    gap = rng.below(11)
+    list.add(["", "gap:{number[..gap]}?{number[gap + 1..]}", "mark:?{number}"][rng.below(3)])
+
     accepted = accepted_from(list)
     expect accepted.all(text => text == number or text == other)
     passed += accepted.size

@@ -32,8 +32,7 @@ const max_rounds = 6
 
 // The evidence about one container. If it `is_confusable`, it and another may really be one.
 // Unless it `is_anchored`, some of its readings may belong in later columns than they were given.
-// `whole_texts` has those of its readings that are as long as a number.
-pub data Container { tally: Tally, is_confusable: Bool, is_anchored: Bool, whole_texts: Set<Text> }
+pub data Container { tally: Tally, is_confusable: Bool, is_anchored: Bool }
 
 // `fits` has the reading's fit to each group's template.
 data Member { camera: Text, glyphs: Glyphs, placement: Placement, fits: List<Int>, preference: Int }
@@ -55,12 +54,7 @@ pub fn containers(readings: [Reading]) -> List<Container> {
       if other != at and are_confusable(groups, at, other) { is_confusable = true }
     }
 
-    found.push(Container {
-      tally: group.tally(),
-      is_confusable,
-      is_anchored: group.is_anchored(),
-      whole_texts: group.whole_texts(),
-    })
+    found.push(Container { tally: group.tally(), is_confusable, is_anchored: group.is_anchored() })
   }
 
   found.sorted_by(container => (-container.tally.top_score(), container.tally.consensus()))
@@ -252,10 +246,6 @@ fn Group.standing(self) -> Int {
   }
 
   total
-}
-
-fn Group.whole_texts(self) -> Set<Text> {
-  Set.of(@members.map(member => member.text()).filter(text => text.size >= width))
 }
 
 // Whether the readings show that the letters aren't made of a serial's or a size code's digits, and

@@ -75,11 +75,6 @@ pub fn judge_passage(passage: Passage, margin: Margin) -> List<Verdict> {
 
   claim agrees_with_readings(result, passage.readings)
 
-  // If a camera read a valid number, no truck passes with only numbers that were pieced together.
-  claim if passes(result) and passage.readings.any(reading => rival.begins_with_number(reading)) {
-    any reading in passage.readings { accepts(result, rival.shown(reading), 0, 11) }
-  }
-
   // The check digit makes up no character.
   claim every verdict in result {
     if verdict is :accept(accepted) {
@@ -146,25 +141,16 @@ fn judge_among(
   verdict = judge_container(container.tally, margin)
   :accept(accepted) = verdict else return verdict
   if not container.is_anchored { return refer(container.tally, :weak) }
-  if is_contradicted(accepted, container) { return refer(container.tally, :inconsistent) }
   other = rival.find(readings, leaders, accepted) else return verdict
   refer_with(container.tally, other)
 }
 
 fn best_of(tally: Tally) -> Candidate { ranking.best_candidates(tally, 1)[0] }
 
-// If every whole reading is of some other valid number, there's no sign that they're misread. The
-// parts that outvote them may be another container's.
-fn is_contradicted(accepted: Number, container: Container) -> Bool {
-  not container.whole_texts.is_empty()
-    and container.whole_texts.all(text => text != accepted.text and Number.of(text) is not none)
-}
-
 spec fn may_accept(accepted: Number, container: Container, margin: Int) -> Bool {
   is_safe(accepted, container.tally, margin)
     and not container.is_confusable
     and container.is_anchored
-    and not is_contradicted(accepted, container)
 }
 
 // The number is valid, no other comes close, and the readings gave points to each of its
@@ -183,6 +169,11 @@ spec fn agrees_with_readings(verdicts: [Verdict], readings: [Reading]) -> Bool {
       if rival.is_surely_whole(reading) { accounts_for(verdicts, reading, readings) }
     }
   })
+    and (if passes(verdicts) {
+      every reading in readings {
+        if rival.begins_with_number(reading) { accepts_number_read(verdicts, readings) }
+      }
+    })
     and every verdict in verdicts {
       if verdict is :accept(accepted) { owes_nothing_to_code(accepted, readings, verdicts.size) }
     }
@@ -201,6 +192,13 @@ spec fn accounts_for(verdicts: [Verdict], reading: Reading, readings: [Reading])
   accepts(verdicts, text, 0, 11)
     or (not accepts(verdicts, text, 0, 8)
       and (if rival.is_confirmed(reading, readings) { accepts(verdicts, text, 4, 11) }))
+}
+
+// The accepted numbers weren't all pieced together.
+spec fn accepts_number_read(verdicts: [Verdict], readings: [Reading]) -> Bool {
+  any verdict in verdicts {
+    verdict is :accept(accepted) and rival.was_read(accepted, readings)
+  }
 }
 
 // Some accepted number is the same as `text` in these columns.
@@ -311,6 +309,14 @@ proof fn unrivaled_agree(verdicts: [Verdict], readings: [Reading], leaders: [Num
   } by {
     is_accounted_for(verdicts, readings, leaders, reading)
   }
+
+  prove every reading in readings {
+    if passes(verdicts) and rival.begins_with_number(reading) {
+      accepts_number_read(verdicts, readings)
+    }
+  } by {
+    is_not_overruled(verdicts, readings, leaders, reading)
+  }
 }
 
 // The number is a leader, or else the leader that it's nearest to has dismissed it.
@@ -334,4 +340,21 @@ proof fn is_accounted_for(
     prove verdicts[at] is :accept(accepted)
       and accepted.text.bytes.slice(4, 11) == text.slice(4, 11)
   }
+}
+
+// The number is a leader, or else the leader that it's nearest to was read whole.
+proof fn is_not_overruled(
+  verdicts: [Verdict],
+  readings: [Reading],
+  leaders: [Number],
+  reading: Reading,
+) {
+  require verdicts.size == leaders.size, are_unrivaled(verdicts, readings, leaders)
+  require passes(verdicts), readings.has(reading), rival.begins_with_number(reading)
+  claim accepts_number_read(verdicts, readings)
+
+  at = leaders.find_where(leader => leader.text.bytes == rival.shown(reading))
+    else leaders.find(rival.nearest(reading, leaders) else leaders[0])
+    else 0
+  prove verdicts[at] is :accept(accepted) and rival.was_read(accepted, readings)
 }

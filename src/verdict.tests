@@ -161,6 +161,13 @@ test "nor do they if there's a second reading of it, with a character that could
   expect judged(list) == "inconsistent:OGIG2721111"
 }
 
+test "a whole reading with one flaw lets the parts overrule a valid one" {
+  list = "a:MSAU1234565 b:MSKU12345 c:SKU1234565 d:MSKU1234"
+  expect judged(list) == "inconsistent:MSKU1234565"
+  expect judged("{list} d:MSKU12345~85") == "MSKU1234565"
+  expect judged("{list} d:MS~XU1234565") == "inconsistent:MSKU1234565"
+}
+
 test "a whole reading that's valid but wrong is still overruled by other whole ones" {
   expect judged("a:MSAU1234565 b:MSKU1234565 c:MSKU1234565 d:MSKU1234565") == "MSKU1234565"
 }
