@@ -240,6 +240,16 @@ test "a size code doesn't make up for a character that couldn't be read" {
   expect judged(list).words().all(verdict => verdict.contains(":"))
 }
 
+// The first is ONEU9175120, and 2020 is its end and its code's start. ONEU9172120 is valid too.
+test "a few digits that fit in two places don't stand in for a character that nobody saw" {
+  list = each(
+    "a:ONEU917?12020B0 b:ONEU917?12020B0 c:2020",
+    "a:UUBS01860?8 b:UUBS01860?8 c:018",
+    "a:UUBS01860 b:UUBS01860 c:018",
+  )
+  expect judged(list, 99).starts_with("weak:")
+}
+
 test "a stray mark is still skipped, unless a code may then be taken for the check digit" {
   text = each("?CSQU3054383", "CSQU3054383?", "CSQU305438322G?")
   expect judged("a:{text} b:{text}") == "CSQU3054383"
