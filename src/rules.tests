@@ -296,8 +296,6 @@ fn with_gap(edit rng: Rng) -> Text {
   }
 }
 
-// Each reading has the last letter's column. A few digits alone may fit in several places, and
-// README.md gives that limit.
 test "nothing is accepted if there's a character that no camera could read" (seed: u32) {
   var rng = random.new(seed)
   for _ in 0..10 {
@@ -308,5 +306,21 @@ test "nothing is accepted if there's a character that no camera could read" (see
     }
 
     expect accepted_from(list) == []
+  }
+}
+
+// Each scrap of the serial is tried in turn. They often fit in several places.
+test "no scrap of a number makes up for a character that no camera saw" (seed: u32) {
+  var rng = random.new(seed)
+  for _ in 0..8 {
+    painted = with_gap(edit rng)
+    gap = painted.find('?') else panic("there's a gap")
+    longest = painted[..if gap >= 8 and rng.chance(0.5) { gap } else { painted.size }]
+    for start in 4..10 {
+      for end in start + 2..=min(start + 5, painted.size) {
+        list = "a:{longest} b:{longest} a:{painted[start..end]} b:{painted[start..end]}"
+        expect accepted_from(list) == []
+      }
+    }
   }
 }
