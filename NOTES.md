@@ -55,6 +55,8 @@
   then the whole serial. Without such a reading, a clerk is asked.
 - A `?` inside a reading may be skipped as a stray mark. But if the check digit is 1 to 4, as a code's
   first may be, each character has to be read without such a skip. Otherwise a clerk is asked.
+- A reading that fits in two places, as a few digits may, can add points to a character, but can't be
+  the only one to show it. The number's end and the start of a code count as one such place.
 - A reading of just a size code is ignored if another reading shows a code. Otherwise it's treated as
   any other text is.
 - Two parts of a number are joined only if they overlap by more than one character.

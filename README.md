@@ -95,13 +95,13 @@ The numbers are those of the rules in NOTES.md. The proofs are about calls that 
 - **Size codes (8).** Take a number that has a whole reading, drop one character and add the first digit of a code. If that gives another number, it isn't accepted, unless a whole reading of it rules that out, or the two are of one series and the passage has a second line. This too is checked on every passage, and proved not to be missed. Other ways for a code to pass for part of a number are only tested.
 
 ## What's only tested
-Everything else, including that good readings are accepted, that the containers are counted rightly, and that an accepted number is the one that's painted. The last two can't always hold. A second container that's barely glimpsed may be missed, and the check digit lets about one wrong number in eleven through if the cameras agree on it. A few digits with no letter may also fit in several places if the serial repeats itself, and then be counted for a character that no camera saw.
+Everything else, including that good readings are accepted, that the containers are counted rightly, and that an accepted number is the one that's painted. The last two can't always hold. A second container that's barely glimpsed may be missed, and the check digit lets about one wrong number in eleven through if the cameras agree on it.
 
 These are tested on drawn numbers, cuts and size codes (src/rules.tests):
 
 - If nothing is misread and a camera read a container's whole number, no other number is accepted for it (7). If two cameras did, with a confidence of 70 or more, it passes (10).
 - The server doesn't choose between two similar numbers that were read equally well (2).
-- Nothing is accepted if every camera has a `?` for the same character, and no reading begins after the last letter (4 and 9).
+- Nothing is accepted if every camera has a `?` for the same character or stops before it, even beside a few digits that would fit there (4 and 9).
 - A second container isn't lost if one camera surely read its serial and it's of the same series, or if two read it whole (5). The exception is a serial that's also exactly the first number's end and the start of a code.
 - Beside a right whole reading, other cameras' readings that dropped a digit or two and end in a code get no wrong number accepted (8).
 

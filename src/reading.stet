@@ -1,4 +1,5 @@
 // What a camera made of a painted number: all or part of it, and perhaps some text beside it.
+import ./lookalike
 
 // A number has 11 characters. The rest is room for stray marks and a size code.
 pub const max_glyphs = 16
@@ -14,6 +15,11 @@ pub type Symbol = u8 where it is '0'..='9' | 'A'..='Z' | '?'
 pub data Glyph { symbol: Symbol, confidence: Confidence }
 
 pub fn Glyph.is_sure(self) -> Bool { @confidence > 50 }
+
+// Whether this is any evidence for the painted symbol.
+pub fn Glyph.resembles(self, painted: u8) -> Bool {
+  @confidence > 0 and lookalike.likeness(@symbol, painted) > 0
+}
 
 pub type Glyphs = List<Glyph> where 1 <= it.size <= max_glyphs
 

@@ -249,26 +249,55 @@ fn Group.standing(self) -> Int {
 }
 
 // Whether the readings show that the letters aren't made of a serial's or a size code's digits, and
-// that the check digit isn't a code's.
+// that each character belongs in its column.
 fn Group.is_anchored(self) -> Bool {
   @members.any(member => shows_first_letter(member.placement))
     and @members.any(member => shows_last_letter(member.placement))
-    and not @may_hide_gap()
+    and @has_every_column()
 }
 
-// Skipping a character that couldn't be read moves the rest up, and may bring in a code's first. So
-// if the check digit could be that, each column has to be read without such a skip.
-fn Group.may_hide_gap(self) -> Bool {
-  if not size_code.can_start_with(@template[width - 1]) { return false }
+// Whether each character, or a lookalike, is in a reading whose place isn't in doubt.
+fn Group.has_every_column(self) -> Bool {
+  // Skipping a character that couldn't be read moves the rest up, and may bring in a code's first.
+  may_end_in_code = size_code.can_start_with(@template[width - 1])
+
+  frame = @frame()
   var is_read = [false; width]
   for member in @members {
-    if member.skips_gap() { continue }
-    for column, glyph in member.placement.columns {
-      if (glyph?.symbol else unreadable) != unreadable { is_read[column] = true }
+    if (may_end_in_code and member.skips_gap()) or member.fits_elsewhere(frame) { continue }
+    for column, placed in member.placement.columns {
+      if placed is some(glyph) and glyph.resembles(@template[column]) { is_read[column] = true }
     }
   }
 
-  is_read.has(false)
+  not is_read.has(false)
+}
+
+// The template, as far as it's borne out by readings that begin among the letters, each lined up by
+// itself. The rest may come from bare digits, and can't be used to show where they belong.
+fn Group.frame(self) -> Template {
+  lettered = @members.filter(member => member.placement.columns[letter_count - 1] is not none)
+  var tally = Tally {}
+  tally.add_camera(lettered.map(member => align.place(member.glyphs, blank)))
+
+  var frame = tally.consensus()
+  for column in 0..width {
+    if frame[column] != @template[column] { frame[column] = unreadable }
+  }
+
+  frame
+}
+
+// Whether the reading could be another stretch of the number and its code, with nothing misread.
+fn Member.fits_elsewhere(self, frame: Template) -> Bool {
+  for start in 0..=width {
+    if not size_code.fits_from(@glyphs, frame, start) { continue }
+    for column, placed in @placement.columns {
+      if placed != @glyphs.get(column - start) { return true }
+    }
+  }
+
+  false
 }
 
 // A mark beside the number does no harm, as long as the letters end where they should.

@@ -177,6 +177,19 @@ pub fn has_form(glyphs: [Glyph]) -> Bool {
   true
 }
 
+// Whether the glyphs could be the number's from this column on, and any that are left over a
+// code's.
+pub fn fits_from(glyphs: [Glyph], template: Template, start: Size) -> Bool {
+  for at, glyph in glyphs {
+    column = start + at
+    if column >= width { return has_form(glyphs[at..]) }
+    is_free = template[column] == unreadable and number.is_allowed(column, glyph.symbol)
+    if not is_free and not could_be(glyph, template[column]) { return false }
+  }
+
+  true
+}
+
 fn is_ending(glyphs: [Glyph], text: [u8]) -> Bool {
   if glyphs.size > text.size { return false }
   for at, symbol in text.last_items(glyphs.size) {

@@ -245,7 +245,9 @@ test "a few digits that fit in two places don't stand in for a character that no
   list = each(
     "a:ONEU917?12020B0 b:ONEU917?12020B0 c:2020",
     "a:UUBS01860?8 b:UUBS01860?8 c:018",
-    "a:UUBS01860 b:UUBS01860 c:018",
+    "a:GISU244445 b:GISU244445 a:45?45 b:45?45",
+    "a:ZHXQ1840 b:ZHXQ1840 a:4922G b:4922G",
+    "a:BSBS4284?4345R1 b:BSBS4284?4345R1 a:4345 b:4345",
   )
   expect judged(list, 99).starts_with("weak:")
 }
