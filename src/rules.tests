@@ -283,6 +283,20 @@ test "a code never makes up for digits that were dropped, if a camera read them 
   }
 }
 
+test "nor if every camera dropped them, as long as one reading has all the rest" (seed: u32) {
+  var rng = random.new(seed)
+  for _ in 0..20 {
+    var dropped = valid_by_chance(edit rng).2
+    if rng.chance(0.5) {
+      number = awkward_number(edit rng)
+      at = rng.between(4, 10)
+      dropped = number[..at] + number[at + 1..] + size_codes[rng.below(size_codes.size)]
+    }
+
+    expect accepted_from("whole:{dropped} {cuts_of(edit rng, dropped, 0)}") == []
+  }
+}
+
 // A number with a `?` for one character, and perhaps a code. In half of them, leaving out the `?`
 // gives a valid number.
 fn with_gap(edit rng: Rng) -> Text {
