@@ -44,6 +44,8 @@
 - A number isn't accepted if it could be another one that was read whole, with a digit or two dropped
   and a size code's first digits in their place, unless one of its own whole readings rules that out.
   Two containers of one series are let off if two cameras each read both.
+- If a reading has a code, up to its type letter, where the number's last digit or two should be, some
+  reading has to show a check digit that can't be part of that code. Otherwise a clerk is asked.
 - A reading that's exactly the end of a known number and the start of a code is no sign of a second
   container, even if it's also a valid serial of that series.
 - A character is read surely if its confidence is over 50.
@@ -52,7 +54,8 @@
 - Any four letters are accepted. The fourth needn't be U, J or Z, and owners' codes aren't looked up.
 - A digit may stand for the first letter only in a reading that also shows where the letters end. A
   reading shows that if the serial follows its last letter, or if it has a digit for that letter and
-  then the whole serial. Without such a reading, a clerk is asked.
+  then the whole serial. Without such a reading, or if the readings by themselves put that digit in
+  the serial, a clerk is asked.
 - A `?` inside a reading may be skipped as a stray mark. But if the check digit is 1 to 4, as a code's
   first may be, each character has to be read without such a skip. Otherwise a clerk is asked.
 - A reading that fits in two places, as a few digits may, can add points to a character, but can't be

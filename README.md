@@ -104,6 +104,7 @@ These are tested on drawn numbers, cuts and size codes (src/rules.tests):
 - Nothing is accepted if every camera has a `?` for the same character or stops before it, even beside a few digits that would fit there (4 and 9).
 - A second container isn't lost if one camera surely read its serial and it's of the same series, or if two read it whole (5). The exception is a serial that's also exactly the first number's end and the start of a code.
 - Beside a right whole reading, other cameras' readings that dropped a digit or two and end in a code get no wrong number accepted (8).
+- Nothing is accepted if every reading dropped the same digit or two, and one has the rest of the number and all of the code (4 and 8).
 
 The scores (src/points.tests), the lining up (src/align.tests) and the replies on several lanes and connections (src/main.tests) are each compared with a plain model.
 
@@ -126,6 +127,6 @@ The first four matter most when no camera read the whole number rightly, but the
 - `SNU58264434` may be SNUS8264434 with 5 for S, or the end of CSNU5826443 and the 4 of a code. It's taken for the second, so such readings alone go to a clerk, even if the container has no code.
 - A code is expected to begin with a length from ISO 6346: 1 to 4, or a letter such as L. One that begins with another digit, such as 9510, may be taken for the number's last digits.
 - A reading of up to seven digits that ends in the first one or two of a code looks like any other digits, unless another reading shows the code and four digits or more come before it. It can then finish a wrong number, if it also overlaps another part by chance and the check digit fits.
-- If a reading also misreads or drops a character, part of its code may be left on and count as the number's. That's why the table has more clerks and wrong numbers with codes, and it's worse with fewer frames.
+- If a reading also misreads or drops a character, part of its code may be left on and count as the number's, unless some reading shows that code up to its letter, where the number's end should be. That's why the table has more clerks and wrong numbers with codes, and it's worse with fewer frames.
 - Digits with no letter before them may be cut off along with a code. If that's all that was read of a second container, and it's less than a whole serial of the first one's series, the container may be missed.
 - Even beside a right whole reading, several readings that drop the same character and end in a code can pass for a second container. That takes readings that also lost their start, or a number of the same series that two cameras seem to read as well as the real one, such as BACB2222274 beside BACB222222745G1. Catching those too would send many more real pairs to a clerk.

@@ -54,7 +54,11 @@ pub fn containers(readings: [Reading]) -> List<Container> {
       if other != at and are_confusable(groups, at, other) { is_confusable = true }
     }
 
-    found.push(Container { tally: group.tally(), is_confusable, is_anchored: group.is_anchored() })
+    found.push(Container {
+      tally: group.tally(),
+      is_confusable,
+      is_anchored: group.is_anchored() and not size_code.may_finish(readings, group.template),
+    })
   }
 
   found.sorted_by(container => (-container.tally.top_score(), container.tally.consensus()))
@@ -251,17 +255,22 @@ fn Group.standing(self) -> Int {
 // Whether the readings show that the letters aren't made of a serial's or a size code's digits, and
 // that each character belongs in its column.
 fn Group.is_anchored(self) -> Bool {
-  @members.any(member => shows_first_letter(member.placement))
+  // A digit can't be the last letter if the readings, by themselves, put it in the serial.
+  frame = @frame()
+  has_last_letter = frame[letter_count - 1] != unreadable
+    or @members.any(member => is_letter(member.placement.columns[letter_count - 1]))
+
+  has_last_letter
+    and @members.any(member => shows_first_letter(member.placement))
     and @members.any(member => shows_last_letter(member.placement))
-    and @has_every_column()
+    and @has_every_column(frame)
 }
 
 // Whether each character, or a lookalike, is in a reading whose place isn't in doubt.
-fn Group.has_every_column(self) -> Bool {
+fn Group.has_every_column(self, frame: Template) -> Bool {
   // Skipping a character that couldn't be read moves the rest up, and may bring in a code's first.
   may_end_in_code = size_code.can_start_with(@template[width - 1])
 
-  frame = @frame()
   var is_read = [false; width]
   for member in @members {
     if (may_end_in_code and member.skips_gap()) or member.fits_elsewhere(frame) { continue }

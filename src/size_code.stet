@@ -19,6 +19,10 @@ const form: List<Text> = [
   "0123456789ABCDEFGHIJKLMNOPQRSTUVWXYZ",
 ]
 
+// The types that ISO 6346 has assigned begin with these. Without L and M, a number's last digits
+// and the start of a code such as L5G1 aren't taken for a whole code.
+const type_letters = "ABGHKNPRSTUVW"
+
 // How much better a misread reading has to fit with a code than without, to show that there is one.
 // That's more than one stray character at its end could make it.
 const min_gain = 400
@@ -119,8 +123,7 @@ fn clear_end(glyphs: Glyphs) -> Size {
 // Where the number most likely ends, in a passage that has codes.
 fn likeliest_end(glyphs: Glyphs, known: [Template], seen: Seen) -> Size {
   splits = known.map(whole => best_split(glyphs, whole, seen))
-  min_fit = min_known_rate * glyphs.sum(glyph => glyph.confidence)
-  if splits.max_by(split => (split.fit, split.end)) is some(best) and best.fit > min_fit {
+  if splits.max_by(split => (split.fit, split.end)) is some(best) and best.fit > known_fit(glyphs) {
     return best.end
   }
 
@@ -158,6 +161,52 @@ fn agreement(glyph: Glyph, place: Size, seen: Seen) -> Int {
 
   rate * glyph.confidence
 }
+
+// Whether some reading shows a code where the number's last digit or two should be, and no reading
+// has a check digit that couldn't be part of that code.
+pub fn may_finish(readings: [Reading], template: Template) -> Bool {
+  codes = Set.of(readings.filter_map(reading => early_code(reading.glyphs, template)))
+  codes.any(code => not readings.any(reading => has_check_digit(reading.glyphs, template, code)))
+}
+
+// The code that ends a reading of this number, if it comes too early. It takes the letter of its
+// type to show that it is one.
+fn early_code(glyphs: Glyphs, template: Template) -> List<u8>? {
+  for end in max(glyphs.size - code_width, 1)..glyphs.size - 2 {
+    if not has_form(glyphs[end..]) or not type_letters.has(glyphs[end + 2].symbol) { continue }
+    columns = columns_of(glyphs[..end], template) else continue
+    if columns[width - 3] is not none and columns[width - 1] is none {
+      return glyphs[end..].map(glyph => u8(glyph.symbol))
+    }
+  }
+
+  none
+}
+
+// Whether the reading still has the check digit once all that could be this code is cut off.
+fn has_check_digit(glyphs: Glyphs, template: Template, code: [u8]) -> Bool {
+  var end = max(glyphs.size - max_cut, 0)
+  while not begins_alike(glyphs[end..], code) { end += 1 }
+
+  // If the serial repeats itself, what's left may just as well stop short of the check digit.
+  if is_ending(glyphs[..end], template[..width - 1]) { return false }
+  columns = columns_of(glyphs[..end], template) else return false
+  columns[width - 1] is some(glyph) and glyph.resembles(template[width - 1])
+}
+
+fn begins_alike(glyphs: [Glyph], code: [u8]) -> Bool {
+  size = min(glyphs.size, code.size)
+  is_ending(glyphs[..size], code[..size])
+}
+
+// Lines the glyphs up with the number, if they can be taken to be of it.
+fn columns_of(glyphs: [Glyph], template: Template) -> [Glyph?; width]? {
+  if glyphs.size < min_noticed { return none }
+  placement = align.place(try Glyphs.of(copy glyphs), template)
+  if placement.fit > known_fit(glyphs) { placement.columns } else { none }
+}
+
+fn known_fit(glyphs: [Glyph]) -> Int { min_known_rate * glyphs.sum(glyph => glyph.confidence) }
 
 pub fn can_start_with(symbol: u8) -> Bool {
   claim result == fits_place(0, symbol)

@@ -140,9 +140,11 @@ fn judge_among(
   if container.is_confusable { return refer(container.tally, :confusable) }
   verdict = judge_container(container.tally, margin)
   :accept(accepted) = verdict else return verdict
-  if not container.is_anchored { return refer(container.tally, :weak) }
-  other = rival.find(readings, leaders, accepted) else return verdict
-  refer_with(container.tally, other)
+  if rival.find(readings, leaders, accepted) is some(other) {
+    return refer_with(container.tally, other)
+  }
+
+  if container.is_anchored { verdict } else { refer(container.tally, :weak) }
 }
 
 fn best_of(tally: Tally) -> Candidate { ranking.best_candidates(tally, 1)[0] }

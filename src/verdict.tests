@@ -210,12 +210,14 @@ test "the start of a size code doesn't finish a reading that dropped a digit" {
   expect candidates.any(candidate => candidate.number.text == "SEGU4244806")
 }
 
-// These are WHLU6489203, CMAU2529298, TGHU1066988 and VQZJ2281406. Every reading dropped a digit.
+// Every reading dropped a digit. The first container is WHLU6489203, and WHLU6892034 is valid too.
 test "a code that one reading shows doesn't finish the others" {
   list = each(
     "a:WHLU68920345R1 a:WHLU6892034 b:LU6892034",
     "a:CMAU25929845G1 b:CMAU25929845G1 c:2984",
     "a:TGHU16698822T6 b:TGHU16698822T6 a:HU16698822T6",
+    "a:TGHU27241822T6 b:41822T6",
+    "a:NVND24444445R1 b:NVND2444444 c:444445",
     "a:VQZJ22840620B0 b:J22840620 a:VQZJ228",
   )
   expect judged(list).starts_with("weak:")
