@@ -273,6 +273,19 @@ test "a stray mark is still skipped, unless a code may then be taken for the che
   expect judged("a:CSQU?3054383 b:CSQU3054383") == "CSQU3054383"
 }
 
+// Each is valid without its doubtful character. It's also valid, or nearly, without its last.
+test "a doubtful stray character isn't kept at the cost of a sure check digit" {
+  (text, painted) = each(
+    ("PCIU38~939729", "PCIU3839729"),
+    ("PCIU13~314109", "PCIU1314109"),
+    ("MSKU72~983633", "MSKU7283633"),
+  )
+  var gate = gate_with("a:{text} b:{text} c:{text}", 99)
+  [:clerk(_, _, candidates)] =
+    judge_passage(gate.depart("1", 5000), default_margin) else panic("no clerk")
+  expect candidates.any(candidate => candidate.number.text == painted)
+}
+
 // The drawn series found these. Each last reading is another valid serial, and is cut too short.
 test "a second container of the series isn't lost because its serial looks like a code" {
   (painted, serial) = each(("GOBU4224224", "4224121"), ("SSFA4244420", "4244440L5"))
