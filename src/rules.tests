@@ -297,6 +297,35 @@ test "nor if every camera dropped them, as long as one reading has all the rest"
   }
 }
 
+// A number, and a reading of it with a doubtful stray character, as `readings_of` takes it. Half of
+// the readings begin with another valid number.
+fn with_stray(edit rng: Rng) -> (Text, Text) {
+  is_tempting = rng.chance(0.5)
+  loop {
+    number = awkward_number(edit rng)
+    at = rng.between(if is_tempting { 4 } else { 0 }, 10)
+    stray = pick(edit rng, if at < 4 { all_symbols[10..] } else { all_symbols[..10] })
+    text = "{number[..at]}~{Char(stray)}{number[at..]}"
+    seen = text.replace("~", "")
+    if not is_tempting or seen.starts_with(with_check_digit(seen[..10])) { return (number, text) }
+  }
+}
+
+test "a doubtful stray character gets no other number accepted" (seed: u32) {
+  var rng = random.new(seed)
+  for _ in 0..20 {
+    (number, text) = with_stray(edit rng)
+    painted = text + any_code(edit rng)
+    var list = ""
+    for camera in 0..rng.between(2, 4) {
+      list.add("{camera}:{painted[..rng.between(text.size, painted.size)]} ")
+    }
+
+    verdicts = judge(samples.readings_of(list, sure_confidence(edit rng)))
+    expect accepted_in(verdicts).all(accepted => accepted == number)
+  }
+}
+
 // A number with a `?` for one character, and perhaps a code. In half of them, leaving out the `?`
 // gives a valid number.
 fn with_gap(edit rng: Rng) -> Text {
