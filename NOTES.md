@@ -56,6 +56,8 @@
   reading shows that if the serial follows its last letter, or if it has a digit for that letter and
   then the whole serial. Without such a reading, or if the readings by themselves put that digit in
   the serial, a clerk is asked.
+- If leaving out a doubtful character, and keeping a surer last one, gives another valid number, a
+  clerk is asked, unless some other reading is against that number.
 - A `?` inside a reading may be skipped as a stray mark. But if the check digit is 1 to 4, as a code's
   first may be, each character has to be read without such a skip. Otherwise a clerk is asked.
 - A reading that fits in two places, as a few digits may, can add points to a character, but can't be

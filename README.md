@@ -103,6 +103,7 @@ These are tested on drawn numbers, cuts and size codes (src/rules.tests):
 - The server doesn't choose between two similar numbers that were read equally well (2).
 - Nothing is accepted if every camera has a `?` for the same character or stops before it, even beside a few digits that would fit there (4 and 9).
 - A second container isn't lost if one camera surely read its serial and it's of the same series, or if two read it whole (5). The exception is a serial that's also exactly the first number's end and the start of a code.
+- If every camera has the same doubtful stray character in a number, no other number is accepted (2 and 9).
 - Beside a right whole reading, other cameras' readings that dropped a digit or two and end in a code get no wrong number accepted (8).
 - Nothing is accepted if every reading dropped the same digit or two, and one has the rest of the number and all of the code (4 and 8).
 

@@ -8,6 +8,10 @@ import ./number { Number, letter_count, width }
 import ./reading { Glyph, Reading, unreadable }
 import ./size_code
 
+// The most that a doubtful character can make a reading prefer one number to another, in the units
+// of `Placement.fit`. At a confidence of 50, it adds 300 as a match and costs 350 as a stray.
+const max_stray_preference = 650
+
 // A reading of a whole valid number, and at most a size code after it.
 type Sighting { number: Number, reading: Reading }
   claim is_whole(@reading) and @number.text.bytes == shown(@reading)
@@ -41,7 +45,8 @@ pub fn find(readings: [Reading], leaders: [Number], best: Number) -> Number? {
   all = sightings(readings)
   whole = all.filter(sighting => sighting.is_rival(all, leaders, best)).map(rival => rival.number)
   parts = readings.filter_map(reading => lost_neighbor(reading, leaders, best))
-  (whole + parts + overruled(readings, all, leaders, best)).min_by(rival => rival.text[..])
+  others = overruled(readings, all, leaders, best) + behind_strays(readings, leaders, best)
+  (whole + parts + others).min_by(rival => rival.text[..])
 }
 
 // The other numbers that readings of `best`'s container begin with. Parts alone can't overrule
@@ -61,7 +66,7 @@ fn overruled(
   misreadings = readings.filter(reading => is_misreading_of(best, reading))
   readings.filter_map(reading => {
     other = try opening_number(reading)
-    if leaders.has(other) or (nearest(reading, leaders) else best) != best { return none }
+    if leaders.has(other) or not is_nearest(best, reading, leaders) { return none }
     if misreadings.all(own => is_misreading_of(other, own)) { other } else { none }
   })
 }
@@ -89,6 +94,35 @@ fn opening_number(reading: Reading) -> Number? {
   claim if result is some(opening) { opening.text.bytes == shown(reading) }
 
   Number.of(symbols(reading.glyphs.first_items(width)).utf8_lossy())
+}
+
+// The numbers that readings of `best`'s container show without a doubtful character, unless another
+// of its readings is against them.
+fn behind_strays(readings: [Reading], leaders: [Number], best: Number) -> List<Number> {
+  own = readings.filter(reading => is_nearest(best, reading, leaders))
+  found = Set.of(own.flat_map(reading => without_stray(reading))).keys()
+  found.filter(
+    other => not leaders.has(other) and not own.any(reading => rules_out(reading, other, best))
+  )
+}
+
+// Whether it takes more than a stray character for the reading to be of `other` and not of `best`.
+fn rules_out(reading: Reading, other: Number, best: Number) -> Bool {
+  if finished_number("", reading) == best { return not without_stray(reading).has(other) }
+  placed_on(reading, best).fit - placed_on(reading, other).fit > max_stray_preference
+}
+
+// The numbers that the reading has whole, if a doubtful character makes way for a surer last one.
+fn without_stray(reading: Reading) -> List<Number> {
+  last = reading.glyphs.get(width) else return []
+  var found = List<Number>()
+  for at, glyph in reading.glyphs[..width] {
+    if glyph.is_sure() or glyph.confidence >= last.confidence { continue }
+    glyphs = reading.glyphs[..at] + reading.glyphs[at + 1..]
+    if finished_number("", Reading { ..reading, glyphs }) is some(whole) { found.push(whole) }
+  }
+
+  found
 }
 
 // Another number of the series, if the reading surely shows its serial. In a reading that lost its
@@ -136,7 +170,7 @@ fn Sighting.is_rival(self, all: [Sighting], leaders: [Number], best: Number) -> 
   // Misreadings seldom make another number of the series, so it may be a second container's.
   is_sure = @reading.glyphs[..width].all(glyph => glyph.is_sure())
   if is_sure and is_neighbor { return true }
-  if nearest(@reading, leaders) is some(leader) and leader != best { return false }
+  if not is_nearest(best, @reading, leaders) { return false }
 
   // So may one that two cameras agree on, unless it only has other letters.
   is_confirmed = has_two_cameras(all, @number)
@@ -185,6 +219,10 @@ pub fn nearest(reading: Reading, leaders: [Number]) -> Number? {
   claim if result is some(leader) { leaders.has(leader) } else { leaders.is_empty() }
 
   leaders.max_by(leader => placed_on(reading, leader).fit)
+}
+
+fn is_nearest(leader: Number, reading: Reading, leaders: [Number]) -> Bool {
+  (nearest(reading, leaders) else leader) == leader
 }
 
 fn placed_on(reading: Reading, leader: Number) -> Placement {

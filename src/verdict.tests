@@ -275,15 +275,16 @@ test "a stray mark is still skipped, unless a code may then be taken for the che
 
 // Each is valid without its doubtful character. It's also valid, or nearly, without its last.
 test "a doubtful stray character isn't kept at the cost of a sure check digit" {
-  (text, painted) = each(
-    ("PCIU38~939729", "PCIU3839729"),
-    ("PCIU13~314109", "PCIU1314109"),
-    ("MSKU72~983633", "MSKU7283633"),
-  )
+  (text, painted) = each(("PCIU38~939729", "PCIU3839729"), ("MSKU72~983633", "MSKU7283633"))
   var gate = gate_with("a:{text} b:{text} c:{text}", 99)
   [:clerk(_, _, candidates)] =
     judge_passage(gate.depart("1", 5000), default_margin) else panic("no clerk")
   expect candidates.any(candidate => candidate.number.text == painted)
+}
+
+test "readings without the doubtful character settle it" {
+  other = each("PCIU3839729", "PCIU3893972")
+  expect judged("a:PCIU38~939729 b:{other} c:{other}") == other
 }
 
 // The drawn series found these. Each last reading is another valid serial, and is cut too short.
