@@ -77,3 +77,11 @@ pub fn judge(readings: [Reading], margin: Margin = verdict.default_margin) -> Li
   for sample in readings { lanes.add(sample) }
   verdict.judge_passage(lanes.depart("1", 5000), margin)
 }
+
+// The numbers that are accepted, or listed for a clerk.
+pub fn named_in(verdicts: [Verdict]) -> List<Text> {
+  verdicts.flat_map(found => match found {
+    :accept(valid) => [valid.text]
+    :clerk(_, _, candidates) => candidates.map(candidate => candidate.number.text)
+  })
+}

@@ -287,6 +287,17 @@ test "readings without the doubtful character settle it" {
   expect judged("a:PCIU38~939729 b:{other} c:{other}") == other
 }
 
+test "a clerk's list has the number that was read, though it was lined up to suit another" {
+  (list, painted) = each(
+    ("a:MSKU9337620 b:MSKU9336223", "MSKU9337620"),
+    ("a:ONEU0222220M5G1 b:ONEU a:2222220 b:2222220 c:2222220", "ONEU0222220"),
+    ("a:PCIU13~314109 b:PCIU13~314109", "PCIU1314109"),
+  )
+  var gate = gate_with(list)
+  passage = each(gate.depart("1", 5000), gate.arrive("1", 5000) else panic("no passage"))
+  expect samples.named_in(judge_passage(passage, default_margin)).has(painted)
+}
+
 // The drawn series found these. Each last reading is another valid serial, and is cut too short.
 test "a second container of the series isn't lost because its serial looks like a code" {
   (painted, serial) = each(("GOBU4224224", "4224121"), ("SSFA4244420", "4244440L5"))
