@@ -215,6 +215,27 @@ test "a second container is never lost, if two cameras surely read its serial" (
   }
 }
 
+test "a clerk is told each number that was read whole, if nothing is misread" (seed: u32) {
+  var rng = random.new(seed)
+  for _ in 0..10 {
+    (number, other) = if rng.chance(0.5) {
+      shifted_numbers(edit rng)
+    } else {
+      similar_numbers(edit rng, 4)
+    }
+
+    var list = ""
+    for painted in [number + any_code(edit rng), other + any_code(edit rng)] {
+      list.add("whole:{painted} ")
+      if rng.chance(0.5) { list.add(cuts_of(edit rng, painted, 1)) }
+    }
+
+    verdicts = judge(samples.readings_of(list, sure_confidence(edit rng)))
+    named = samples.named_in(verdicts)
+    expect accepted_in(verdicts).size == verdicts.size or (named.has(number) and named.has(other))
+  }
+}
+
 // Two valid numbers that are the same, once a character is taken out of each.
 fn shifted_numbers(edit rng: Rng) -> (Text, Text) {
   loop {
