@@ -41,7 +41,7 @@ A passage has the lane's readings from its arrival up to, but not including, its
 A passage's reply is `PASSAGE lane arrived ended readings n`, where `readings` is how many it had, and then n lines, from 1 to 4, with the best attested container first:
 
 - `ACCEPT number`
-- `CLERK reason seen number:score …`, where `seen` is what the cameras made of it, with `?` for gaps. Up to three valid candidates follow, best first, or none if there's more than one gap.
+- `CLERK reason seen number:score …`, where `seen` is what the cameras made of it, with `?` for gaps. Up to three valid candidates follow, best first. Up to two that were read whole are always among them, and are the only ones if there's more than one gap.
 
 | Reason | Why a clerk is needed |
 |-|-|
@@ -100,7 +100,7 @@ Everything else, including that good readings are accepted, that the containers 
 These are tested on drawn numbers, cuts and size codes (src/rules.tests):
 
 - If nothing is misread and a camera read a container's whole number, no other number is accepted for it (7). If two cameras did, with a confidence of 70 or more, it passes (10).
-- The server doesn't choose between two similar numbers that were read equally well (2).
+- The server doesn't choose between two similar numbers that were read equally well (2). If it asks a clerk, and each was read whole, the reply names both (6).
 - Nothing is accepted if every camera has a `?` for the same character or stops before it, even beside a few digits that would fit there (4 and 9).
 - A second container isn't lost if one camera surely read its serial and it's of the same series, or if two read it whole (5). The exception is a serial that's also exactly the first number's end and the start of a code.
 - If every camera has the same doubtful stray character in a number, no other number is accepted (2 and 9).

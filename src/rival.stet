@@ -49,6 +49,18 @@ pub fn find(readings: [Reading], leaders: [Number], best: Number) -> Number? {
   (whole + parts + others).min_by(rival => rival.text[..])
 }
 
+// The numbers that readings of `best`'s container begin with, or show without a doubtful character.
+pub fn numbers_read(readings: [Reading], leaders: [Number], best: Number) -> List<Number> {
+  var found = Set<Number>()
+  for reading in readings {
+    if not is_nearest(best, reading, leaders) { continue }
+    if opening_number(reading) is some(opening) { found.add(opening) }
+    found.extend(without_stray(reading))
+  }
+
+  found.keys()
+}
+
 // The other numbers that readings of `best`'s container begin with. Parts alone can't overrule
 // them, since they may be of two containers. That takes a reading of all of `best`, with at most
 // one flaw.

@@ -90,7 +90,14 @@ pub fn judge_passage(passage: Passage, margin: Margin) -> List<Verdict> {
   }
 
   if doubt is some(reason) {
-    return containers.map(container => refer(container.tally, reason))
+    leaders = containers.map(container => best_of(container.tally).number)
+    return containers.map(
+      container => refer(
+        container.tally,
+        reason,
+        numbers_read(container.tally, passage.readings, leaders),
+      )
+    )
   }
 
   judge_all(containers, passage.readings, margin)
@@ -137,14 +144,19 @@ fn judge_among(
       and rival.is_unrivaled(accepted, readings, leaders)
   }
 
-  if container.is_confusable { return refer(container.tally, :confusable) }
-  verdict = judge_container(container.tally, margin)
-  :accept(accepted) = verdict else return verdict
-  if rival.find(readings, leaders, accepted) is some(other) {
-    return refer_with(container.tally, other)
+  tally = container.tally
+  shown = numbers_read(tally, readings, leaders)
+  if container.is_confusable { return refer(tally, :confusable, shown) }
+  accepted = match judge_container(tally, margin) {
+    :accept(valid) => valid
+    :clerk(reason, _, _) => return refer(tally, reason, shown)
   }
 
-  if container.is_anchored { verdict } else { refer(container.tally, :weak) }
+  if rival.find(readings, leaders, accepted) is some(other) {
+    return refer(tally, :inconsistent, [other] + shown.filter(valid => valid != other))
+  }
+
+  if container.is_anchored { :accept(accepted) } else { refer(tally, :weak, shown) }
 }
 
 fn best_of(tally: Tally) -> Candidate { ranking.best_candidates(tally, 1)[0] }
@@ -271,25 +283,31 @@ fn judge_container(tally: Tally, margin: Margin) -> Verdict {
   :accept(best.number)
 }
 
-// The check digit can fill one gap. With more, any list would be arbitrary, and mislead the clerk.
-fn refer(tally: Tally, reason: Reason) -> Verdict {
+// Numbers that were read may have too few points to be listed, but the clerk needs to see them. So
+// the list always has the first two of `shown`.
+fn refer(tally: Tally, reason: Reason, shown: [Number] = []) -> Verdict {
   claim result is :clerk(given, _, _) and given == reason and has_short_list(result)
 
+  // The check digit can fill one gap. With more, any list would be arbitrary, and mislead the
+  // clerk.
   seen = tally.consensus()
   gaps = seen.count(symbol => symbol == unreadable)
-  :clerk(reason, seen, ranking.best_candidates(tally, if gaps <= 1 { max_candidates } else { 0 }))
-}
+  best = ranking.best_candidates(tally, if gaps <= 1 { max_candidates } else { 0 })
 
-// The rival may have too few points to be listed, but the clerk needs to see it.
-fn refer_with(tally: Tally, other: Number) -> Verdict {
-  claim result is :clerk(_, _, _) and has_short_list(result)
-
-  var candidates = ranking.best_candidates(tally, max_candidates)
-  if not candidates.any(candidate => candidate.number == other) {
-    candidates[max_candidates - 1] = Candidate { number: other, score: tally.score(other) }
+  var candidates = List<Candidate>()
+  for valid in shown.first_items(max_candidates - 1) {
+    candidates.push(Candidate { number: valid, score: tally.score(valid) })
   }
 
-  :clerk(:inconsistent, tally.consensus(), candidates)
+  for candidate in best { candidates.push_unique(candidate) }
+  candidates.truncate(max_candidates)
+  :clerk(reason, seen, candidates.sorted_by(listed => (-listed.score, listed.number.text[..])))
+}
+
+// The numbers that were read for the container that has this tally, best first.
+fn numbers_read(tally: Tally, readings: [Reading], leaders: [Number]) -> List<Number> {
+  rival.numbers_read(readings, leaders, best_of(tally).number)
+    .sorted_by(shown => (-tally.score(shown), shown.text[..]))
 }
 
 spec fn are_unrivaled(verdicts: [Verdict], readings: [Reading], leaders: [Number]) -> Bool {

@@ -339,9 +339,8 @@ test "the check digit overrules up to 700 points, and a number needs 85% of a un
 
 // The 6 that was read gives the rival's 2 nothing, and the 5 gives its 3 half.
 test "a rival is listed last, with the points that it has" {
-  :clerk(_, _, candidates) = refer_with(
-    samples.tally_of(["MSKU1234565"]),
+  :clerk(_, _, candidates) = refer(samples.tally_of(["MSKU1234565"]), :inconsistent, [
     Number.of("MSKU1234523") else panic("not valid"),
-  ) else panic("no clerk")
+  ]) else panic("no clerk")
   expect candidates[2].number.text == "MSKU1234523" and candidates[2].score == 9 * 900 + 450
 }
