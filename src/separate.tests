@@ -72,3 +72,9 @@ test "a lookalike that's doubtful, or that no check digit bears out, is no neigh
   other = each("ONEU13514~80", "ONEU135148", "ONEU1351430", "ONEU1351468")
   expect found("a:ONEU1351460 b:ONEU1351460 c:ONEU1351460 a:{other}") == "ONEU1351460"
 }
+
+test "a container isn't blanked out by a neighbor that its readings fit as well" {
+  expect found("a:MSKU1234565 b:MSKU1234562 c:MSKU1234562 d:MSKU1234562")
+    == "MSKU1234562! MSKU1234565!"
+  expect found("a:XCSR4 b:XCSR4 c:2225") == "???????2225! XCSR4??????!"
+}
