@@ -236,6 +236,25 @@ test "a clerk is told each number that was read whole, if nothing is misread" (s
   }
 }
 
+test "each container that a clerk is told of shows something that was read" (seed: u32) {
+  var rng = random.new(seed)
+  for _ in 0..20 {
+    (number, other) = similar_numbers(edit rng, 4)
+    var list = ""
+    for camera in 0..rng.between(2, 5) {
+      painted = [number, other, "{number[..10]}{rng.below(10)}"][rng.below(3)]
+      start = rng.below(9)
+      list.add("{camera}:{painted[start..rng.between(start + 2, 11)]} ".repeat(rng.between(1, 2)))
+    }
+
+    for verdict in judge(samples.readings_of(list, sure_confidence(edit rng))) {
+      if verdict is :clerk(reason, seen, _) and reason != :unreadable {
+        expect seen.any(symbol => symbol != '?')
+      }
+    }
+  }
+}
+
 // Two valid numbers that are the same, once a character is taken out of each.
 fn shifted_numbers(edit rng: Rng) -> (Text, Text) {
   loop {
