@@ -66,7 +66,7 @@
   any other text is.
 - Two parts of a number are joined only if they overlap by more than one character.
 - A reading that fits two containers about equally, such as an owner's code that they share, counts
-  for neither.
+  for neither, unless that would leave one of them with nothing to show a clerk.
 - Two similar numbers are both accepted only if they differ in two characters or more, and two
   cameras each read both.
 - The check digit may overrule at most 700 points, and an accepted number needs 85% of the score that

@@ -36,7 +36,10 @@ pub data Container { tally: Tally, is_confusable: Bool, is_anchored: Bool }
 
 // `fits` has the reading's fit to each group's template.
 data Member { camera: Text, glyphs: Glyphs, placement: Placement, fits: List<Int>, preference: Int }
-data Group { template: Template, members: List<Member> = [] }
+
+// A group `is_undecided` if its members fit the neighbor that was added after it just as well.
+// Their `fits` then lack the neighbor's.
+data Group { template: Template, members: List<Member> = [], is_undecided: Bool = false }
 
 // `best_fits` has each reading's fit to the template that suits it best, or 0 if none does.
 data Grouping { groups: List<Group>, best_fits: List<Int> }
@@ -83,12 +86,32 @@ fn best_grouping(readings: [Reading]) -> Grouping {
   // Misreadings seldom turn a number into another of its series, so one clear reading of such a
   // neighbor is enough to report it.
   if suggestions(readings, best.templates(), best).first() is some(neighbor) {
-    return assign(readings, best.templates() + [neighbor])
+    return best.with_neighbor(readings, neighbor, clear_preference)
   }
 
   // No reading can clearly prefer a neighbor that differs in just one lookalike.
   lookalike = best.groups.flat_map(group => group.neighbors()).min() else return best
-  assign(readings, best.templates() + [lookalike], min_preference: lookalike_preference)
+  best.with_neighbor(readings, lookalike, lookalike_preference)
+}
+
+// A group that would be left with no readings keeps those that it had, for the clerk to see.
+fn Grouping.with_neighbor(
+  self,
+  readings: [Reading],
+  neighbor: Template,
+  min_preference: Int,
+) -> Grouping {
+  proved require are_from(@groups, readings)
+  claim result.groups.size == @groups.size + 1 and are_from(result.groups, readings)
+
+  var grouping = assign(readings, @templates() + [neighbor], min_preference)
+  for at, before in @groups {
+    if grouping.groups[at].members.is_empty() {
+      grouping.groups[at] = Group { ..before, is_undecided: true }
+    }
+  }
+
+  grouping
 }
 
 // The other valid numbers of the group's series whose ends its readings surely show.
@@ -342,6 +365,7 @@ fn is_letter(column: Glyph?) -> Bool { column is some(glyph) and glyph.symbol.is
 // Two similar numbers may be two cameras' readings of one container. They're known to be two only
 // if at least two cameras each read both.
 fn are_confusable(groups: [Group], a: Size, b: Size) -> Bool {
+  if groups[a].is_undecided or groups[b].is_undecided { return true }
   if not is_alike(groups[a], b) and not is_alike(groups[b], a) { return false }
   differences(groups[a].template, groups[b].template) < 2
     or groups[a].cameras().intersection(groups[b].cameras()).size < 2

@@ -76,5 +76,5 @@ test "a lookalike that's doubtful, or that no check digit bears out, is no neigh
 test "a container isn't blanked out by a neighbor that its readings fit as well" {
   expect found("a:MSKU1234565 b:MSKU1234562 c:MSKU1234562 d:MSKU1234562")
     == "MSKU1234562! MSKU1234565!"
-  expect found("a:XCSR4 b:XCSR4 c:2225") == "???????2225! XCSR4??????!"
+  expect found("a:MSCU4 b:MSCU4 c:22") == "?????????22! MSCU4??????!"
 }
