@@ -223,6 +223,12 @@ test "a code that one reading shows doesn't finish the others" {
   expect judged(list).starts_with("weak:")
 }
 
+// The first container is EGHU6175992, and HUGI7992561 is valid.
+test "a whole code doesn't become the serial of a reading that lost its start and a digit" {
+  text = each("HU617992M5G1", "U86886420B0", "OG15122145G1")
+  expect judged("a:{text} b:{text}", 75).starts_with("weak:")
+}
+
 test "a number whose own code was read isn't taken for one that dropped a digit" {
   expect judged("a:SEGU4244806 b:SEGU424806222G1 c:SEGU4248062") == "SEGU4248062"
 }
