@@ -337,6 +337,19 @@ test "nor if every camera dropped them, as long as one reading has all the rest"
   }
 }
 
+// The digits are those that look like letters, so that they can fill the place of the missing ones.
+test "nor if the readings have lost their start too, and have all of the code" (seed: u32) {
+  var rng = random.new(seed)
+  for _ in 0..40 {
+    var text = Text()
+    for _ in 0..rng.between(1, 3) { text.push(pick(edit rng, all_symbols[10..])) }
+    for _ in 0..6 { text.push(pick(edit rng, "012568")) }
+    text.add(size_codes[rng.below(size_codes.size)])
+    verdicts = judge(samples.readings_of("a:{text} b:{text}", rng.between(70, 100)))
+    expect accepted_in(verdicts) == []
+  }
+}
+
 // A number, and a reading of it with a doubtful stray character, as `readings_of` takes it. Half of
 // the readings begin with another valid number.
 fn with_stray(edit rng: Rng) -> (Text, Text) {
