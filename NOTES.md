@@ -45,7 +45,8 @@
   and a size code's first digits in their place, unless one of its own whole readings rules that out.
   Two containers of one series are let off if two cameras each read both.
 - If a reading has a code, up to its type letter, where the number's last digit or two should be, some
-  reading has to show a check digit that can't be part of that code. Otherwise a clerk is asked.
+  reading has to show a check digit that can't be part of that code. Otherwise a clerk is asked. The
+  same goes for a code anywhere in the serial, if the reading has a digit for the last letter.
 - A reading that's exactly the end of a known number and the start of a code is no sign of a second
   container, even if it's also a valid serial of that series.
 - A character is read surely if its confidence is over 50.

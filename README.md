@@ -105,7 +105,7 @@ These are tested on drawn numbers, cuts and size codes (src/rules.tests):
 - A second container isn't lost if one camera surely read its serial and it's of the same series, or if two read it whole (5). The exception is a serial that's also exactly the first number's end and the start of a code.
 - If every camera has the same doubtful stray character in a number, no other number is accepted (2 and 9).
 - Beside a right whole reading, other cameras' readings that dropped a digit or two and end in a code get no wrong number accepted (8).
-- Nothing is accepted if every reading dropped the same digit or two, and one has the rest of the number and all of the code (4 and 8).
+- Nothing is accepted if every reading dropped the same digit or two, and one has the rest of the number and all of the code. Nor is it from up to three letters, six digits and a code (4 and 8).
 
 The scores (src/points.tests), the lining up (src/align.tests) and the replies on several lanes and connections (src/main.tests) are each compared with a plain model.
 

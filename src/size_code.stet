@@ -162,7 +162,7 @@ fn agreement(glyph: Glyph, place: Size, seen: Seen) -> Int {
   rate * glyph.confidence
 }
 
-// Whether some reading shows a code where the number's last digit or two should be, and no reading
+// Whether some reading shows a code where the number's last digits should be, and no reading
 // has a check digit that couldn't be part of that code.
 pub fn may_finish(readings: [Reading], template: Template) -> Bool {
   codes = Set.of(readings.filter_map(reading => early_code(reading.glyphs, template)))
@@ -175,7 +175,12 @@ fn early_code(glyphs: Glyphs, template: Template) -> List<u8>? {
   for end in max(glyphs.size - code_width, 1)..glyphs.size - 2 {
     if not has_form(glyphs[end..]) or not type_letters.has(glyphs[end + 2].symbol) { continue }
     columns = columns_of(glyphs[..end], template) else continue
-    if columns[width - 3] is not none and columns[width - 1] is none {
+
+    // Further in, it's likelier to be misread digits, unless digits also stand for the last
+    // letters.
+    is_near_end = columns[width - 3] is not none
+    is_shifted = columns[letter_count - 1] is some(glyph) and glyph.symbol.is_digit()
+    if columns[width - 1] is none and (is_near_end or is_shifted) {
       return glyphs[end..].map(glyph => u8(glyph.symbol))
     }
   }
