@@ -9,6 +9,23 @@
 - **Should rule 8 or rule 10 give way for two numbers of one series?** If two cameras each seem to
   read both, both are accepted, though one may be the other with a digit dropped and a code. Asking
   a clerk would cost about 45 more trucks in 5000, with codes and 5 characters in 100 misread.
+- **Should one camera's sure reading of another valid serial ask for a clerk?** Today it's outvoted if
+  it differs from a known number in only two or three digits, unless it's of the same series. So
+  OOLU4880621 can be lost beside OOLU4886281. Asking would cost 4 to 7 more trucks in 5000 with 1
+  character in 100 misread, and about 20 with 5 in 100.
+- **Should a serial that's also a known number's end and a code's start ask for a clerk?** Today
+  3333002 beside OOLU3333300 is no sign of a second container, even if two cameras read it and the
+  known one's code is 45G1. Always asking would break rule 10. Asking only when another code was
+  read would catch some, and misread codes would then send more trucks to a clerk.
+- **May a number be accepted that no camera read whole?** Today it may, so SIOU168 and O1686609 can be
+  joined as SIOU1686609, though they're of SIOU1686208 and BSOO1686609. Refusing would send every
+  number that's only read in parts to a clerk.
+- **When a reading has one sure character too many, is the extra one at its end?** It's assumed to be,
+  so WHLU03034149 is accepted as WHLU0303414, though WHLU0304149 is valid too. Asking would often hold
+  up a number that has a mark beside it, such as the edge of its check digit's box.
+- **Can the gate's clock jump?** After a jump back, or one mark far in the future, a lane refuses every
+  mark and reading until the clock catches up or the gate connects again. The alternative is to let
+  any arrival start afresh, and then a delayed mark could end the wrong passage.
 
 ## Rules that must always hold
 1. An accepted number has four letters, seven digits and a correct check digit.
@@ -32,9 +49,10 @@
   that the sensors took for one.
 - A truck with no readings goes to a clerk, with a reason of its own, since the server can't tell an
   empty truck from dead cameras.
-- A second container is worth a clerk if one reading has about four sure characters that fit no known
-  container, or surely shows a number that differs from a known one only in its last three digits,
-  even by one lookalike. Less than that is ignored, so a container can be missed.
+- A second container is worth a clerk if one reading fits no known container and its confidences add
+  up to about 335, as four characters at 85 or seven at 50 do. So is a valid number that's surely
+  shown and differs from a known one only in its last three digits, even by one lookalike. Less than
+  that is ignored, so a container can be missed.
 - A valid number that two cameras read whole, one of them surely, is never just outvoted, unless it
   has the same serial as the best one. A clerk is asked, whatever the margin.
 - Parts alone never overrule a valid number that was read whole. That takes a whole reading of the

@@ -87,15 +87,15 @@ The numbers are those of the rules in NOTES.md. The proofs are about calls that 
 
 - **The number (1).** An accepted number has four letters, seven digits and the standard's check digit, and its `ACCEPT` line has exactly that number. Putting the lines together into a reply is only tested.
 - **Close calls (2).** On the points that its container was given, an accepted number leads every other valid number by at least the margin. That those points are the right ones is only tested.
-- **Lanes and passages (3).** A passage holds only readings of its own lane that were taken while it lasted, and all such readings that weren't refused. A lane's passages don't overlap, and a request changes no other lane. A mark or a reading is refused only for the reasons in the table above, and a passage says whether another arrival came before its departure, even a refused one, and whether a reading was refused for lack of room. A parsed reading has the characters that were sent. The rest of parsing, and keeping connections apart, are only tested.
+- **Lanes and passages (3).** A passage holds only readings of its own lane that were taken while it lasted, and all such readings that weren't refused. A lane's passages don't overlap, and a request changes no other lane. A mark or a reading is refused only for the reasons in the table above, and a passage says whether another arrival came before its departure, even one that was refused for an earlier time, and whether a reading was refused for lack of room. A parsed reading has the characters that were sent. The rest of parsing, and keeping connections apart, are only tested.
 - **Nothing made up (4).** Each character of an accepted number has at least 300 points, and some reading of the passage has that character or a lookalike, with a confidence over 0. Cutting only shortens a reading, and a character gives points only in the column where it's lined up. That it's the right column, and which characters look alike, are only tested.
 - **One container or two (5).** If a truck passes with no clerk, every number that has a sure whole reading was accepted, or else it differs from each accepted one in its first eight characters. If a second camera also read it whole, some accepted number has its serial. This is checked on every passage, on the readings as they were sent, and it's proved that no truck gets past the check. Containers that weren't read whole are only tested.
 - **The answer (6).** A passage that's judged gets one to four lines, one for each container that was found or one if none was, and each lists at most three candidates. If two numbers are accepted, there's no third line. Nothing is accepted from a passage that lacks its departure, ran out of room or is crowded, and each line gives that reason. Nor is a container accepted if it was found to be confusable, or to lack readings that place its characters. Finding those, and counting the containers, are only tested.
-- **No pieced number over a whole one (7).** If some reading begins with a valid number, a truck doesn't pass unless one of its accepted numbers was also read whole, with at most one character misread and no `?`. This is checked on every passage, and proved not to be missed. With two containers, that it's the right one of the two is only tested.
+- **No pieced number over a whole one (7).** If some reading begins with a valid number, a truck doesn't pass unless some reading begins with one of its accepted numbers, with at most one character misread and no `?`. This is checked on every passage, and proved not to be missed. With two containers, that it's the right one of the two is only tested.
 - **Size codes (8).** Take a number that has a whole reading, drop one character and add the first digit of a code. If that gives another number, it isn't accepted, unless a whole reading of it rules that out, or the two are of one series and the passage has a second line. This too is checked on every passage, and proved not to be missed. Other ways for a code to pass for part of a number are only tested.
 
 ## What's only tested
-Everything else, including that good readings are accepted, that the containers are counted rightly, and that an accepted number is the one that's painted. The last two can't always hold. A second container that's barely glimpsed may be missed, and the check digit lets about one wrong number in eleven through if the cameras agree on it.
+Everything else, including that good readings are accepted, that the containers are counted rightly, and that an accepted number is the one that's painted. The last two can't always hold. A second container that's barely glimpsed may be missed, and the check digit lets about one wrong number in eleven through if the cameras agree on it. If no camera read a number whole, parts of two containers that happen to overlap may be joined.
 
 These are tested on drawn numbers, cuts and size codes (src/rules.tests):
 
@@ -114,11 +114,11 @@ These are the results for made-up cameras (src/traffic.tests), which also drop c
 | Characters misread | Size codes | Passed rightly | Sent to a clerk | Wrong numbers accepted | Passed with a wrong count |
 |-|-|-:|-:|-:|-:|
 | 1 in 100 | no | 4614 | 384 | 0 | 2 |
-| 1 in 100 | yes | 4606 | 392 | 0 | 2 |
-| 5 in 100 | no | 4228 | 766 | 2 | 4 |
-| 5 in 100 | yes | 4169 | 824 | 3 | 4 |
-| 12 in 100 | no | 2927 | 2059 | 13 | 4 |
-| 12 in 100 | yes | 2702 | 2275 | 25 | 4 |
+| 1 in 100 | yes | 4597 | 401 | 0 | 2 |
+| 5 in 100 | no | 4219 | 775 | 2 | 4 |
+| 5 in 100 | yes | 4122 | 872 | 2 | 4 |
+| 12 in 100 | no | 2881 | 2105 | 13 | 4 |
+| 12 in 100 | yes | 2616 | 2363 | 23 | 4 |
 
 A truck with 16 readings takes about 4 ms, and one with 1000 up to 0.5 s, during which other connections are served. With one connection's lanes all full, the server used 26 MB.
 
@@ -129,5 +129,6 @@ The first four matter most when no camera read the whole number rightly, but the
 - A code is expected to begin with a length from ISO 6346: 1 to 4, or a letter such as L. One that begins with another digit, such as 9510, may be taken for the number's last digits.
 - A reading of up to seven digits that ends in the first one or two of a code looks like any other digits, unless another reading shows the code and four digits or more come before it. It can then finish a wrong number, if it also overlaps another part by chance and the check digit fits.
 - If a reading also misreads or drops a character, part of its code may be left on and count as the number's, unless some reading shows that code up to its letter, where the number's end should be. That's why the table has more clerks and wrong numbers with codes, and it's worse with fewer frames.
+- A wrong check digit that could be the code's first may be cut off with it. So `MSKU123456522G1` is accepted beside three readings of `MSKU1234562`.
 - Digits with no letter before them may be cut off along with a code. If that's all that was read of a second container, and it's less than a whole serial of the first one's series, the container may be missed.
-- Even beside a right whole reading, several readings that drop the same character and end in a code can pass for a second container. That takes readings that also lost their start, or a number of the same series that two cameras seem to read as well as the real one, such as BACB2222274 beside BACB222222745G1. Catching those too would send many more real pairs to a clerk.
+- Even beside a right whole reading, several readings that drop the same character and end in a code can pass for a second container. That takes readings that also lost their start, or a number of the same series that two cameras seem to read as well as the real one, such as MSCU4770834 beside MSCU477081345. Catching those too would send many more real pairs to a clerk.
