@@ -90,8 +90,6 @@ fn is_misreading_of(whole: Number, reading: Reading) -> Bool {
   if reading.glyphs.size < width or opening_number(reading) is not none { return false }
   text = symbols(reading.glyphs[..width])
   for column in 0..width {
-    invariant every done in 0..column { text[done] == whole.text[done] }
-
     if text[column] != whole.text[column] {
       return text[column] != unreadable and text[column + 1..] == whole.text.bytes[column + 1..]
     }

@@ -57,8 +57,12 @@ pub fn containers(readings: [Reading]) -> List<Container> {
       if other != at and are_confusable(groups, at, other) { is_confusable = true }
     }
 
+    // The groups are made of the cut readings, and those of the ones that were sent.
+    tally = group.tally()
+    prove tally.is_from(readings)
+
     found.push(Container {
-      tally: group.tally(),
+      tally,
       is_confusable,
       is_anchored: group.is_anchored() and not size_code.may_finish(readings, group.template),
     })
