@@ -85,3 +85,8 @@ pub fn named_in(verdicts: [Verdict]) -> List<Text> {
     :clerk(_, _, candidates) => candidates.map(candidate => candidate.number.text)
   })
 }
+
+// The numbers that are listed for a clerk.
+pub fn listed_in(verdicts: [Verdict]) -> List<Text> {
+  named_in(verdicts.filter(found => found is :clerk(_, _, _)))
+}

@@ -350,3 +350,45 @@ test "a rival is listed last, with the points that it has" {
   ]) else panic("no clerk")
   expect candidates[2].number.text == "MSKU1234523" and candidates[2].score == 9 * 900 + 450
 }
+
+// Each of the cameras a, b and c reads the text.
+fn read_by_all(text: Str, times: Int = 1) -> Text { "a:{text} b:{text} c:{text} ".repeat(times) }
+
+test "a near number that one camera surely read goes to a clerk, however it's outvoted" {
+  parts = "a:U0729180 b:MSCU072918 c:MSCU0729"
+  (list, second) = each(
+    (read_by_all("OOLU4886281") + "a:OOLU4880621", "OOLU4880621"),
+    (read_by_all("MSCU0728100", 3) + "a:MSCU0729180 {parts}", "MSCU0729180"),
+    (read_by_all("TGHU6506631", 3) + "a:TGHU6508681 ".repeat(3), "TGHU6508681"),
+    (read_by_all("OOLU488628145G1") + "a:OOLU488062145G1", "OOLU4880621"),
+    (read_by_all("TEMU6801609") + read_by_all("OOLU4886281") + "a:OOLU4880621", "OOLU4880621"),
+  )
+  verdicts = samples.judge(readings_of(list), each(default_margin, 1))
+  expect samples.listed_in(verdicts).has(second)
+}
+
+test "a near number holds up only the container that it's like" {
+  list = read_by_all("TEMU6801609") + read_by_all("OOLU4886281") + "a:OOLU4880621"
+  expect judged(list) == "TEMU6801609 inconsistent:OOLU4886281"
+}
+
+test "a near number needs a confidence of 51 in all eleven characters, but not in its code" {
+  first = readings_of(read_by_all("OOLU4886281"))
+  sure = each(readings_of("a:OOLU4880621", 51), readings_of("a:OOLU4880621~4~5"))
+  expect samples.listed_in(samples.judge(first + sure)).has("OOLU4880621")
+
+  var doubtful = readings_of("a:OOLU4880621")
+  doubtful[0].glyphs[each(0..11)].confidence = 50
+  expect samples.judge(first + doubtful) == samples.judge(first)
+}
+
+// EISU6054030 and WSKU9070323 are valid, and OOLU4880281 isn't.
+test "a reading that's invalid, a part, or off by one digit or by letters is still outvoted" {
+  (painted, other) = each(
+    ("OOLU4886281", "OOLU4880281"),
+    ("OOLU4886281", "OLU4880621"),
+    ("EISU6057030", "EISU6054030"),
+    ("MSKU9070323", "WSKU9070323"),
+  )
+  expect judged(read_by_all(painted) + "a:{other}") == painted
+}
