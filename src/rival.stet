@@ -274,6 +274,14 @@ pub spec fn is_surely_whole(reading: Reading) -> Bool {
   is_whole(reading) and every glyph in reading.glyphs[..11] { glyph.confidence > 50 }
 }
 
+pub spec fn differ_in_two_digits(a: [u8], b: [u8]) -> Bool {
+  any first in 4..11 {
+    any second in first + 1..11 {
+      a.get(first) != b.get(first) and a.get(second) != b.get(second)
+    }
+  }
+}
+
 spec fn are_sightings_of(all: [Sighting], readings: [Reading]) -> Bool {
   (every sighting in all { readings.has(sighting.reading) }) and every reading in readings {
     if is_whole(reading) {

@@ -1,7 +1,7 @@
 // Tries the rules in NOTES.md on drawn numbers and readings. Unlike the rates in traffic.tests,
 // these have to hold for every passage that's drawn.
 import random { Rng }
-import ./reading { Confidence, Glyph }
+import ./reading { Confidence, Glyph, Reading }
 import ./samples { all_symbols, judge, pick, size_codes, with_check_digit }
 import ./verdict { Verdict }
 
@@ -212,6 +212,47 @@ test "a second container is never lost, if two cameras surely read its serial" (
     var list = whole_readings(edit rng, number + code, 4) + cuts_of(edit rng, number + code, 0)
     list.add(whole_readings(edit rng, other + code, 2))
     expect accounts_for(list, sure_confidence(edit rng), number, other)
+  }
+}
+
+fn digits_apart(a: Str, b: Str) -> Int {
+  List.filled_by(7, at => a[4 + at] != b[4 + at]).count(differs => differs)
+}
+
+// Two numbers whose serials are alike, but differ in two digits or more.
+fn near_numbers(edit rng: Rng) -> (Text, Text) {
+  loop {
+    (number, other) = if rng.chance(0.2) {
+      shifted_numbers(edit rng)
+    } else {
+      similar_numbers(edit rng, 4)
+    }
+
+    if digits_apart(number, other) >= 2 { return (number, other) }
+  }
+}
+
+// One whole reading, with any sure confidences for the number and any at all for a code.
+fn sure_reading(edit rng: Rng, number: Str) -> List<Reading> {
+  var readings = samples.readings_of("once:{number}{any_code(edit rng).first_bytes(rng.below(5))}")
+  for at in 0..readings[0].glyphs.size {
+    readings[0].glyphs[at].confidence = rng.between(if at < 11 { 51 } else { 0 }, 100)
+  }
+
+  readings
+}
+
+test "nor is one that's two digits away, if one frame surely has all of it" (seed: u32) {
+  var rng = random.new(seed)
+  for _ in 0..10 {
+    (number, other) = near_numbers(edit rng)
+    painted = number + any_code(edit rng)
+    var list = whole_readings(edit rng, painted, rng.between(1, 4)) + cuts_of(edit rng, painted, 0)
+    if rng.chance(0.3) { list.add(whole_readings(edit rng, "CSQU3054383", 3)) }
+
+    readings = samples.readings_of(list, rng.between(40, 100)) + sure_reading(edit rng, other)
+    verdicts = judge(readings, if rng.chance(0.5) { 1 } else { rng.between(1, 2000) })
+    expect accepted_in(verdicts).has(other) or samples.listed_in(verdicts).has(other)
   }
 }
 

@@ -75,6 +75,11 @@ pub fn judge_passage(passage: Passage, margin: Margin) -> List<Verdict> {
 
   claim agrees_with_readings(result, passage.readings)
 
+  // No truck passes if a number was surely read that's two digits or more from each accepted one.
+  claim if passes(result) {
+    every reading in passage.readings { not is_unmatched(reading, result) }
+  }
+
   // The check digit makes up no character.
   claim every verdict in result {
     if verdict is :accept(accepted) {
@@ -206,6 +211,16 @@ spec fn accounts_for(verdicts: [Verdict], reading: Reading, readings: [Reading])
   accepts(verdicts, text, 0, 11)
     or (not accepts(verdicts, text, 0, 8)
       and (if rival.is_confirmed(reading, readings) { accepts(verdicts, text, 4, 11) }))
+}
+
+// The reading is surely of a whole number, and its seven digits differ in two places or more from
+// those of each accepted number.
+spec fn is_unmatched(reading: Reading, verdicts: [Verdict]) -> Bool {
+  rival.is_surely_whole(reading) and every verdict in verdicts {
+    if verdict is :accept(accepted) {
+      rival.differ_in_two_digits(accepted.text.bytes, rival.shown(reading))
+    }
+  }
 }
 
 // The accepted numbers weren't all pieced together.
