@@ -9,10 +9,6 @@
 - **Should rule 8 or rule 10 give way for two numbers of one series?** If two cameras each seem to
   read both, both are accepted, though one may be the other with a digit dropped and a code. Asking
   a clerk would cost about 45 more trucks in 5000, with codes and 5 characters in 100 misread.
-- **Should one camera's sure reading of another valid serial ask for a clerk?** Today it's outvoted if
-  it differs from a known number in only two or three digits, unless it's of the same series. So
-  OOLU4880621 can be lost beside OOLU4886281. Asking would cost 4 to 7 more trucks in 5000 with 1
-  character in 100 misread, and about 20 with 5 in 100.
 - **Should a serial that's also a known number's end and a code's start ask for a clerk?** Today
   3333002 beside OOLU3333300 is no sign of a second container, even if two cameras read it and the
   known one's code is 45G1. Always asking would break rule 10. Asking only when another code was
@@ -39,6 +35,9 @@
 8. A size code is no evidence for any character of the number. README.md has the limits on finding one.
 9. Where the readings can't show which characters are the number's, a clerk is asked.
 10. Size codes send hardly any more trucks to a clerk than the same readings would without them.
+11. A truck never passes without a clerk if a camera surely read a whole valid number whose seven
+    digits differ in two places or more from those of every accepted one.
+12. Rule 11 only adds clerks. It never gets a number accepted that wouldn't be without it.
 
 ## Other rules
 - Two valid numbers score "too closely" if they're less than 700 points apart, which `--margin`
@@ -53,12 +52,14 @@
   up to about 335, as four characters at 85 or seven at 50 do. So is a valid number that's surely
   shown and differs from a known one only in its last three digits, even by one lookalike. Less than
   that is ignored, so a container can be missed.
+- Under rule 11, the container that the reading fits best is held up as `inconsistent`, and the other
+  may still be accepted. None is held up if a `CLERK` line already lists the number.
 - A valid number that two cameras read whole, one of them surely, is never just outvoted, unless it
   has the same serial as the best one. A clerk is asked, whatever the margin.
 - Parts alone never overrule a valid number that was read whole. That takes a whole reading of the
   best number too, with no `?`, and with at most one wrong character that leaves it invalid.
 - If a whole reading of a valid number has to be shifted to fit the best one, a clerk is asked, unless
-  two cameras read the best one whole and only one read the other.
+  two cameras read the best one whole, only one read the other, and rule 11 doesn't apply.
 - A number isn't accepted if it could be another one that was read whole, with a digit or two dropped
   and a size code's first digits in their place, unless one of its own whole readings rules that out.
   Two containers of one series are let off if two cameras each read both.

@@ -12,8 +12,11 @@ import ./size_code
 // of `Placement.fit`. At a confidence of 50, it adds 300 as a match and costs 350 as a stray.
 const max_stray_preference = 650
 
+// A serial that differs from an accepted one in fewer digits is likelier to be a misreading of it.
+const min_digits_apart = 2
+
 // A reading of a whole valid number, and at most a size code after it.
-type Sighting { number: Number, reading: Reading }
+pub type Sighting { pub readonly number: Number, pub readonly reading: Reading }
   claim is_whole(@reading) and @number.text.bytes == shown(@reading)
 
 fn sightings(readings: [Reading]) -> List<Sighting> {
@@ -47,6 +50,32 @@ pub fn find(readings: [Reading], leaders: [Number], best: Number) -> Number? {
   parts = readings.filter_map(reading => lost_neighbor(reading, leaders, best))
   others = overruled(readings, all, leaders, best) + behind_strays(readings, leaders, best)
   (whole + parts + others).min_by(rival => rival.text[..])
+}
+
+// The sure sightings whose serials are unlike all of the accepted ones.
+pub fn unmatched(readings: [Reading], accepted: [Number]) -> List<Sighting> {
+  claim every reading in readings {
+    (any sighting in result { sighting.reading == reading })
+      == (is_surely_whole(reading)
+        and every valid in accepted { differ_in_two_digits(valid.text.bytes, shown(reading)) })
+  }
+
+  sightings(readings).filter(sighting => {
+    sighting.is_sure() and accepted.all(valid => is_far_from(valid, sighting.number))
+  })
+}
+
+fn Sighting.is_sure(self) -> Bool { @reading.glyphs[..width].all(glyph => glyph.is_sure()) }
+
+fn is_far_from(a: Number, b: Number) -> Bool {
+  claim result == differ_in_two_digits(a.text.bytes, b.text.bytes)
+
+  var differences = 0
+  for column in letter_count..width {
+    if a.text[column] != b.text[column] { differences += 1 }
+  }
+
+  differences >= min_digits_apart
 }
 
 // The numbers that readings of `best`'s container begin with, or show without a doubtful character.
@@ -178,13 +207,12 @@ fn Sighting.is_rival(self, all: [Sighting], leaders: [Number], best: Number) -> 
   if leaders.has(@number) { return false }
 
   // Misreadings seldom make another number of the series, so it may be a second container's.
-  is_sure = @reading.glyphs[..width].all(glyph => glyph.is_sure())
-  if is_sure and is_neighbor { return true }
+  if @is_sure() and is_neighbor { return true }
   if not is_nearest(best, @reading, leaders) { return false }
 
   // So may one that two cameras agree on, unless it only has other letters.
   is_confirmed = has_two_cameras(all, @number)
-  if is_sure and is_confirmed and @number.serial() != best.serial() { return true }
+  if @is_sure() and is_confirmed and @number.serial() != best.serial() { return true }
 
   // A reading that's shifted to fit gives its own number hardly any points, so count the cameras.
   @is_shifted_by(best) and (is_confirmed or not has_two_cameras(all, best))

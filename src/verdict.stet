@@ -105,7 +105,55 @@ pub fn judge_passage(passage: Passage, margin: Margin) -> List<Verdict> {
     )
   }
 
-  judge_all(containers, passage.readings, margin)
+  verdicts = judge_all(containers, passage.readings, margin)
+  refer_unmatched(verdicts, containers.map(container => container.tally), passage.readings)
+}
+
+// A number that was surely read, and that's unlike each accepted one, may be a second container's.
+// Unless a clerk is already told of it, it holds up the container that it's nearest to.
+fn refer_unmatched(verdicts: [Verdict], tallies: [Tally], readings: [Reading]) -> List<Verdict> {
+  require tallies.size == verdicts.size
+
+  // This only adds clerks.
+  claim result.size == verdicts.size
+  claim every at, verdict in result { only_adds_clerk(verdicts[at], verdict) }
+
+  claim if passes(result) {
+    result == verdicts and every reading in readings { not is_unmatched(reading, verdicts) }
+  }
+
+  accepted = verdicts.filter_map(verdict => if verdict is :accept(valid) { valid } else { none })
+  unlisted = rival.unmatched(readings, accepted)
+    .filter(sighting => not verdicts.any(verdict => verdict.lists(sighting.number)))
+  var referred = copy verdicts
+  if unlisted.is_empty() { return referred }
+
+  leaders = tallies.map(tally => best_of(tally).number)
+  assigned = unlisted.map(sighting => (rival.nearest(sighting.reading, leaders), sighting.number))
+  for at, tally in tallies {
+    invariant every done in 0..at {
+      if assigned[0].0 == leaders[done] { referred[done] is :clerk(_, _, _) }
+    }
+
+    own = assigned.filter_map(((leader, valid)) => if leader == leaders[at] { valid } else { none })
+    if own.is_empty() { continue }
+    shown = numbers_read(tally, readings, leaders)
+    if verdicts[at] is :accept(_) { referred[at] = refer(tally, :inconsistent, shown) }
+  }
+
+  referred
+}
+
+fn Verdict.lists(self, valid: Number) -> Bool {
+  self is :clerk(_, _, candidates) and candidates.any(candidate => candidate.number == valid)
+}
+
+// The line is the same, or else it asks for a clerk, for the same reason as before if it had one.
+spec fn only_adds_clerk(before: Verdict, after: Verdict) -> Bool {
+  after == before
+    or (after is :clerk(reason, _, _)
+      and has_short_list(after)
+      and if before is :clerk(given, _, _) { reason == given } else { reason == :inconsistent })
 }
 
 fn judge_all(containers: [Container], readings: [Reading], margin: Margin) -> List<Verdict> {

@@ -181,14 +181,22 @@ test "two whole readings aren't made to agree by shifting one of them" {
   expect candidates.map(candidate => candidate.number.text).has("EQSF5327594")
   expect candidates.size == 3 and candidates.map(candidate => -candidate.score).is_sorted()
 
-  expect judged("a:EQSF5932759 b:EQSF5327594 c:EQSF5932759") == "EQSF5932759"
+  // A second camera outvotes it, but only if it's doubtful.
+  expect judged("a:EQSF5932759 b:~EQSF5327594") == "inconsistent:EQSF5327594"
+  expect judged("a:EQSF5932759 b:~EQSF5327594 c:EQSF5932759") == "EQSF5932759"
+  expect judged("a:EQSF5932759 b:EQSF5327594 c:EQSF5932759") == "inconsistent:EQSF5932759"
 }
 
 test "another serial that two cameras are sure of may be a second container's" {
   first = "a:YHNM2804843 b:YHNM2804843 c:YHNM2804843 d:YHNM2804843"
   expect judged("{first} a:YHNM2384843 b:YHNM2384843") == "inconsistent:YHNM2804843"
-  expect judged("{first} a:YHNM2384843 a:YHNM2384843") == "YHNM2804843"
+  expect judged("{first} a:YHNM2384843 a:YHNM2384843") == "inconsistent:YHNM2804843"
   expect judged("{first} a:YHNM2~3~84843 b:YHNM2~3~84843") == "YHNM2804843"
+
+  // One digit away, it takes both cameras.
+  near = "a:EISU6057030 b:EISU6057030 c:EISU6057030 d:EISU6057030 a:EISU6054030"
+  expect judged("{near} b:EISU6054030") == "inconsistent:EISU6057030"
+  expect judged("{near} a:EISU6054030") == "EISU6057030"
 }
 
 test "other letters that two cameras are sure of are only outvoted" {
@@ -230,7 +238,11 @@ test "a whole code doesn't become the serial of a reading that lost its start an
 }
 
 test "a number whose own code was read isn't taken for one that dropped a digit" {
-  expect judged("a:SEGU4244806 b:SEGU424806222G1 c:SEGU4248062") == "SEGU4248062"
+  expect judged("a:~SEGU4244806 b:SEGU424806222G1 c:SEGU4248062") == "SEGU4248062"
+  expect judged("a:~SEGU4244806 b:SEGU4248062 c:SEGU4248062") == "inconsistent:SEGU4248062"
+
+  // If the other was surely read, it may be a second container.
+  expect judged("a:SEGU4244806 b:SEGU424806222G1 c:SEGU4248062") == "inconsistent:SEGU4248062"
 }
 
 test "readings that dropped digits and end in a code don't make a second container" {
@@ -376,10 +388,20 @@ test "a near number needs a confidence of 51 in all eleven characters, but not i
   first = readings_of(read_by_all("OOLU4886281"))
   sure = each(readings_of("a:OOLU4880621", 51), readings_of("a:OOLU4880621~4~5"))
   expect samples.listed_in(samples.judge(first + sure)).has("OOLU4880621")
+}
 
-  var doubtful = readings_of("a:OOLU4880621")
-  doubtful[0].glyphs[each(0..11)].confidence = 50
-  expect samples.judge(first + doubtful) == samples.judge(first)
+test "a near number with a confidence of 50 in any character is weighed by its points" {
+  (painted, other) = each(("OOLU4886281", "OOLU4880621"), ("TGHU6506631", "TGHU6508681"))
+  at = each(0..11)
+  var readings = readings_of("a:{other} {read_by_all(painted)}")
+  readings[0].glyphs[at].confidence = 50
+  verdicts = samples.judge(readings)
+  if painted == "OOLU4886281" and at >= 8 {
+    // These are sorted into two containers.
+    expect verdicts is [:clerk(:confusable, _, _), :clerk(:confusable, _, _)]
+  } else {
+    expect verdicts is [:accept(valid)] and valid.text == painted
+  }
 }
 
 // EISU6054030 and WSKU9070323 are valid, and OOLU4880281 isn't.
