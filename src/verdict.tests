@@ -414,3 +414,25 @@ test "a reading that's invalid, a part, or off by one digit or by letters is sti
   )
   expect judged(read_by_all(painted) + "a:{other}") == painted
 }
+
+// GOBU4224121 is valid too, and only its serial was read.
+test "a near number is listed, in place of one that no camera read" {
+  list = read_by_all("GOBU4224224") + "a:4224121 b:GOBU4274225"
+  expect samples.listed_in(samples.judge(readings_of(list)))
+    == ["GOBU4224224", "GOBU4274225", "GOBU4224121"]
+}
+
+// A 9 is no code, so OOLU4880283 wasn't read whole.
+test "a near number is listed even if the truck goes to a clerk for another reason" {
+  var gate = gate_with(read_by_all("OOLU4886281") + "b:OOLU48802839 a:OOLU4880621")
+  passage = gate.arrive("1", 5000) else panic("no passage")
+  verdicts = judge_passage(passage, default_margin)
+  expect verdicts.all(verdict => verdict is :clerk(:no_departure, _, _))
+  expect samples.listed_in(verdicts).has("OOLU4880621")
+}
+
+test "a number that was surely read is listed, even if scraps keep its container from being found" {
+  scraps = "a:AB a:CD a:EF a:GH ".repeat(7)
+  expect judged("{scraps} b:CSQU3054383") == "unreadable:CSQU3054383"
+  expect judged("{scraps} b:CSQU305438~3") == "unreadable:"
+}
