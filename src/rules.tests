@@ -277,6 +277,39 @@ test "a clerk is told each number that was read whole, if nothing is misread" (s
   }
 }
 
+// Readings that suggest other numbers of this one's series, but have none of them whole.
+fn distractions(edit rng: Rng, number: Str) -> Text {
+  var list = ""
+  for camera in 0..rng.between(1, 3) {
+    other = with_check_digit("{number[..8]}{rng.below(100).zero_pad(2)}")
+    text = match rng.below(4) {
+      0 => "{other[rng.between(1, 4)..]}"
+      1 => "{other}9"
+      2 => "{other[..4]}~X{other[4..]}"
+      else => "{other[..10]}?"
+    }
+
+    list.add("other{camera}:{text} ")
+  }
+
+  list
+}
+
+test "a clerk is told a sure number that's two digits away, whatever else was read" (seed: u32) {
+  var rng = random.new(seed)
+  for _ in 0..10 {
+    (number, other) = near_numbers(edit rng)
+    list = whole_readings(edit rng, number + any_code(edit rng), rng.between(1, 4))
+      + distractions(edit rng, number)
+    readings = samples.readings_of(list, rng.between(40, 100)) + sure_reading(edit rng, other)
+    verdicts = judge(readings, has_departure: rng.chance(0.7))
+    accepted = accepted_in(verdicts)
+    if accepted.all(text => digits_apart(text, other) >= 2) {
+      expect samples.listed_in(verdicts).has(other)
+    }
+  }
+}
+
 test "each container that a clerk is told of shows something that was read" (seed: u32) {
   var rng = random.new(seed)
   for _ in 0..20 {

@@ -71,11 +71,21 @@ pub fn readings_of(list: Str, confidence: Confidence = 90) -> List<Reading> {
 }
 
 // Judges the readings as one passage.
-pub fn judge(readings: [Reading], margin: Margin = verdict.default_margin) -> List<Verdict> {
+pub fn judge(
+  readings: [Reading],
+  margin: Margin = verdict.default_margin,
+  has_departure: Bool = true,
+) -> List<Verdict> {
   var lanes = Gate.new()
   _ = lanes.arrive("1", 0)
   for sample in readings { lanes.add(sample) }
-  verdict.judge_passage(lanes.depart("1", 5000), margin)
+  passage = if has_departure {
+    lanes.depart("1", 5000)
+  } else {
+    lanes.arrive("1", 5000) else panic("no passage")
+  }
+
+  verdict.judge_passage(passage, margin)
 }
 
 // The numbers that are accepted, or listed for a clerk.
