@@ -54,6 +54,8 @@
   that is ignored, so a container can be missed.
 - Under rule 11, the container that the reading fits best is held up as `inconsistent`, and the other
   may still be accepted. None is held up if a `CLERK` line already lists the number.
+- To list such a number, a full line first drops a candidate that's only there for its points, and
+  then one that was read in some other way. Its best candidate always stays.
 - A valid number that two cameras read whole, one of them surely, is never just outvoted, unless it
   has the same serial as the best one. A clerk is asked, whatever the margin.
 - Parts alone never overrule a valid number that was read whole. That takes a whole reading of the

@@ -91,26 +91,23 @@ pub fn judge_passage(passage: Passage, margin: Margin) -> List<Verdict> {
   doubt = passage_doubt(passage, containers)
   if containers.is_empty() {
     nothing_found: Reason = if passage.readings.is_empty() { :no_readings } else { :unreadable }
-    return [:clerk(doubt else nothing_found, blank, [])]
+    verdict: Verdict = :clerk(doubt else nothing_found, blank, [])
+    return refer_unmatched([verdict], [Tally {}], passage.readings)
   }
 
-  if doubt is some(reason) {
-    leaders = containers.map(container => best_of(container.tally).number)
-    return containers.map(
-      container => refer(
-        container.tally,
-        reason,
-        numbers_read(container.tally, passage.readings, leaders),
-      )
-    )
+  tallies = containers.map(container => container.tally)
+  verdicts = if doubt is some(reason) {
+    leaders = tallies.map(tally => best_of(tally).number)
+    tallies.map(tally => refer(tally, reason, numbers_read(tally, passage.readings, leaders)))
+  } else {
+    judge_all(containers, passage.readings, margin)
   }
 
-  verdicts = judge_all(containers, passage.readings, margin)
-  refer_unmatched(verdicts, containers.map(container => container.tally), passage.readings)
+  refer_unmatched(verdicts, tallies, passage.readings)
 }
 
 // A number that was surely read, and that's unlike each accepted one, may be a second container's.
-// Unless a clerk is already told of it, it holds up the container that it's nearest to.
+// Unless a clerk is already told of it, it holds up the nearest container and joins its list.
 fn refer_unmatched(verdicts: [Verdict], tallies: [Tally], readings: [Reading]) -> List<Verdict> {
   require tallies.size == verdicts.size
 
@@ -123,12 +120,16 @@ fn refer_unmatched(verdicts: [Verdict], tallies: [Tally], readings: [Reading]) -
   }
 
   accepted = verdicts.filter_map(verdict => if verdict is :accept(valid) { valid } else { none })
-  unlisted = rival.unmatched(readings, accepted)
-    .filter(sighting => not verdicts.any(verdict => verdict.lists(sighting.number)))
+  unmatched = rival.unmatched(readings, accepted)
+  unlisted =
+    unmatched.filter(sighting => not verdicts.any(verdict => verdict.lists(sighting.number)))
   var referred = copy verdicts
   if unlisted.is_empty() { return referred }
 
-  leaders = tallies.map(tally => best_of(tally).number)
+  var leaders = List<Number>()
+  for tally in tallies { leaders.push(best_of(tally).number) }
+
+  needed = Set.of(unmatched.map(sighting => sighting.number))
   assigned = unlisted.map(sighting => (rival.nearest(sighting.reading, leaders), sighting.number))
   for at, tally in tallies {
     invariant every done in 0..at {
@@ -137,11 +138,40 @@ fn refer_unmatched(verdicts: [Verdict], tallies: [Tally], readings: [Reading]) -
 
     own = assigned.filter_map(((leader, valid)) => if leader == leaders[at] { valid } else { none })
     if own.is_empty() { continue }
-    shown = numbers_read(tally, readings, leaders)
-    if verdicts[at] is :accept(_) { referred[at] = refer(tally, :inconsistent, shown) }
+    var shown = numbers_read(tally, readings, leaders)
+    if rival.find(readings, leaders, leaders[at]) is some(other) { shown.push(other) }
+    referred[at] = refer_again(verdicts[at], tally, own, needed, shown)
   }
 
   referred
+}
+
+// Makes a clerk's line of the verdict, and finds room in its list for `added`. The best candidate
+// stays. Then come those that are `needed`, those that readings have `shown`, and the rest.
+fn refer_again(
+  verdict: Verdict,
+  tally: Tally,
+  added: [Number],
+  needed: Set<Number>,
+  shown: [Number],
+) -> Verdict {
+  claim result is :clerk(_, _, _) and only_adds_clerk(verdict, result)
+
+  line = if verdict is :accept(_) { refer(tally, :inconsistent, shown) } else { verdict }
+  :clerk(reason, seen, listed) = line else panic("`refer` accepts nothing")
+  extra = added.map(valid => Candidate { number: valid, score: tally.score(valid) })
+  candidates = best_first(Set.of(listed + extra).keys()).sorted_by(
+    candidate => (
+      candidate != listed.first(),
+      not needed.has(candidate.number),
+      not shown.has(candidate.number),
+    )
+  )
+  :clerk(reason, seen, best_first(candidates.first_items(max_candidates)))
+}
+
+fn best_first(candidates: [Candidate]) -> List<Candidate> {
+  candidates.sorted_by(candidate => (-candidate.score, candidate.number.text[..]))
 }
 
 fn Verdict.lists(self, valid: Number) -> Bool {
@@ -364,7 +394,7 @@ fn refer(tally: Tally, reason: Reason, shown: [Number] = []) -> Verdict {
 
   for candidate in best { candidates.push_unique(candidate) }
   candidates.truncate(max_candidates)
-  :clerk(reason, seen, candidates.sorted_by(listed => (-listed.score, listed.number.text[..])))
+  :clerk(reason, seen, best_first(candidates))
 }
 
 // The numbers that were read for the container that has this tally, best first.
