@@ -54,6 +54,7 @@ pub fn find(readings: [Reading], leaders: [Number], best: Number) -> Number? {
 
 // The sure sightings whose serials are unlike all of the accepted ones.
 pub fn unmatched(readings: [Reading], accepted: [Number]) -> List<Sighting> {
+  claim every sighting in result { readings.has(sighting.reading) }
   claim every reading in readings {
     (any sighting in result { sighting.reading == reading })
       == (is_surely_whole(reading)

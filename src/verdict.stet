@@ -119,6 +119,9 @@ fn refer_unmatched(verdicts: [Verdict], tallies: [Tally], readings: [Reading]) -
     result == verdicts and every reading in readings { not is_unmatched(reading, verdicts) }
   }
 
+  // Any other passage is left alone.
+  claim result == verdicts or any reading in readings { is_unmatched(reading, verdicts) }
+
   accepted = verdicts.filter_map(verdict => if verdict is :accept(valid) { valid } else { none })
   unmatched = rival.unmatched(readings, accepted)
   unlisted =

@@ -34,7 +34,7 @@ fn main() {
 
 // The most that one connection may hold: 64 lanes of 1000 readings, each as long as it can be, and
 // from a camera of its own. Every eighth lane is noise, which is the slowest to separate. In lane
-// 1, half of the readings have lost their start.
+// 1, half of the readings have lost their start. In lane 2, just one is of a second container.
 fn fill_every_lane(edit connection: listener.Connection) {
   var rng = random.new(1)
   for lane in 0..64 {
@@ -43,7 +43,13 @@ fn fill_every_lane(edit connection: listener.Connection) {
     for camera in 0..1000 {
       noise = "MSKU{rng.below(1_000_000_000_000).zero_pad(12)}"
       coded = if camera % 2 == 0 { "CSQU305438322G11" } else { "U305438322G1" }
-      text = if lane % 8 == 0 { noise } else if lane == 1 { coded } else { "CSQU305438322G11" }
+      pair = if camera == 0 { "OOLU488062145G1" } else { "OOLU488628145G1" }
+      text = match lane {
+        1 => coded
+        2 => pair
+        else => if lane % 8 == 0 { noise[..] } else { "CSQU305438322G11" }
+      }
+
       connection.send(read_line(name, 5, camera.zero_pad(32), text))
     }
 
@@ -60,6 +66,12 @@ fn fill_every_lane(edit connection: listener.Connection) {
       expect_line(edit connection, "PASSAGE {name} 0 9 1000 4")
       for _ in 0..4 {
         if not connection.read_line(256).starts_with("CLERK ") { panic("noise was accepted") }
+      }
+    } else if lane == 2 {
+      expect_line(edit connection, "PASSAGE {name} 0 9 1000 1")
+      line = connection.read_line(256)
+      if not line.starts_with("CLERK ") or not line.contains(" OOLU4880621:") {
+        panic("a container was lost")
       }
     } else {
       expect_line(edit connection, "PASSAGE {name} 0 9 1000 1")
