@@ -41,7 +41,9 @@ A passage has the lane's readings from its arrival up to, but not including, its
 A passage's reply is `PASSAGE lane arrived ended readings n`, where `readings` is how many it had, and then n lines, from 1 to 4, with the best attested container first:
 
 - `ACCEPT number`
-- `CLERK reason seen number:score …`, where `seen` is what the cameras made of it, with `?` for gaps. Up to three valid candidates follow, best first. Up to two that were read whole are always among them, and are the only ones if there's more than one gap.
+- `CLERK reason seen number:score …`, where `seen` is what the cameras made of it, with `?` for gaps. Up to three valid candidates follow, best first. Room is kept for two numbers that cameras read, however few points they have, and only numbers that were read are listed if there's more than one gap.
+
+A truck doesn't pass without a clerk if even one reading is a whole valid number, with a confidence over 50 for all eleven characters, and its seven digits differ in two places or more from those of each number that would be accepted. That number is then a candidate on a `CLERK` line, unless more than two that were read whole compete for that line.
 
 | Reason | Why a clerk is needed |
 |-|-|
@@ -80,7 +82,7 @@ Lanes belong to their connection, so send a lane's marks and readings on the sam
 4. **src/tally.stet** gives points. A character gives its own symbol 10 times its confidence. It gives a twin, such as 0 for O, 9 times, and another lookalike, such as 3 for 8, 5 times (**src/lookalike.stet**). One camera counts for at most two sure readings, since it repeats its mistakes.
 5. **src/ranking.stet** finds the best of all the valid numbers (**src/number.stet**, ISO 6346).
 6. **src/verdict.stet** accepts it if it leads by the margin and none of the other reasons applies. The margin is 700 points, and `--margin POINTS` changes it.
-7. **src/rival.stet** looks at the readings once more, as they were sent, for another valid number that was read and that the steps above were unfair to.
+7. **src/rival.stet** looks at the readings once more, as they were sent, for another valid number that was read and that the steps above were unfair to. Last, any number that was surely read whole, and is two digits or more from each accepted one, is sent to a clerk.
 
 ## What's proved
 The numbers are those of the rules in NOTES.md. The proofs are about calls that return, so it's only tested that judging a passage ends and doesn't panic. A *whole reading* is a valid number, followed at most by a size code or its start.
@@ -93,6 +95,7 @@ The numbers are those of the rules in NOTES.md. The proofs are about calls that 
 - **The answer (6).** A passage that's judged gets one to four lines, one for each container that was found or one if none was, and each lists at most three candidates. If two numbers are accepted, there's no third line. Nothing is accepted from a passage that lacks its departure, ran out of room or is crowded, and each line gives that reason. Nor is a container accepted if it was found to be confusable, or to lack readings that place its characters. Finding those, and counting the containers, are only tested.
 - **No pieced number over a whole one (7).** If some reading begins with a valid number, a truck doesn't pass unless some reading begins with one of its accepted numbers, with at most one character misread and no `?`. This is checked on every passage, and proved not to be missed. With two containers, that it's the right one of the two is only tested.
 - **Size codes (8).** Take a number that has a whole reading, drop one character and add the first digit of a code. If that gives another number, it isn't accepted, unless a whole reading of it rules that out, or the two are of one series and the passage has a second line. This too is checked on every passage, and proved not to be missed. Other ways for a code to pass for part of a number are only tested.
+- **A second container with a near number (11 and 12).** If a truck passes with no clerk, each sure whole reading differs from some accepted number in at most one of its seven digits. This is checked on every passage, and proved not to be missed. The check never accepts a number that wasn't already accepted, and it changes nothing unless some sure whole reading is two digits or more from each accepted number. That the clerk's list has the number is only tested.
 
 ## What's only tested
 Everything else, including that good readings are accepted, that the containers are counted rightly, and that an accepted number is the one that's painted. The last two can't always hold. A second container that's barely glimpsed may be missed, and the check digit lets about one wrong number in eleven through if the cameras agree on it. If no camera read a number whole, parts of two containers that happen to overlap may be joined.
@@ -103,6 +106,7 @@ These are tested on drawn numbers, cuts and size codes (src/rules.tests):
 - The server doesn't choose between two similar numbers that were read equally well (2). If it asks a clerk, and each was read whole, the reply names both (6).
 - Nothing is accepted if every camera has a `?` for the same character or stops before it, even beside a few digits that would fit there (4 and 9).
 - A second container isn't lost if one camera surely read its serial and it's of the same series, or if two read it whole (5). The exception is a serial that's also exactly the first number's end and the start of a code.
+- A number that's two digits or more from the other container's is accepted or listed for a clerk if one frame surely has all of it, whatever the margin (11). If no accepted number is within a digit of it, it's listed even beside parts of other numbers, or when the departure is missing.
 - If every camera has the same doubtful stray character in a number, no other number is accepted (2 and 9).
 - Beside a right whole reading, other cameras' readings that dropped a digit or two and end in a code get no wrong number accepted (8).
 - Nothing is accepted if every reading dropped the same digit or two, and one has the rest of the number and all of the code. Nor is it from up to three letters, six digits and a code (4 and 8).
@@ -114,13 +118,16 @@ These are the results for made-up cameras (src/traffic.tests), which also drop c
 | Characters misread | Size codes | Passed rightly | Sent to a clerk | Wrong numbers accepted | Passed with a wrong count |
 |-|-|-:|-:|-:|-:|
 | 1 in 100 | no | 4614 | 384 | 0 | 2 |
-| 1 in 100 | yes | 4597 | 401 | 0 | 2 |
-| 5 in 100 | no | 4219 | 775 | 2 | 4 |
-| 5 in 100 | yes | 4122 | 872 | 2 | 4 |
-| 12 in 100 | no | 2881 | 2105 | 13 | 4 |
-| 12 in 100 | yes | 2616 | 2363 | 23 | 4 |
+| 1 in 100 | yes | 4594 | 404 | 0 | 2 |
+| 5 in 100 | no | 4217 | 777 | 2 | 4 |
+| 5 in 100 | yes | 4113 | 881 | 2 | 4 |
+| 12 in 100 | no | 2875 | 2111 | 13 | 4 |
+| 12 in 100 | yes | 2613 | 2366 | 23 | 4 |
 
 A truck with 16 readings takes about 4 ms, and one with 1000 up to 0.5 s, during which other connections are served. With one connection's lanes all full, the server used 26 MB.
+
+## Limits
+- **A second container with a near number can still be missed.** A reading of it may be outvoted, with nobody told, if it fails its check digit, has a doubtful character (a confidence of 50 or less), is only a part, or differs from an accepted number in just one digit or only in letters.
 
 ## Limits with size codes
 The first four matter most when no camera read the whole number rightly, but they can also hide or add a second container.
