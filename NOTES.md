@@ -1,28 +1,5 @@
 # Notes
 
-## Open questions
-- **Do any size codes at this gate begin with 0 or 5 to 9?** It's assumed that they don't. Allowing
-  them would send more numbers to a clerk when their last letter is only read as a digit.
-- **Is it acceptable that readings without size codes pass slightly less often?** Some can't be told
-  from readings that rules 2, 5 and 7 to 9 cover, and those rules were put first. In simulated
-  traffic that costs 3 trucks in 5000 with 1 character in 100 misread, and 19 with 5 in 100.
-- **Should rule 8 or rule 10 give way for two numbers of one series?** If two cameras each seem to
-  read both, both are accepted, though one may be the other with a digit dropped and a code. Asking
-  a clerk would cost about 45 more trucks in 5000, with codes and 5 characters in 100 misread.
-- **Should a serial that's also a known number's end and a code's start ask for a clerk?** Today
-  3333002 beside OOLU3333300 is no sign of a second container, even if two cameras read it and the
-  known one's code is 45G1. Always asking would break rule 10. Asking only when another code was
-  read would catch some, and misread codes would then send more trucks to a clerk.
-- **May a number be accepted that no camera read whole?** Today it may, so SIOU168 and O1686609 can be
-  joined as SIOU1686609, though they're of SIOU1686208 and BSOO1686609. Refusing would send every
-  number that's only read in parts to a clerk.
-- **When a reading has one sure character too many, is the extra one at its end?** It's assumed to be,
-  so WHLU03034149 is accepted as WHLU0303414, though WHLU0304149 is valid too. Asking would often hold
-  up a number that has a mark beside it, such as the edge of its check digit's box.
-- **Can the gate's clock jump?** After a jump back, or one mark far in the future, a lane refuses every
-  mark and reading until the clock catches up or the gate connects again. The alternative is to let
-  any arrival start afresh, and then a delayed mark could end the wrong passage.
-
 ## Rules that must always hold
 1. An accepted number has four letters, seven digits and a correct check digit.
 2. When another valid number scores nearly as well, a clerk chooses, and the server doesn't.
@@ -42,6 +19,8 @@
 ## Other rules
 - Two valid numbers score "too closely" if they're less than 700 points apart, which `--margin`
   changes.
+- A wrong number is worse than a wait, so the clerk counts in README.md's table are acceptable, with
+  size codes and without.
 - The cameras and the sensors share a clock. A reading belongs to a truck by the time that it was
   taken, and not by when it reached the server.
 - A truck carries at most two containers. More than that goes to a clerk, since it may be two trucks
@@ -68,8 +47,6 @@
 - If a reading has a code, up to its type letter, where the number's last digit or two should be, some
   reading has to show a check digit that can't be part of that code. Otherwise a clerk is asked. The
   same goes for a code anywhere in the serial, if the reading has a digit for the last letter.
-- A reading that's exactly the end of a known number and the start of a code is no sign of a second
-  container, even if it's also a valid serial of that series.
 - A character is read surely if its confidence is over 50.
 - A lane's cameras and sensors share one connection. Lanes belong to their connection, and open
   passages end with it, unanswered.

@@ -75,6 +75,8 @@ Any other line, or one over 256 bytes, gets `BYE bad_line` and closes the connec
 
 Lanes belong to their connection, so send a lane's marks and readings on the same one. Nothing is saved: if the connection ends, send its open passages again on a new one. There's no sign-in or encryption, so listen only on the gate's own network.
 
+**If `out_of_order` and `late` keep coming,** the gate's clock has probably been set back, or a mark was sent with a time far in the future. The lane will refuse everything until the clock catches up. Connect again, and resend each open passage from its `ARRIVE`. Correct any times from before the jump to the clock as it now runs, or the new connection will refuse the later ones too.
+
 ## How it decides
 1. **src/gate.stet** collects a passage's readings.
 2. **src/size_code.stet** cuts any size codes off them. It goes by each reading's shape, the numbers that were read whole, and the codes that other readings show.
@@ -98,7 +100,7 @@ The numbers are those of the rules in NOTES.md. The proofs are about calls that 
 - **A second container with a near number (11 and 12).** If a truck passes with no clerk, each sure whole reading differs from some accepted number in at most one of its seven digits. This is checked on every passage, and proved not to be missed. The check never accepts a number that wasn't already accepted, and it changes nothing unless some sure whole reading is two digits or more from each accepted number. That the clerk's list has the number is only tested.
 
 ## What's only tested
-Everything else, including that good readings are accepted, that the containers are counted rightly, and that an accepted number is the one that's painted. The last two can't always hold. A second container that's barely glimpsed may be missed, and the check digit lets about one wrong number in eleven through if the cameras agree on it. If no camera read a number whole, parts of two containers that happen to overlap may be joined.
+Everything else, including that good readings are accepted, that the containers are counted rightly, and that an accepted number is the one that's painted. The last two can't always hold. A second container that's barely glimpsed may be missed, and the check digit lets about one wrong number in eleven through if the cameras agree on it. The limits below have more.
 
 These are tested on drawn numbers, cuts and size codes (src/rules.tests):
 
@@ -128,12 +130,17 @@ A truck with 16 readings takes about 4 ms, and one with 1000 up to 0.5 s, during
 
 ## Limits
 - **A second container with a near number can still be missed.** A reading of it may be outvoted, with nobody told, if it fails its check digit, has a doubtful character (a confidence of 50 or less), is only a part, or differs from an accepted number in just one digit or only in letters.
+- Two numbers of one series, which share their first eight characters, are both accepted if two cameras each read both. One of them may really be the other, with a digit dropped and the start of a size code.
+- A serial that's exactly a known number's end and a code's start is no sign of a second container. So 3333002 is ignored beside OOLU3333300, though OOLU3333002 is valid.
+- A number that no camera read whole may be accepted. So SIOU168 and O1686609 can be joined as SIOU1686609, though they're of SIOU1686208 and BSOO1686609.
+- If a reading has one sure character too many, that's taken to be its last. So WHLU03034149 is accepted as WHLU0303414, though WHLU0304149 is valid too.
+- A lane's time never goes back. If the gate's clock jumps, the gate has to connect again and resend its open passages.
 
 ## Limits with size codes
 The first four matter most when no camera read the whole number rightly, but they can also hide or add a second container.
 
 - `SNU58264434` may be SNUS8264434 with 5 for S, or the end of CSNU5826443 and the 4 of a code. It's taken for the second, so such readings alone go to a clerk, even if the container has no code.
-- A code is expected to begin with a length from ISO 6346: 1 to 4, or a letter such as L. One that begins with another digit, such as 9510, may be taken for the number's last digits.
+- A code is expected to begin with a length from ISO 6346, as this gate's do: 1 to 4, or one of the letters A to H, K to N and P. One that begins with another digit, such as 9510, may be taken for the number's last digits.
 - A reading of up to seven digits that ends in the first one or two of a code looks like any other digits, unless another reading shows the code and four digits or more come before it. It can then finish a wrong number, if it also overlaps another part by chance and the check digit fits.
 - If a reading also misreads or drops a character, part of its code may be left on and count as the number's, unless some reading shows that code up to its letter, where the number's end should be. That's why the table has more clerks and wrong numbers with codes, and it's worse with fewer frames.
 - A wrong check digit that could be the code's first may be cut off with it. So `MSKU123456522G1` is accepted beside three readings of `MSKU1234562`.
