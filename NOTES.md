@@ -6,7 +6,7 @@
 3. Readings from different lanes or passages are never combined.
 4. The check digit is never used to make up a character when no camera saw it or a lookalike.
 5. When the readings leave it unclear whether there are one or two containers, a clerk is asked.
-6. Every passage that ends gets one answer: accepted numbers, or a short list for a clerk.
+6. Every passage that ends gets one answer: accepted numbers, a short list for a clerk, or `EMPTY`.
 7. If no character is misread and some camera read a container's whole number, no other number is
    accepted for that container, however the other readings are cut and whatever size code follows.
 8. A size code is no evidence for any character of the number. README.md has the limits on finding one.
@@ -15,10 +15,16 @@
 11. A truck never passes without a clerk if a camera surely read a whole valid number whose seven
     digits differ in two places or more from those of every accepted one.
 12. Rule 11 only adds clerks. It never gets a number accepted that wouldn't be without it.
+13. A booked truck passes without a clerk only if the accepted numbers are exactly the booked ones.
+14. A booking never chooses for the cameras. An accepted number still leads every other valid number
+    by at least half the margin, on the readings alone, and none of its characters is made up.
+15. A booking counts only for its own passage, and has no effect on the answer for any other.
 
 ## Other rules
 - Two valid numbers score "too closely" if they're less than 700 points apart, which `--margin`
-  changes.
+  changes. If the better one is booked, half of that is enough, rounded up.
+- A number needs more points than one perfect reading gives, unless it's booked and some camera surely
+  read it whole.
 - A wrong number is worse than a wait, so the clerk counts in README.md's table are acceptable, with
   size codes and without.
 - The cameras and the sensors share a clock. A reading belongs to a truck by the time that it was
@@ -26,7 +32,13 @@
 - A truck carries at most two containers. More than that goes to a clerk, since it may be two trucks
   that the sensors took for one.
 - A truck with no readings goes to a clerk, with a reason of its own, since the server can't tell an
-  empty truck from dead cameras.
+  empty truck from dead cameras. But if it's booked `EMPTY`, it passes. With any reading it doesn't.
+- A booking gives no points, and doesn't change which containers are found or their best numbers. It's
+  ignored if the passage lacks its departure, ran out of room or is crowded.
+- On a booked truck, a number that isn't booked is never accepted. Its reason is `not_booked` only if
+  there's no other, so a near number that was surely read still makes it `inconsistent`.
+- If two numbers are booked and just one container is found, a `not_seen` line follows. It has no
+  effect on the first line. If none is found, there's only the `no_readings` or `unreadable` line.
 - A second container is worth a clerk if one reading fits no known container and its confidences add
   up to about 335, as four characters at 85 or seven at 50 do. So is a valid number that's surely
   shown and differs from a known one only in its last three digits, even by one lookalike. Less than
