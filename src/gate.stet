@@ -1,4 +1,5 @@
-// The lanes of one gate, and the readings of the truck that's in each.
+// The lanes of one gate, and the booking and readings of the truck that's in each.
+import ./booking { Booking }
 import ./reading { Reading, Time }
 
 pub const max_lanes = 64
@@ -13,6 +14,7 @@ pub type Passage {
   pub readonly ended: Time,
   pub readonly has_departure: Bool,   // false if another arrival was sent while it was open
   pub readonly has_overflowed: Bool,  // true if a reading was refused for lack of room
+  pub readonly booking: Booking?,
   pub readonly readings: List<Reading>,
 }
   // Every reading was taken in this lane, while this truck was in it.
@@ -25,6 +27,7 @@ type Lane {
   has_truck: Bool,
   has_overflowed: Bool = false,
   may_have_next_truck: Bool = false,
+  booking: Booking? = none,
   readings: List<Reading> = [],
 }
 
@@ -37,19 +40,21 @@ spec fn Lane.is_own(self, name: Str) -> Bool {
 
 // The passage begins at its lane's last mark and ends at the new one. A lane's marks never go back,
 // so its passages don't overlap. No reading that was taken in time is left out, and nor is the
-// news that one was refused for lack of room.
+// news that one was refused for lack of room. Its booking is the lane's, which a new mark clears.
 spec fn Passage.is_cut_from(self, before: Gate, name: Str, time: Time) -> Bool {
   before.lanes.get(name) is some(lane)
     and @lane == name
     and @arrived == lane.last_mark
     and @ended == time
     and @has_overflowed == lane.has_overflowed
+    and @booking == lane.booking
     and @readings == lane.readings.filter(reading => reading.time < time)
 }
 
 spec fn Gate.has_new_mark(self, before: Gate, name: Str, time: Time) -> Bool {
   @lanes.get(name) is some(lane)
     and lane.last_mark == time
+    and lane.booking is none
     and lane.readings.is_empty()
     and not lane.has_overflowed
     and not lane.may_have_next_truck
@@ -141,6 +146,7 @@ pub fn Gate.add(edit self, take reading: Reading) fails Refusal {
       and after.last_mark == before.last_mark
       and after.has_truck == before.has_truck
       and after.may_have_next_truck == before.may_have_next_truck
+      and after.booking == before.booking
       and after.has_overflowed
         == (before.has_overflowed
           or (name == (old reading).lane
@@ -165,6 +171,21 @@ pub fn Gate.add(edit self, take reading: Reading) fails Refusal {
   }
 
   lane.readings.push(reading)
+}
+
+// Books the lane's open passage, which has to be the one that began at `arrived`.
+pub fn Gate.book(edit self, name: Str, arrived: Time, booking: Booking) fails Refusal {
+  claim @differs_only_in(old self, name)
+  claim succeeds == ((old self).has_truck(name) and (old @lanes)[name].last_mark == arrived)
+  claim if fails refusal {
+    refusal == :no_truck and identical(self, old self)
+  } else {
+    @lanes.get(name) == Lane { ..(old @lanes)[name], booking }
+  }
+
+  edit lane = @lanes.get(name) else fail Refusal.no_truck
+  if not lane.has_truck or lane.last_mark != arrived { fail Refusal.no_truck }
+  lane.booking = booking
 }
 
 // Ends the lane's passage, and returns it.
@@ -207,6 +228,7 @@ fn Lane.passage(self, name: Str, ended: Time, has_departure: Bool) -> Passage {
     ended,
     has_departure,
     has_overflowed: @has_overflowed,
+    booking: @booking,
     readings,
   }
 }

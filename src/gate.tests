@@ -1,4 +1,4 @@
-import ./samples { reading_at }
+import ./samples { booking_of, reading_at }
 
 test "a passage runs from a lane's arrival to its departure" {
   var gate = Gate.new()
@@ -69,4 +69,30 @@ test "a passage remembers that it ran out of room, and the next one starts afres
   expect gate.add(reading_at("1", 1500)) fails :too_many_readings
   expect gate.arrive("1", 2000)?.has_overflowed == true
   expect not gate.depart("1", 3000).has_overflowed
+}
+
+test "a passage has its last booking, which isn't one of its readings" {
+  var gate = Gate.new()
+  _ = gate.arrive("1", 100)
+  gate.book("1", 100, booking_of("EMPTY"))
+  gate.add(reading_at("1", 150))
+  gate.book("1", 100, booking_of("MSKU9070323"))
+  expect gate.arrive("1", 100) fails :out_of_order
+  passage = gate.depart("1", 200)
+  expect passage.booking == booking_of("MSKU9070323") and passage.readings.size == 1
+}
+
+test "a booking is only for the open passage that arrived at its time" {
+  var gate = Gate.new()
+  empty = booking_of("EMPTY")
+  expect gate.book("1", 100, empty) fails :no_truck
+  for lane in ["1", "2"] { _ = gate.arrive(lane, 100) }
+  for time in [99, 101] { expect gate.book("2", time, empty) fails :no_truck }
+  gate.book("1", 100, empty)
+  expect gate.depart("2", 200).booking is none
+  for time in [100, 200] { expect gate.book("2", time, empty) fails :no_truck }
+
+  expect gate.arrive("1", 200)?.booking == empty
+  expect gate.book("1", 100, empty) fails :no_truck
+  expect gate.depart("1", 300).booking is none
 }

@@ -112,6 +112,24 @@ test "two trucks aren't passed as one because the marks between them were refuse
   })
 }
 
+test "a refused booking changes nothing, and leaves the connection open" with scenarios {
+  with_server(() => {
+    expect send("a", "ARRIVE 1 1000\nBOOK 1 1000 TEMU6801609\n") == "OK\nOK\n"
+    for load in [" TEMU6801608", " CSQU3054383 CSQU3054383", " EMPTY CSQU3054383", ""] {
+      expect send("a", "BOOK 1 1000{load}\n") == "ERR bad_booking\n"
+    }
+
+    expect send("a", "BOOK 1 999 CSQU3054383\n") == "ERR no_truck\n"
+    expect send("a", "BOOK 2 1000 CSQU3054383\n") == "ERR no_truck\n"
+    expect send("a", "BOOK 2 1000 TEMU6801608\n") == "ERR bad_booking\n"
+    expect send("b", "BOOK 1 1000 CSQU3054383\n") == "ERR no_truck\n"
+
+    for camera in ["a", "b", "c"] { _ = send("a", read_line("1", 2000, camera, "TEMU6801609")) }
+    expect send("a", "DEPART 1 3000\n") == "PASSAGE 1 1000 3000 3 1\nACCEPT TEMU6801609\n"
+    expect send("a", "BOOK 1 1000 EMPTY\n") == "ERR no_truck\n"
+  })
+}
+
 test "a bad or overlong line closes the connection" with scenarios {
   with_server(() => {
     reply = write_bytes("a", "{each("DEPART 1", "x".repeat(300))}\nARRIVE 1 100\n", 1s)

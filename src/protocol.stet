@@ -1,4 +1,5 @@
 // Turns lines into requests, and results into lines. README.md describes the protocol.
+import ./booking { Booking }
 import ./gate { Passage, Refusal }
 import ./reading { Reading, Time }
 import ./verdict { Verdict }
@@ -9,7 +10,9 @@ pub type Request =
   | arrive(lane: Text, time: Time)
   | depart(lane: Text, time: Time)
   | add(Reading)
+  | book(lane: Text, arrived: Time, booking: Booking)
   | bad_reading
+  | bad_booking
 
 // Returns none if the line isn't a request.
 pub fn parse_request(line: [u8]) -> Request? {
@@ -23,6 +26,7 @@ pub fn parse_request(line: [u8]) -> Request? {
     } else {
       :bad_reading
     }
+    ["BOOK", ..] => parse_booking(words[1..]) else Request.bad_booking
     else => none
   }
 }
@@ -35,6 +39,11 @@ fn parse_reading(words: [Str]) -> Reading? {
     camera: try parse_name(camera),
     glyphs: try reading.parse_glyphs(text, confidences),
   }
+}
+
+fn parse_booking(words: [Str]) -> Request? {
+  [lane, arrived, ..] = words else return none
+  :book(try parse_name(lane), try parse_time(arrived), try booking.parse(words[2..]))
 }
 
 fn parse_name(word: Str) -> Text? {

@@ -10,10 +10,42 @@ test "a reading that can't be parsed is told apart from other bad lines" {
   expect parse_request(line) == :bad_reading
 }
 
+test "a booking has no numbers, one, or two in either order" {
+  (load, expected) = each(
+    ("EMPTY", ""),
+    ("TEMU6801609", "TEMU6801609"),
+    ("OOLU4886281 TEMU6801609", "OOLU4886281 TEMU6801609"),
+    ("TEMU6801609 OOLU4886281", "OOLU4886281 TEMU6801609"),
+  )
+  expect parse_request("BOOK 7 5 {load}") is some(:book("7", 5, booked))
+    and booked.numbers.map(valid => valid.text).join(" ") == expected
+}
+
+test "a booking that can't be parsed is told apart from other bad lines" {
+  line = each(
+    "BOOK",
+    "BOOK 7",
+    "BOOK 7 EMPTY",
+    "BOOK 7 -5 EMPTY",
+    "BOOK 7 9223372036854775808 EMPTY",
+    "BOOK 7/8 5 EMPTY",
+    "BOOK 7 5 empty",
+    "BOOK 7 5 EMPTY EMPTY",
+    "BOOK 7 5 TEMU6801609 EMPTY",
+    "BOOK 7 5 temu6801609",
+    "BOOK 7 5 TEMU68016é",
+    "BOOK 7 5 TEMU680160922G1",
+    "BOOK 7 5 CSQU3054383 TEMU6801608",
+    "BOOK 7 5 CSQU3054383 OOLU4886281 TEMU6801609",
+  )
+  expect parse_request(line) == :bad_booking
+}
+
 test "a line that isn't a request is refused" {
   line = each(
     "",
     "arrive 1 5",
+    "BOOKED 1 5 EMPTY",
     "ARRIVE 1",
     "ARRIVE 1 5 6",
     "ARRIVE 1 -5",

@@ -1,6 +1,7 @@
 // Makes readings for the other tests.
 import random { Rng }
 import ./align { Placement }
+import ./booking { Booking }
 import ./gate { Gate }
 import ./reading { Confidence, Glyphs, Reading, Time }
 import ./tally { Tally }
@@ -43,6 +44,11 @@ pub fn glyphs(text: Str, confidence: Confidence = 90) -> Glyphs {
 
 pub fn reading_at(lane: Str, time: Time, text: Str = "CSQU3054383") -> Reading {
   Reading { lane, time, camera: "rear", glyphs: glyphs(text) }
+}
+
+// The load is as on a BOOK line, such as "CSQU3054383 MSKU9070323" or "EMPTY".
+pub fn booking_of(load: Str) -> Booking {
+  booking.parse(load.words().list()) else panic("a bad sample")
 }
 
 // Each text is from a different camera, and has a character for every column, or `?`.

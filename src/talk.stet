@@ -49,7 +49,12 @@ fn respond(edit gate: Gate, request: Request, margin: Margin) -> Text {
       gate.add(reading)
       "OK\n"
     }
+    :book(lane, arrived, booking) => {
+      gate.book(lane, arrived, booking)
+      "OK\n"
+    }
     :bad_reading => "ERR bad_reading\n"
+    :bad_booking => "ERR bad_booking\n"
   }
 }
 
