@@ -112,6 +112,19 @@ test "two trucks aren't passed as one because the marks between them were refuse
   })
 }
 
+test "a later booking replaces an earlier one, even after the readings" with scenarios {
+  with_server(() => {
+    _ = send("a", "ARRIVE 1 1000\nBOOK 1 1000 CSQU3054383\n")
+    for camera in ["a", "b", "c"] { _ = send("a", read_line("1", 2000, camera, "TEMU6801609")) }
+    (load, line) = each(
+      ("TEMU6801609", "ACCEPT TEMU6801609\n"),
+      ("EMPTY", "CLERK not_booked TEMU6801609 TEMU6801609:29700 "),
+    )
+    reply = send("a", "BOOK 1 1000 {load}\nDEPART 1 3000\n")
+    expect reply.starts_with("OK\nPASSAGE 1 1000 3000 3 1\n{line}")
+  })
+}
+
 test "a refused booking changes nothing, and leaves the connection open" with scenarios {
   with_server(() => {
     expect send("a", "ARRIVE 1 1000\nBOOK 1 1000 TEMU6801609\n") == "OK\nOK\n"

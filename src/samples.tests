@@ -81,9 +81,11 @@ pub fn judge(
   readings: [Reading],
   margin: Margin = verdict.default_margin,
   has_departure: Bool = true,
+  booking: Booking? = none,
 ) -> List<Verdict> {
   var lanes = Gate.new()
   _ = lanes.arrive("1", 0)
+  if booking is some(given) { lanes.book("1", 0, given) }
   for sample in readings { lanes.add(sample) }
   passage = if has_departure {
     lanes.depart("1", 5000)

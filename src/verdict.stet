@@ -1,5 +1,6 @@
 // Decides, for each container in a passage, whether to accept a number or to ask for a clerk.
 import ./align { Template, blank }
+import ./booking { Booking }
 import ./gate { Passage }
 import ./number { Number, width }
 import ./ranking { Candidate }
@@ -42,6 +43,7 @@ pub type Reason =
   | inconsistent
   | close
   | weak
+  | not_booked
 
 pub type Verdict =
   | accept(Number)
@@ -103,7 +105,38 @@ pub fn judge_passage(passage: Passage, margin: Margin) -> List<Verdict> {
     judge_all(containers, passage.readings, margin)
   }
 
-  refer_unmatched(verdicts, tallies, passage.readings)
+  judged = refer_unmatched(verdicts, tallies, passage.readings)
+  if doubt is none and passage.booking is some(booking) {
+    refer_unbooked(judged, tallies, passage.readings, booking)
+  } else {
+    judged
+  }
+}
+
+// Asks for a clerk where a number that isn't booked would be accepted. This comes after every other
+// reason, so that it hides none of them.
+fn refer_unbooked(
+  verdicts: [Verdict],
+  tallies: [Tally],
+  readings: [Reading],
+  booking: Booking,
+) -> List<Verdict> {
+  require tallies.size == verdicts.size
+
+  var referred = copy verdicts
+  for at, verdict in verdicts {
+    :accept(accepted) = verdict else continue
+    is_booked = booking.numbers.has(accepted)
+
+    // Two lines with one number mustn't pass for two booked containers.
+    if is_booked and verdicts.count(other => other == verdict) == 1 { continue }
+    reason: Reason = if is_booked { :confusable } else { :not_booked }
+    leaders = tallies.map(tally => best_of(tally).number)
+    referred[at] = refer(tallies[at], reason, numbers_read(tallies[at], readings, leaders))
+  }
+
+  // A sure reading that was let off for being like a number that's now refused has to be listed.
+  if referred == verdicts { referred } else { refer_unmatched(referred, tallies, readings) }
 }
 
 // A number that was surely read, and that's unlike each accepted one, may be a second container's.

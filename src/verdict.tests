@@ -436,3 +436,12 @@ test "a number that was surely read is listed, even if scraps keep its container
   expect judged("{scraps} b:CSQU3054383") == "unreadable:CSQU3054383"
   expect judged("{scraps} b:CSQU305438~3") == "unreadable:"
 }
+
+// No readings are known to do this, but nothing proves that two containers' best numbers differ.
+test "one number on two lines doesn't pass for two booked containers" {
+  tally = samples.tally_of(["CSQU3054383", "CSQU3054383"])
+  line: Verdict = :accept(best_of(tally).number)
+  booking = samples.booking_of(each("CSQU3054383", "CSQU3054383 TEMU6801609"))
+  expect refer_unbooked([line, line], [tally, tally], [], booking)
+    is [:clerk(:confusable, _, _), :clerk(:confusable, _, _)]
+}

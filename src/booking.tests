@@ -1,0 +1,84 @@
+// The answers for booked trucks.
+import ./gate { Gate }
+import ./protocol
+import ./reading { Reading }
+import ./samples { booking_of, readings_of }
+import ./verdict { Margin, default_margin }
+
+// The lines of the reply that follow PASSAGE. A truck with no `load` has no booking.
+fn answer_to(readings: [Reading], load: Str?, margin: Margin = default_margin) -> List<Text> {
+  var gate = Gate.new()
+  _ = gate.arrive("1", 0)
+  if load is some(given) { gate.book("1", 0, booking_of(given)) }
+  for sample in readings {
+    gate.add(sample) catch :too_many_readings {}
+  }
+
+  passage = gate.depart("1", 5000)
+  reply = protocol.passage_reply(passage, verdict.judge_passage(passage, margin))
+  reply.lines()[1..].map(line => "{line}")
+}
+
+fn answer(list: Str, load: Str?, margin: Margin = default_margin) -> List<Text> {
+  answer_to(readings_of(list), load, margin)
+}
+
+// Each of the cameras a, b and c reads the text.
+fn read_by_all(text: Str) -> Text { "a:{text} b:{text} c:{text} " }
+
+test "a number that isn't booked goes to a clerk, with the usual candidates" {
+  list = read_by_all("TEMU6801609")
+  lines = answer(list, each("CSQU3054383", "EMPTY"))
+  expect lines is [line] and line.starts_with("CLERK not_booked TEMU6801609 TEMU6801609:29700 ")
+  expect lines == [answer(list, none, 1_000_000)[0].replace("close", "not_booked")]
+}
+
+test "the truck's other container is still accepted" {
+  list = read_by_all("TEMU6801609") + read_by_all("OOLU4886281")
+  lines = answer(list, each("TEMU6801609", "TEMU6801609 CSQU3054383"))
+  expect lines is [first, "ACCEPT TEMU6801609"]
+    and first.starts_with("CLERK not_booked OOLU4886281 OOLU4886281:29700 ")
+  expect answer(list, "TEMU6801609 OOLU4886281") == ["ACCEPT OOLU4886281", "ACCEPT TEMU6801609"]
+}
+
+test "a booking neither fills a gap nor corrects a check digit" {
+  (text, reason) = each(("TEMU68?1609", "incomplete"), ("TEMU6801608", "check_digit"))
+  lines = answer(read_by_all(text), "TEMU6801609")
+  expect lines == answer(read_by_all(text), none) and lines[0].starts_with("CLERK {reason} ")
+}
+
+test "a near number that was surely read holds up the truck, whatever is booked" {
+  list = read_by_all("OOLU4886281") + "a:OOLU4880621"
+  lines = answer(list, each("OOLU4886281", "OOLU4880621", "EMPTY"))
+  expect lines == answer(list, none)
+  expect lines is [line]
+    and line.starts_with("CLERK inconsistent ")
+    and line.contains(" OOLU4880621:")
+}
+
+// All three numbers are valid. The doubtful reading has more points than the sure one.
+test "a sure number is listed beside one that isn't booked, even if it's only a digit away" {
+  list = read_by_all("EISU6057030") + "d:EISU6057030 a:EISU6054030 b:~EISA6057030"
+  expect answer(list, none) == ["ACCEPT EISU6057030"]
+  expect answer(list, "EISU6054030") is [line]
+    and line.starts_with("CLERK not_booked EISU6057030 EISU6057030:")
+    and line.contains(" EISU6054030:")
+}
+
+test "a passage that may be of two trucks, or lacks readings, is answered as if it had no booking" {
+  load = each("EMPTY", "CSQU3054383", "CSQU3054383 TEMU6801609")
+  (list, reason) = each(
+    ("a:CSQU3054383 a:MSKU9070323 a:TOLU4734787 ".repeat(2), "crowded"),
+    ("a:CSQU3054383 ".repeat(1001), "too_many_readings"),
+  )
+  lines = answer(list, load)
+  expect lines == answer(list, none) and lines[0].starts_with("CLERK {reason} ")
+}
+
+test "so is one that lacks its departure" {
+  booking = booking_of(each("EMPTY", "CSQU3054383", "CSQU3054383 TEMU6801609"))
+  readings = readings_of(each("", "a:CSQU3054383", read_by_all("CSQU3054383")))
+  verdicts = samples.judge(readings, has_departure: false, booking: booking)
+  expect verdicts == samples.judge(readings, has_departure: false)
+  expect verdicts is [:clerk(:no_departure, _, _)]
+}
