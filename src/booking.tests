@@ -65,6 +65,35 @@ test "a sure number is listed beside one that isn't booked, even if it's only a 
     and line.contains(" EISU6054030:")
 }
 
+test "a booked container that isn't found is reported" {
+  load = each("TEMU6801609 OOLU4886281", "OOLU4886281 TEMU6801609")
+  expect answer(read_by_all("TEMU6801609"), load)
+    == ["ACCEPT TEMU6801609", "CLERK not_seen ??????????? OOLU4886281:0"]
+}
+
+test "the report lists each booked number that isn't the first line's best" {
+  (text, reason, listed) = each(
+    ("CSQU3054383", "not_booked", "OOLU4886281:0 TEMU6801609:0"),
+    ("TEMU68?1609", "incomplete", "OOLU4886281:0"),
+    ("TEMU68016", "incomplete", "OOLU4886281:0 TEMU6801609:0"),
+  )
+  expect answer(read_by_all(text), "TEMU6801609 OOLU4886281") is [first, second]
+    and first.starts_with("CLERK {reason} ")
+    and second == "CLERK not_seen ??????????? {listed}"
+}
+
+test "the report doesn't keep a near number from holding up the container that was found" {
+  list = read_by_all("OOLU4886281") + "a:OOLU4880621"
+  expect answer(list, "OOLU4886281 OOLU4880621")
+    == answer(list, none) + ["CLERK not_seen ??????????? OOLU4880621:0"]
+}
+
+test "there's no such report if no container is found" {
+  load = each("TEMU6801609", "TEMU6801609 OOLU4886281")
+  expect answer("", load) == ["CLERK no_readings ???????????"]
+  expect answer("a:AB", load) == ["CLERK unreadable ???????????"]
+}
+
 test "a passage that may be of two trucks, or lacks readings, is answered as if it had no booking" {
   load = each("EMPTY", "CSQU3054383", "CSQU3054383 TEMU6801609")
   (list, reason) = each(

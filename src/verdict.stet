@@ -44,14 +44,22 @@ pub type Reason =
   | close
   | weak
   | not_booked
+  | not_seen
 
 pub type Verdict =
   | accept(Number)
   | clerk(reason: Reason, seen: Template, candidates: List<Candidate>)
 
-// Returns a verdict for each container, or just one if none was found.
+// Returns a verdict for each container, or just one if none was found. If two were booked and only
+// one was found, there's a second verdict for the other.
 pub fn judge_passage(passage: Passage, margin: Margin) -> List<Verdict> {
-  claim result.size == max(separate.containers(passage.readings).size, 1)
+  claim result.size
+    == if lacks_container(passage, separate.containers(passage.readings)) {
+      2
+    } else {
+      max(separate.containers(passage.readings).size, 1)
+    }
+
   claim result.size <= 4
   claim every verdict in result { has_short_list(verdict) }
 
@@ -106,11 +114,25 @@ pub fn judge_passage(passage: Passage, margin: Margin) -> List<Verdict> {
   }
 
   judged = refer_unmatched(verdicts, tallies, passage.readings)
-  if doubt is none and passage.booking is some(booking) {
-    refer_unbooked(judged, tallies, passage.readings, booking)
+  if doubt is not none { return judged }
+  booking = passage.booking else return judged
+  found = refer_unbooked(judged, tallies, passage.readings, booking)
+  if found is [only] and booking.numbers.size == 2 {
+    [only, not_seen(only, booking)]
   } else {
-    judged
+    found
   }
+}
+
+// The line for the booked numbers that the only container isn't taken for.
+fn not_seen(found: Verdict, booking: Booking) -> Verdict {
+  best: Number? = match found {
+    :accept(accepted) => accepted
+    :clerk(_, _, candidates) => candidates.first()?.number
+  }
+
+  missing = booking.numbers.filter(booked => booked != best)
+  :clerk(:not_seen, blank, missing.map(booked => Candidate { number: booked, score: 0 }))
 }
 
 // Asks for a clerk where a number that isn't booked would be accepted. This comes after every other
@@ -374,6 +396,14 @@ spec fn reason_to_stop(passage: Passage, containers: [Container]) -> Reason? {
   if passage.has_overflowed { return :too_many_readings }
   distinct = containers.count(container => not container.is_confusable)
   if distinct >= 2 and containers.size >= 3 { :crowded } else { none }
+}
+
+// The booking counts and has two numbers, and just one container was found.
+spec fn lacks_container(passage: Passage, containers: [Container]) -> Bool {
+  reason_to_stop(passage, containers) is none
+    and containers.size == 1
+    and passage.booking is some(booking)
+    and booking.numbers.size == 2
 }
 
 // Returns a reason to think that the passage's readings aren't all of one truck's.
