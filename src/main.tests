@@ -112,6 +112,35 @@ test "two trucks aren't passed as one because the marks between them were refuse
   })
 }
 
+test "a truck that's booked empty passes, and the next one doesn't" with scenarios {
+  with_server(() => {
+    expect send("a", "ARRIVE 1 1000\nBOOK 1 1000 EMPTY\nDEPART 1 3000\n")
+      == "OK\nOK\nPASSAGE 1 1000 3000 0 1\nEMPTY\n"
+    expect send("a", "ARRIVE 1 4000\nDEPART 1 5000\n")
+      == "OK\nPASSAGE 1 4000 5000 0 1\nCLERK no_readings ???????????\n"
+  })
+}
+
+test "nor does one that has a reading, or whose departure is in doubt" with scenarios {
+  with_server(() => {
+    (rest, reason) = each(
+      (read_line("1", 2000, "a", "AB") + "DEPART 1 3000\n", "unreadable"),
+      (read_line("1", 2000, "a", "?") + "DEPART 1 3000\n", "unreadable"),
+      ("ARRIVE 1 3000\n", "no_departure"),
+      ("ARRIVE 1 900\nDEPART 1 3000\n", "no_departure"),
+    )
+    reply = send("a", "ARRIVE 1 1000\nBOOK 1 1000 EMPTY\n{rest}")
+    expect reply.ends_with(" 1\nCLERK {reason} ???????????\n")
+  })
+}
+
+test "a reading of the next truck doesn't hold up an empty one" with scenarios {
+  with_server(() => {
+    _ = send("a", "ARRIVE 1 1000\nBOOK 1 1000 EMPTY\n" + read_twice(3000, "TEMU6801609"))
+    expect send("a", "DEPART 1 3000\n") == "PASSAGE 1 1000 3000 0 1\nEMPTY\n"
+  })
+}
+
 test "a later booking replaces an earlier one, even after the readings" with scenarios {
   with_server(() => {
     _ = send("a", "ARRIVE 1 1000\nBOOK 1 1000 CSQU3054383\n")

@@ -68,11 +68,13 @@ fn verdict_line(verdict: Verdict) -> Text {
     :accept(accepted) => result.size == 18
       and result.starts_with("ACCEPT ")
       and result.bytes[7..] == accepted.text.bytes
+    :empty => result == "EMPTY"
     :clerk(_, _, _) => result.starts_with("CLERK ")
   }
 
   match verdict {
     :accept(number) => "ACCEPT {number.text}"
+    :empty => "EMPTY"
     :clerk(reason, seen, candidates) => {
       var line = "CLERK {reason.name} {seen.utf8_lossy()}"
       for candidate in candidates { line.add(" {candidate.number.text}:{candidate.score}") }

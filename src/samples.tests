@@ -100,6 +100,7 @@ pub fn judge(
 pub fn named_in(verdicts: [Verdict]) -> List<Text> {
   verdicts.flat_map(found => match found {
     :accept(valid) => [valid.text]
+    :empty => []
     :clerk(_, _, candidates) => candidates.map(candidate => candidate.number.text)
   })
 }

@@ -126,6 +126,7 @@ fn drive(
     for found in verdicts {
       match found {
         :accept(valid) => accepted.push(valid.text)
+        :empty => panic("no truck is booked empty")
         :clerk(_, _, candidates) =>
           listed.extend(candidates.map(candidate => candidate.number.text))
       }
@@ -213,6 +214,7 @@ test "any readings at all get a short answer" (truck: u8?, frames: List<(Bool, r
   for found in verdicts {
     match found {
       :accept(valid) => expect valid.text == with_check_digit(valid.text[..10])
+      :empty => panic("no truck is booked empty")
       :clerk(_, _, candidates) => expect candidates.size <= 3
     }
   }

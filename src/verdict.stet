@@ -48,6 +48,7 @@ pub type Reason =
 
 pub type Verdict =
   | accept(Number)
+  | empty
   | clerk(reason: Reason, seen: Template, candidates: List<Candidate>)
 
 // Returns a verdict for each container, or just one if none was found. If two were booked and only
@@ -99,6 +100,11 @@ pub fn judge_passage(passage: Passage, margin: Margin) -> List<Verdict> {
 
   containers = separate.containers(passage.readings)
   doubt = passage_doubt(passage, containers)
+  booking = if doubt is none { passage.booking } else { none }
+  if passage.readings.is_empty() and booking is some(booked) and booked.numbers.is_empty() {
+    return [:empty]
+  }
+
   if containers.is_empty() {
     nothing_found: Reason = if passage.readings.is_empty() { :no_readings } else { :unreadable }
     verdict: Verdict = :clerk(doubt else nothing_found, blank, [])
@@ -114,20 +120,16 @@ pub fn judge_passage(passage: Passage, margin: Margin) -> List<Verdict> {
   }
 
   judged = refer_unmatched(verdicts, tallies, passage.readings)
-  if doubt is not none { return judged }
-  booking = passage.booking else return judged
-  found = refer_unbooked(judged, tallies, passage.readings, booking)
-  if found is [only] and booking.numbers.size == 2 {
-    [only, not_seen(only, booking)]
-  } else {
-    found
-  }
+  booked = booking else return judged
+  found = refer_unbooked(judged, tallies, passage.readings, booked)
+  if found is [only] and booked.numbers.size == 2 { [only, not_seen(only, booked)] } else { found }
 }
 
 // The line for the booked numbers that the only container isn't taken for.
 fn not_seen(found: Verdict, booking: Booking) -> Verdict {
   best: Number? = match found {
     :accept(accepted) => accepted
+    :empty => none
     :clerk(_, _, candidates) => candidates.first()?.number
   }
 
@@ -290,6 +292,7 @@ fn judge_among(
   if container.is_confusable { return refer(tally, :confusable, shown) }
   accepted = match judge_container(tally, margin) {
     :accept(valid) => valid
+    :empty => panic("a container was found")
     :clerk(reason, _, _) => return refer(tally, reason, shown)
   }
 

@@ -16,6 +16,7 @@ fn gate_with(list: Str, confidence: reading.Confidence = 90) -> Gate {
 fn summary(passage: Passage, margin: Margin = default_margin) -> Text {
   texts = judge_passage(passage, margin).map(verdict => match verdict {
     :accept(valid) => valid.text
+    :empty => "empty"
     :clerk(reason, _, candidates) => "{reason.name}:{candidates.first()?.number.text else ""}"
   })
 
