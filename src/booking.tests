@@ -26,6 +26,58 @@ fn answer(list: Str, load: Str?, margin: Margin = default_margin) -> List<Text> 
 // Each of the cameras a, b and c reads the text.
 fn read_by_all(text: Str) -> Text { "a:{text} b:{text} c:{text} " }
 
+test "one sure whole reading is enough for a booked number" {
+  list = "a:MSCU0728100{each("", "2", "22G1", "~4~5")}"
+  expect answer(list, none) is [line] and line.starts_with("CLERK weak ")
+  expect answer(list, "MSCU0728100") == ["ACCEPT MSCU0728100"]
+  expect answer(list, each("TEMU6801609", "EMPTY")) == answer(list, none)
+}
+
+test "that reading still has to give it a lead of half the margin" {
+  expect answer_to(readings_of("a:MSCU0728100", 70), "MSCU0728100") == ["ACCEPT MSCU0728100"]
+  expect answer_to(readings_of("a:MSCU0728100", 69), "MSCU0728100") is [line]
+    and line.starts_with("CLERK close ")
+}
+
+test "it isn't enough if any of its characters is doubtful" {
+  at = each(0..11)
+  margin = each(default_margin, 1)
+  var readings = readings_of("a:MSCU0728100")
+  readings[0].glyphs[at].confidence = 50
+  expect answer_to(readings, "MSCU0728100", margin) is [line] and line.starts_with("CLERK weak ")
+  readings[0].glyphs[at].confidence = 51
+  expect answer_to(readings, "MSCU0728100", 1) == ["ACCEPT MSCU0728100"]
+}
+
+// A 9 is no code. In the last, the sure reading is of the other container.
+test "nor if the number wasn't read whole" {
+  list =
+    each("a:MSCUO728100", "a:MSCU07281009", "a:MSCU072 b:U0728100", "a:MSCUO728100 a:TEMU6801609")
+  lines = answer_to(readings_of(list, 70), "MSCU0728100 TEMU6801609", 1)
+  expect lines.any(line => line.starts_with("CLERK weak MSCU0728100 "))
+}
+
+test "a booked number has to lead by half the margin, rounded up" {
+  list = "a:MSKU9070323 b:MSKU9070323 c:WSKU9070323"
+  expect answer(list, "MSKU9070323", each(default_margin, 900)) == ["ACCEPT MSKU9070323"]
+
+  (load, margin) =
+    each(("MSKU9070323", 901), ("MSKU9070323", Int.max_value()), ("WSKU9070323", default_margin))
+  expect answer(list, load, margin)
+    == ["CLERK close MSKU9070323 MSKU9070323:29250 WSKU9070323:28800 CSKU9070323:27000"]
+}
+
+test "a booking doesn't break a tie" {
+  load = each("MSKU9070323", "WSKU9070323")
+  lines = answer("a:MSKU9070323 c:WSKU9070323", load, each(default_margin, 1))
+  expect lines is [line] and line.starts_with("CLERK close ")
+}
+
+test "one sure reading is enough for a second booked container too" {
+  expect answer(read_by_all("TEMU6801609") + "a:OOLU4886281", "TEMU6801609 OOLU4886281")
+    == ["ACCEPT TEMU6801609", "ACCEPT OOLU4886281"]
+}
+
 test "a number that isn't booked goes to a clerk, with the usual candidates" {
   list = read_by_all("TEMU6801609")
   lines = answer(list, each("CSQU3054383", "EMPTY"))

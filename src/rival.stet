@@ -66,6 +66,11 @@ pub fn unmatched(readings: [Reading], accepted: [Number]) -> List<Sighting> {
   })
 }
 
+// Whether some camera surely read the number whole.
+pub fn was_surely_read(whole: Number, readings: [Reading]) -> Bool {
+  sightings(readings).any(sighting => sighting.number == whole and sighting.is_sure())
+}
+
 fn Sighting.is_sure(self) -> Bool { @reading.glyphs[..width].all(glyph => glyph.is_sure()) }
 
 fn is_far_from(a: Number, b: Number) -> Bool {

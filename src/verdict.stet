@@ -1,6 +1,5 @@
 // Decides, for each container in a passage, whether to accept a number or to ask for a clerk.
 import ./align { Template, blank }
-import ./booking { Booking }
 import ./gate { Passage }
 import ./number { Number, width }
 import ./ranking { Candidate }
@@ -9,13 +8,14 @@ import ./rival
 import ./separate { Container }
 import ./tally { Tally, was_seen }
 
-// How many points a number has to lead every other valid number by.
+// How many points a number has to lead every other valid number by. A booked one needs half.
 pub type Margin = Int where it >= 1
 
 // This is more than one reading can put between two lookalikes, which is 500.
 pub const default_margin: Margin = 700
 
-// An accepted number needs more points than one perfect reading gives, and some in every column.
+// An accepted number needs more points than one perfect reading gives, and some in every column. If
+// it's booked, and was surely read whole, it only needs those in every column.
 const min_score = 11_001
 const min_column_points = 300
 
@@ -78,7 +78,7 @@ pub fn judge_passage(passage: Passage, margin: Margin) -> List<Verdict> {
   claim every at, verdict in result {
     if verdict is :accept(accepted) {
       separate.containers(passage.readings).get(at) is some(container)
-        and may_accept(accepted, container, margin)
+        and may_accept(accepted, container, passage.booking?.numbers else [], margin)
         and passage.has_departure
         and not passage.has_overflowed
     }
@@ -101,9 +101,8 @@ pub fn judge_passage(passage: Passage, margin: Margin) -> List<Verdict> {
   containers = separate.containers(passage.readings)
   doubt = passage_doubt(passage, containers)
   booking = if doubt is none { passage.booking } else { none }
-  if passage.readings.is_empty() and booking is some(booked) and booked.numbers.is_empty() {
-    return [:empty]
-  }
+  booked = booking?.numbers else []
+  if booking is not none and booked.is_empty() and passage.readings.is_empty() { return [:empty] }
 
   if containers.is_empty() {
     nothing_found: Reason = if passage.readings.is_empty() { :no_readings } else { :unreadable }
@@ -116,25 +115,25 @@ pub fn judge_passage(passage: Passage, margin: Margin) -> List<Verdict> {
     leaders = tallies.map(tally => best_of(tally).number)
     tallies.map(tally => refer(tally, reason, numbers_read(tally, passage.readings, leaders)))
   } else {
-    judge_all(containers, passage.readings, margin)
+    judge_all(containers, passage.readings, booked, margin)
   }
 
   judged = refer_unmatched(verdicts, tallies, passage.readings)
-  booked = booking else return judged
+  if booking is none { return judged }
   found = refer_unbooked(judged, tallies, passage.readings, booked)
-  if found is [only] and booked.numbers.size == 2 { [only, not_seen(only, booked)] } else { found }
+  if found is [only] and booked.size == 2 { [only, not_seen(only, booked)] } else { found }
 }
 
 // The line for the booked numbers that the only container isn't taken for.
-fn not_seen(found: Verdict, booking: Booking) -> Verdict {
+fn not_seen(found: Verdict, booked: [Number]) -> Verdict {
   best: Number? = match found {
     :accept(accepted) => accepted
     :empty => none
     :clerk(_, _, candidates) => candidates.first()?.number
   }
 
-  missing = booking.numbers.filter(booked => booked != best)
-  :clerk(:not_seen, blank, missing.map(booked => Candidate { number: booked, score: 0 }))
+  missing = booked.filter(valid => valid != best)
+  :clerk(:not_seen, blank, missing.map(valid => Candidate { number: valid, score: 0 }))
 }
 
 // Asks for a clerk where a number that isn't booked would be accepted. This comes after every other
@@ -143,14 +142,14 @@ fn refer_unbooked(
   verdicts: [Verdict],
   tallies: [Tally],
   readings: [Reading],
-  booking: Booking,
+  booked: [Number],
 ) -> List<Verdict> {
   require tallies.size == verdicts.size
 
   var referred = copy verdicts
   for at, verdict in verdicts {
     :accept(accepted) = verdict else continue
-    is_booked = booking.numbers.has(accepted)
+    is_booked = booked.has(accepted)
 
     // Two lines with one number mustn't pass for two booked containers.
     if is_booked and verdicts.count(other => other == verdict) == 1 { continue }
@@ -246,12 +245,17 @@ spec fn only_adds_clerk(before: Verdict, after: Verdict) -> Bool {
       and if before is :clerk(given, _, _) { reason == given } else { reason == :inconsistent })
 }
 
-fn judge_all(containers: [Container], readings: [Reading], margin: Margin) -> List<Verdict> {
+fn judge_all(
+  containers: [Container],
+  readings: [Reading],
+  booked: [Number],
+  margin: Margin,
+) -> List<Verdict> {
   claim result.size == containers.size
   claim every at, verdict in result {
     has_short_list(verdict)
       and if verdict is :accept(accepted) {
-        may_accept(accepted, containers[at], margin)
+        may_accept(accepted, containers[at], booked, margin)
       } else {
         true
       }
@@ -266,7 +270,7 @@ fn judge_all(containers: [Container], readings: [Reading], margin: Margin) -> Li
   for container in containers {
     invariant are_unrivaled(verdicts, readings, leaders)
 
-    verdicts.push(judge_among(container, readings, leaders, margin))
+    verdicts.push(judge_among(container, readings, leaders, booked, margin))
   }
 
   proof unrivaled_agree(verdicts, readings, leaders)
@@ -278,19 +282,20 @@ fn judge_among(
   container: Container,
   readings: [Reading],
   leaders: [Number],
+  booked: [Number],
   margin: Margin,
 ) -> Verdict {
   claim has_short_list(result)
   claim if result is :accept(accepted) {
     accepted == best_of(container.tally).number
-      and may_accept(accepted, container, margin)
+      and may_accept(accepted, container, booked, margin)
       and rival.is_unrivaled(accepted, readings, leaders)
   }
 
   tally = container.tally
   shown = numbers_read(tally, readings, leaders)
   if container.is_confusable { return refer(tally, :confusable, shown) }
-  accepted = match judge_container(tally, margin) {
+  accepted = match judge_container(tally, margin, booked, readings) {
     :accept(valid) => valid
     :empty => panic("a container was found")
     :clerk(reason, _, _) => return refer(tally, reason, shown)
@@ -305,18 +310,18 @@ fn judge_among(
 
 fn best_of(tally: Tally) -> Candidate { ranking.best_candidates(tally, 1)[0] }
 
-spec fn may_accept(accepted: Number, container: Container, margin: Int) -> Bool {
-  is_safe(accepted, container.tally, margin)
+spec fn may_accept(accepted: Number, container: Container, booked: [Number], margin: Int) -> Bool {
+  is_safe(accepted, container.tally, booked, margin)
     and not container.is_confusable
     and container.is_anchored
 }
 
 // The number is valid, no other comes close, and the readings gave points to each of its
 // characters.
-spec fn is_safe(accepted: Number, tally: Tally, margin: Int) -> Bool {
+spec fn is_safe(accepted: Number, tally: Tally, booked: [Number], margin: Int) -> Bool {
   text = accepted.text.bytes
   number.is_valid(text)
-    and tally.leads_by(text, margin)
+    and tally.leads_by(text, if booked.has(accepted) { margin - margin / 2 } else { margin })
     and every column in 0..11 { tally.points[column][text[column]] >= 300 }
 }
 
@@ -420,9 +425,14 @@ fn passage_doubt(passage: Passage, containers: [Container]) -> Reason? {
   if fewest > max_containers { :crowded } else { none }
 }
 
-fn judge_container(tally: Tally, margin: Margin) -> Verdict {
+fn judge_container(
+  tally: Tally,
+  margin: Margin,
+  booked: [Number] = [],
+  readings: [Reading] = [],
+) -> Verdict {
   claim if result is :accept(accepted) {
-    is_safe(accepted, tally, margin) and accepted == best_of(tally).number
+    is_safe(accepted, tally, booked, margin) and accepted == best_of(tally).number
   }
 
   claim has_short_list(result)
@@ -431,12 +441,18 @@ fn judge_container(tally: Tally, margin: Margin) -> Verdict {
 
   best = best_of(tally)
   if tally.top_score() - best.score > max_correction { return refer(tally, :check_digit) }
-  if best.score < min_score { return refer(tally, :weak) }
+
+  is_booked = booked.has(best.number)
+  if best.score < min_score and not (is_booked and rival.was_surely_read(best.number, readings)) {
+    return refer(tally, :weak)
+  }
+
   if best.score * 100 < tally.unanimous_score * min_agreement_percent {
     return refer(tally, :inconsistent)
   }
 
-  if ranking.lead(tally, best.number) < margin { return refer(tally, :close) }
+  min_lead = if is_booked { margin.ceil_div(2) } else { margin }
+  if ranking.lead(tally, best.number) < min_lead { return refer(tally, :close) }
   for column in 0..width {
     points = tally.points[column][best.number.text[column]]
     if points < min_column_points { return refer(tally, :weak) }

@@ -442,7 +442,7 @@ test "a number that was surely read is listed, even if scraps keep its container
 test "one number on two lines doesn't pass for two booked containers" {
   tally = samples.tally_of(["CSQU3054383", "CSQU3054383"])
   line: Verdict = :accept(best_of(tally).number)
-  booking = samples.booking_of(each("CSQU3054383", "CSQU3054383 TEMU6801609"))
-  expect refer_unbooked([line, line], [tally, tally], [], booking)
+  booked = samples.booking_of(each("CSQU3054383", "CSQU3054383 TEMU6801609")).numbers
+  expect refer_unbooked([line, line], [tally, tally], [], booked)
     is [:clerk(:confusable, _, _), :clerk(:confusable, _, _)]
 }
