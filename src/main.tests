@@ -77,6 +77,20 @@ test "gates that use the same lane name at once each get their own numbers" with
   })
 }
 
+test "gates that book the same lane and time at once each keep their own booking" with scenarios {
+  with_server(() => {
+    numbers = ["CSQU3054383", "MSKU9070323", "TOLU4734787"]
+    replies = simulate(only: [], () => tasks.map(numbers, number => {
+      _ = send(number, "ARRIVE 1 0\n")
+      _ = send(number, "BOOK 1 0 {number}\n")
+      _ = send(number, read_line("1", 5, "left", number))
+      send(number, "DEPART 1 9\n")
+    }))
+
+    expect replies == numbers.map(number => "PASSAGE 1 0 9 1 1\nACCEPT {number}\n")
+  })
+}
+
 test "halves of a number aren't joined across lanes, passages or connections" with scenarios {
   with_server(() => {
     _ = send("a", "ARRIVE 1 0\nARRIVE 2 0\n" + read_line("1", 1, "left", "TOLU4734"))
@@ -218,10 +232,11 @@ data ModelLane {
   mark: Int = -1,
   has_truck: Bool = false,
   is_doubtful: Bool = false,
+  booked: List<Text>? = none,
   frames: List<Frame> = [],
 }
 
-// Like the other two, this returns the reply as `outline` gives it.
+// Like the other three, this returns the reply as `outline` gives it.
 fn ModelLane.arrive(edit self, name: Str, time: Int) -> List<Text> {
   if time < @mark { @is_doubtful = true }
   if time < @mark or (time == @mark and @has_truck) { return ["ERR out_of_order"] }
@@ -246,6 +261,13 @@ fn ModelLane.add(edit self, frame: Frame) -> List<Text> {
   ["OK"]
 }
 
+fn ModelLane.book(edit self, arrived: Int, numbers: [Text]) -> List<Text> {
+  if numbers.size == 2 and numbers[0] == numbers[1] { return ["ERR bad_booking"] }
+  if not @has_truck or arrived != @mark { return ["ERR no_truck"] }
+  @booked = copy numbers
+  ["OK"]
+}
+
 fn ModelLane.passage(self, name: Str, ended: Int, has_departure: Bool) -> List<Text> {
   frames = @frames.filter(frame => frame.time < ended)
   seen = model_numbers.filter(number => frames.any(frame => frame.number == number))
@@ -253,8 +275,18 @@ fn ModelLane.passage(self, name: Str, ended: Int, has_departure: Bool) -> List<T
   var lines = seen.map(number => {
     if doubt != "" { return "CLERK {doubt} {number}" }
     is_repeated = frames.count(frame => frame.number == number) >= 2
+    if @booked is some(booked) {
+      if booked.has(number) { return "ACCEPT {number}" }
+      if is_repeated { return "CLERK not_booked {number}" }
+    }
+
     if is_repeated { "ACCEPT {number}" } else { "CLERK weak {number}" }
   })
+
+  if doubt == "" and @booked is some(booked) {
+    if booked.size == 2 and seen.size == 1 { lines.push("CLERK not_seen ???????????") }
+    if booked.is_empty() and frames.is_empty() { lines.push("EMPTY") }
+  }
 
   if lines.is_empty() {
     lines.push("CLERK {if doubt == "" { "no_readings" } else { doubt }} ???????????")
@@ -272,15 +304,21 @@ fn outline(reply: Str) -> List<Text> {
 test "every reply agrees with a plain model of two gates' lanes" (seed: u32) with scenarios {
   with_server(() => {
     var rng = random.new(seed), lanes = Map<(Text, Text), ModelLane>()
-    for step in 0..120 {
+    for step in 0..144 {
       gate = if rng.chance(0.8) { "a" } else { "b" }
       name = if rng.chance(0.7) { "1" } else { "2" }
       time = step / 8 + rng.below(3)  // so that many times are equal or out of order
       edit lane = lanes.get_or_insert((gate, name), ModelLane {})
-      (line, expected) = match rng.below(10) {
+      (line, expected) = match rng.below(12) {
         0 | 1 if not lane.has_truck or rng.chance(0.3) =>
           ("ARRIVE {name} {time}\n", lane.arrive(name, time))
         2 => ("DEPART {name} {time}\n", lane.depart(name, time))
+        10 | 11 => {
+          arrived = if rng.chance(0.7) { max(lane.mark, 0) } else { time }
+          numbers = List.filled_by(rng.below(3), _ => model_numbers[rng.below(3)])
+          load = if numbers.is_empty() { "EMPTY" } else { numbers.join(" ") }
+          ("BOOK {name} {arrived} {load}\n", lane.book(arrived, numbers))
+        }
         else => {
           frame = Frame {
             time,

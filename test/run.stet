@@ -35,6 +35,7 @@ fn main() {
 // The most that one connection may hold: 64 lanes of 1000 readings, each as long as it can be, and
 // from a camera of its own. Every eighth lane is noise, which is the slowest to separate. In lane
 // 1, half of the readings have lost their start. In lane 2, just one is of a second container.
+// Lanes 3 to 31 are booked. Lane 3 lacks a booked container, and lane 4 has the wrong one.
 fn fill_every_lane(edit connection: listener.Connection) {
   var rng = random.new(1)
   for lane in 0..64 {
@@ -54,6 +55,16 @@ fn fill_every_lane(edit connection: listener.Connection) {
     }
 
     for _ in 0..=1000 { expect_line(edit connection, "OK") }
+    if 3 <= lane < 32 {
+      load = match lane {
+        3 => "CSQU3054383 OOLU4880621"
+        4 => "OOLU4880621"
+        else => "CSQU3054383"
+      }
+
+      connection.send("BOOK {name} 0 {load}\n")
+      expect_line(edit connection, "OK")
+    }
   }
 
   connection.send("ARRIVE another 0\n")
@@ -72,6 +83,15 @@ fn fill_every_lane(edit connection: listener.Connection) {
       line = connection.read_line(256)
       if not line.starts_with("CLERK ") or not line.contains(" OOLU4880621:") {
         panic("a container was lost")
+      }
+    } else if lane == 3 {
+      expect_line(edit connection, "PASSAGE {name} 0 9 1000 2")
+      expect_line(edit connection, "ACCEPT CSQU3054383")
+      expect_line(edit connection, "CLERK not_seen ??????????? OOLU4880621:0")
+    } else if lane == 4 {
+      expect_line(edit connection, "PASSAGE {name} 0 9 1000 1")
+      if not connection.read_line(256).starts_with("CLERK not_booked CSQU3054383 CSQU3054383:") {
+        panic("a container wasn't checked against its booking")
       }
     } else {
       expect_line(edit connection, "PASSAGE {name} 0 9 1000 1")
