@@ -494,3 +494,49 @@ test "no scrap of a number makes up for a character that no camera saw" (seed: u
     }
   }
 }
+
+// The numbers that are accepted if the truck is booked with each container's best candidate.
+fn accepted_if_booked(list: Str, confidence: Confidence) -> List<Text> {
+  readings = samples.readings_of(list, confidence)
+  best = Set.of(judge(readings).filter_map(found => samples.named_in([found]).first())).keys()
+  if best.is_empty() { return [] }
+  accepted_in(judge(readings, booking: samples.booking_of(best.first_items(2).join(" "))))
+}
+
+// Without a booking, a lone reading is refused before any of this matters.
+test "a booking gets no number made of a gap, a stray character or a code accepted" (seed: u32) {
+  var rng = random.new(seed)
+  for _ in 0..3 {
+    confidence = rng.between(70, 100)
+    expect accepted_if_booked("a:{with_gap(edit rng)}", confidence) == []
+    expect accepted_if_booked("a:{valid_by_chance(edit rng).2}", confidence) == []
+
+    (number, text) = with_stray(edit rng)
+    accepted = accepted_if_booked("a:{text}{any_code(edit rng)}", confidence)
+    expect accepted.all(other => other == number)
+  }
+}
+
+test "a booking gets no number accepted over one that was read whole and rightly" (seed: u32) {
+  var rng = random.new(seed)
+  for _ in 0..3 {
+    (number, code, dropped) = valid_by_chance(edit rng)
+    others = if rng.chance(0.5) {
+      cuts_of(edit rng, number + code, 0)
+    } else {
+      "other:{dropped[..rng.between(11, dropped.size)]}"
+    }
+
+    list = "whole:{number}{code[..rng.below(5)]} {others}"
+    expect accepted_if_booked(list, rng.between(40, 100)).all(text => text == number)
+  }
+}
+
+test "a booked number passes on one whole reading, whatever the code" (seed: u32) {
+  var rng = random.new(seed)
+  for _ in 0..5 {
+    number = awkward_number(edit rng)
+    list = "a:{number}{any_code(edit rng).first_bytes(rng.below(5))}"
+    expect accepted_if_booked(list, rng.between(70, 100)) == [number]
+  }
+}

@@ -1,8 +1,9 @@
 // Drives made-up trucks past made-up cameras, and compares the verdicts with what was painted.
 // The cameras' mistakes are written out here, apart from the code's own table of lookalikes.
 import random { Rng }
+import ./align
 import ./reading { Glyph, Reading }
-import ./samples { all_symbols, judge, pick, size_codes, with_check_digit }
+import ./samples { all_symbols, booking_of, judge, named_in, pick, size_codes, with_check_digit }
 
 const owners = ["MSKU", "MSCU", "CMAU", "TGHU", "HLXU", "OOLU", "PCIU", "EGHU", "WHLU", "ONEU"]
 
@@ -116,12 +117,14 @@ fn drive(
   error_rate: F64,
   max_frames: Int = 3,
   has_size_codes: Bool = false,
+  is_booked: Bool = false,
 ) -> Outcomes {
   var rng = random.new(seed), outcomes = Outcomes {}
   for _ in 0..trucks {
     numbers = load(edit rng)
     readings = photograph(edit rng, numbers, error_rate, max_frames, has_size_codes)
-    verdicts = judge(readings)
+    booking = if is_booked { booking_of(numbers.join(" ")) } else { none }
+    verdicts = judge(readings, booking: booking)
     var accepted = List<Text>(), listed = List<Text>()
     for found in verdicts {
       match found {
@@ -180,6 +183,45 @@ test "size codes send hardly any more trucks to a clerk, and let no more wrong n
   expect with_codes.referred <= without.referred + max_extra
   expect with_codes.wrong_numbers <= without.wrong_numbers
   expect with_codes.miscounted <= without.miscounted
+}
+
+// Without bookings, 179 and 114 of these trucks pass rightly, and three wrong numbers are accepted.
+test "with right bookings, fewer trucks need a clerk, and none passes with the wrong load" {
+  (error_rate, min_cleared) = each((0.01, 182), (0.12, 120))
+  outcomes = drive(1, 200, error_rate, has_size_codes: true, is_booked: true)
+  expect outcomes.wrong_numbers == 0 and outcomes.miscounted == 0
+  expect outcomes.cleared >= min_cleared
+}
+
+// The bookings are drawn from the truck's own numbers and those that a clerk would be shown, which
+// are the likeliest to be accepted wrongly.
+test "whatever is booked, the cameras choose and the load has to match" (seed: u32) {
+  var rng = random.new(seed)
+  numbers = load(edit rng)
+  readings = photograph(edit rng, numbers, 0.05, rng.between(1, 2), rng.chance(0.5))
+    .filter(_ => rng.chance(0.7))
+
+  // No lead is this large, so each line has its candidates and their scores.
+  lines = judge(readings, margin: 1_000_000)
+  var booked = Set.of(numbers + if rng.chance(0.5) { named_in(lines) } else { [] }).keys()
+  rng.shuffle(edit booked)
+  booked.truncate(rng.between(1, 2))
+
+  margin = rng.between(1, 1400)
+  verdicts = judge(readings, margin, booking: booking_of(booked.join(" ")))
+  is_short = booked.size == 2 and lines is [:clerk(_, seen, _)] and seen != align.blank
+  expect verdicts.size == if is_short { 2 } else { lines.size }
+  if verdicts.all(found => found is not :clerk(_, _, _)) {
+    expect named_in(verdicts).sorted() == booked.sorted()
+  }
+
+  for at, line in lines {
+    expect named_in([verdicts[at]]).first() == named_in([line]).first()
+    if verdicts[at] is :accept(accepted) {
+      expect booked.has(accepted.text)
+      expect line is :clerk(_, _, [best, second, ..]) and 2 * (best.score - second.score) >= margin
+    }
+  }
 }
 
 test "the order that readings arrive in makes no difference" {
