@@ -9,6 +9,15 @@ pub type Booking { pub readonly numbers: List<Number> }
 
 // Returns none unless the words are one valid number, two different ones, or just EMPTY.
 pub fn parse(words: [Str]) -> Booking? {
+  claim if result is some(booking) {
+    if booking.numbers.is_empty() {
+      words.size == 1 and words[0] == "EMPTY"
+    } else {
+      booking.numbers.size == words.size
+        and every word in words { booking.numbers.any(booked => booked.text == word) }
+    }
+  }
+
   match words {
     ["EMPTY"] => Booking { numbers: [] }
     [only] => Booking { numbers: [try Number.of(only)] }

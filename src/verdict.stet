@@ -84,7 +84,7 @@ pub fn judge_passage(passage: Passage, margin: Margin) -> List<Verdict> {
     }
   }
 
-  claim agrees_with_readings(result, passage.readings)
+  claim agrees_with_readings(result, passage.readings, separate.containers(passage.readings).size)
 
   // No truck passes if a number was surely read that's two digits or more from each accepted one.
   claim if passes(result) {
@@ -98,13 +98,21 @@ pub fn judge_passage(passage: Passage, margin: Margin) -> List<Verdict> {
     }
   }
 
+  // Only booked numbers are accepted, and a truck that passes has each of them just once.
+  claim if passage.booking is some(booking) { accepts_only(result, booking.numbers) }
+  claim if passage.booking is some(booking) and passes(result) {
+    accepts_all(result, booking.numbers)
+  }
+
+  // A truck passes as empty only if it's booked so and no camera read anything.
+  claim if result.has(:empty) { result.size == 1 and is_empty_as_booked(passage) }
+
   containers = separate.containers(passage.readings)
   doubt = passage_doubt(passage, containers)
   booking = if doubt is none { passage.booking } else { none }
   booked = booking?.numbers else []
-  if booking is not none and booked.is_empty() and passage.readings.is_empty() { return [:empty] }
-
   if containers.is_empty() {
+    if passage.readings.is_empty() and booking is not none and booked.is_empty() { return [:empty] }
     nothing_found: Reason = if passage.readings.is_empty() { :no_readings } else { :unreadable }
     verdict: Verdict = :clerk(doubt else nothing_found, blank, [])
     return refer_unmatched([verdict], [Tally {}], passage.readings)
@@ -119,8 +127,36 @@ pub fn judge_passage(passage: Passage, margin: Margin) -> List<Verdict> {
   }
 
   judged = refer_unmatched(verdicts, tallies, passage.readings)
-  if booking is none { return judged }
-  found = refer_unbooked(judged, tallies, passage.readings, booked)
+
+  // With a third container beside two accepted ones, the passage would have been crowded.
+  prove every a in 0..judged.size {
+    every b in 0..a {
+      if judged[a] is :accept(_) and judged[b] is :accept(_) { judged.size == 2 }
+    }
+  }
+
+  if booking is none { judged } else { check_load(judged, tallies, passage.readings, booked) }
+}
+
+// Compares the containers that were found with the booked ones.
+fn check_load(
+  verdicts: [Verdict],
+  tallies: [Tally],
+  readings: [Reading],
+  booked: [Number],
+) -> List<Verdict> {
+  require tallies.size == verdicts.size
+
+  claim result.size == if verdicts.size == 1 and booked.size == 2 { 2 } else { verdicts.size }
+  claim every at, verdict in result {
+    verdicts.get(at) == verdict or (verdict is :clerk(_, _, _) and has_short_list(verdict))
+  }
+
+  claim accepts_only(result, booked)
+  claim if passes(result) { result == verdicts }
+  claim if passes(result) and booked.size <= 2 { accepts_all(result, booked) }
+
+  found = refer_unbooked(verdicts, tallies, readings, booked)
   if found is [only] and booked.size == 2 { [only, not_seen(only, booked)] } else { found }
 }
 
@@ -146,8 +182,17 @@ fn refer_unbooked(
 ) -> List<Verdict> {
   require tallies.size == verdicts.size
 
+  // This only adds clerks, and leaves no number accepted that isn't booked, or that's on two lines.
+  claim result.size == verdicts.size
+  claim every at, verdict in result { is_kept_or_referred(verdicts[at], verdict) }
+  claim accepts_only(result, booked)
+
   var referred = copy verdicts
   for at, verdict in verdicts {
+    invariant referred.size == verdicts.size
+    invariant every done, line in referred { is_kept_or_referred(verdicts[done], line) }
+    invariant accepts_only(referred[..at], booked)
+
     :accept(accepted) = verdict else continue
     is_booked = booked.has(accepted)
 
@@ -245,6 +290,26 @@ spec fn only_adds_clerk(before: Verdict, after: Verdict) -> Bool {
       and if before is :clerk(given, _, _) { reason == given } else { reason == :inconsistent })
 }
 
+// The line is the same, or else it asks for a clerk.
+spec fn is_kept_or_referred(before: Verdict, after: Verdict) -> Bool {
+  after == before or (after is :clerk(_, _, _) and has_short_list(after))
+}
+
+// Each accepted number is booked, and no other line accepts it.
+spec fn accepts_only(verdicts: [Verdict], booked: [Number]) -> Bool {
+  every at, verdict in verdicts {
+    if verdict is :accept(accepted) {
+      booked.has(accepted) and every other in 0..at { verdicts[other] != verdict }
+    }
+  }
+}
+
+spec fn accepts_all(verdicts: [Verdict], booked: [Number]) -> Bool {
+  verdicts.size == booked.size and every valid in booked {
+    any verdict in verdicts { verdict is :accept(accepted) and accepted == valid }
+  }
+}
+
 fn judge_all(
   containers: [Container],
   readings: [Reading],
@@ -254,6 +319,7 @@ fn judge_all(
   claim result.size == containers.size
   claim every at, verdict in result {
     has_short_list(verdict)
+      and verdict is not :empty
       and if verdict is :accept(accepted) {
         may_accept(accepted, containers[at], booked, margin)
       } else {
@@ -261,7 +327,7 @@ fn judge_all(
       }
   }
 
-  claim agrees_with_readings(result, readings)
+  claim agrees_with_readings(result, readings, containers.size)
 
   var leaders = List<Number>()
   for container in containers { leaders.push(best_of(container.tally).number) }
@@ -285,7 +351,7 @@ fn judge_among(
   booked: [Number],
   margin: Margin,
 ) -> Verdict {
-  claim has_short_list(result)
+  claim has_short_list(result) and result is not :empty
   claim if result is :accept(accepted) {
     accepted == best_of(container.tally).number
       and may_accept(accepted, container, booked, margin)
@@ -326,7 +392,7 @@ spec fn is_safe(accepted: Number, tally: Tally, booked: [Number], margin: Int) -
 }
 
 // This is about the readings as they were sent, however they're then cut, sorted and lined up.
-spec fn agrees_with_readings(verdicts: [Verdict], readings: [Reading]) -> Bool {
+spec fn agrees_with_readings(verdicts: [Verdict], readings: [Reading], containers: Int) -> Bool {
   (if passes(verdicts) {
     every reading in readings {
       if rival.is_surely_whole(reading) { accounts_for(verdicts, reading, readings) }
@@ -338,11 +404,11 @@ spec fn agrees_with_readings(verdicts: [Verdict], readings: [Reading]) -> Bool {
       }
     })
     and every verdict in verdicts {
-      if verdict is :accept(accepted) { owes_nothing_to_code(accepted, readings, verdicts.size) }
+      if verdict is :accept(accepted) { owes_nothing_to_code(accepted, readings, containers) }
     }
 }
 
-// The truck goes through with no clerk.
+// The truck has a load, and goes through with no clerk.
 spec fn passes(verdicts: [Verdict]) -> Bool {
   not verdicts.is_empty() and verdicts.all(verdict => verdict is :accept(_))
 }
@@ -382,13 +448,13 @@ spec fn accepts(verdicts: [Verdict], text: [u8], start: Int, end: Int) -> Bool {
 }
 
 // The number isn't just another that was read whole, with a character dropped and a code's first in
-// its place, unless that's of the same series and the passage has a second line.
-spec fn owes_nothing_to_code(accepted: Number, readings: [Reading], lines: Int) -> Bool {
+// its place, unless that's of the same series and a second container was found.
+spec fn owes_nothing_to_code(accepted: Number, readings: [Reading], containers: Int) -> Bool {
   text = accepted.text.bytes
   every reading in readings {
     other = rival.shown(reading)
     if rival.is_whole(reading) and rival.may_be_dropped_from(text, other, readings) {
-      other == text or (other[..8] == text[..8] and lines >= 2)
+      other == text or (other[..8] == text[..8] and containers >= 2)
     }
   }
 }
@@ -404,6 +470,14 @@ spec fn reason_to_stop(passage: Passage, containers: [Container]) -> Reason? {
   if passage.has_overflowed { return :too_many_readings }
   distinct = containers.count(container => not container.is_confusable)
   if distinct >= 2 and containers.size >= 3 { :crowded } else { none }
+}
+
+spec fn is_empty_as_booked(passage: Passage) -> Bool {
+  passage.readings.is_empty()
+    and passage.booking is some(booking)
+    and booking.numbers.is_empty()
+    and passage.has_departure
+    and not passage.has_overflowed
 }
 
 // The booking counts and has two numbers, and just one container was found.
@@ -498,7 +572,7 @@ spec fn are_unrivaled(verdicts: [Verdict], readings: [Reading], leaders: [Number
 
 proof fn unrivaled_agree(verdicts: [Verdict], readings: [Reading], leaders: [Number]) {
   require verdicts.size == leaders.size, are_unrivaled(verdicts, readings, leaders)
-  claim agrees_with_readings(verdicts, readings)
+  claim agrees_with_readings(verdicts, readings, verdicts.size)
 
   prove every reading in readings {
     if passes(verdicts) and rival.is_surely_whole(reading) {
