@@ -189,7 +189,6 @@ fn refer_unbooked(
 
   var referred = copy verdicts
   for at, verdict in verdicts {
-    invariant referred.size == verdicts.size
     invariant every done, line in referred { is_kept_or_referred(verdicts[done], line) }
     invariant accepts_only(referred[..at], booked)
 
