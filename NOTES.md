@@ -1,5 +1,9 @@
 # Notes
 
+## Open questions
+- Should a `READ` line that was refused as `bad_reading` hold up a truck that's booked `EMPTY`? For now
+  it doesn't, since a refused line isn't one of the passage's readings, and may name no lane.
+
 ## Rules that must always hold
 1. An accepted number has four letters, seven digits and a correct check digit.
 2. When another valid number scores nearly as well, a clerk chooses, and the server doesn't.
@@ -35,6 +39,8 @@
   empty truck from dead cameras. But if it's booked `EMPTY`, it passes. With any reading it doesn't.
 - A booking gives no points, and doesn't change which containers are found or their best numbers. It's
   ignored if the passage lacks its departure, ran out of room or is crowded.
+- A `BOOK` line of over 256 bytes closes the connection, as any line that long does.
+- If two lines would accept the same booked number, both are `confusable`.
 - On a booked truck, a number that isn't booked is never accepted. Its reason is `not_booked` only if
   there's no other, so a near number that was surely read still makes it `inconsistent`.
 - If two numbers are booked and just one container is found, a `not_seen` line follows. It has no

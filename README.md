@@ -23,6 +23,21 @@ The first six lines are each answered with `OK`, and the last with:
     ACCEPT CSQU3054383
     CLERK close MSKU9070323 MSKU9070323:19450 WSKU9070323:19400 CSKU9070323:18300
 
+A booking tells the server what a truck should carry. The next truck is booked with two containers. One sure reading is now enough for the first, but no camera caught the second.
+
+    bash -c 'exec 3<>/dev/tcp/127.0.0.1/9000; cat >&3; head -n 6 <&3' <<'END'
+    ARRIVE 3 4000
+    BOOK 3 4000 TEMU6801609 OOLU4886281
+    READ 3 4200 left TEMU6801609 90,95,90,90,85,90,90,95,90,90,90
+    DEPART 3 6000
+    END
+
+After three `OK`s, the reply is:
+
+    PASSAGE 3 4000 6000 1 2
+    ACCEPT TEMU6801609
+    CLERK not_seen ??????????? OOLU4886281:0
+
 ## The protocol
 A request is a line of words, ended by LF or CR LF, and each gets one reply, in order. You may send more before a reply comes, as long as you go on reading them.
 
@@ -30,24 +45,27 @@ A request is a line of words, ended by LF or CR LF, and each gets one reply, in 
 |-|-|
 | `ARRIVE lane time` | `OK`. If the truck before never departed, the reply is that truck's passage |
 | `READ lane time camera text confidences` | `OK` |
+| `BOOK lane arrived load` | `OK` |
 | `DEPART lane time` | The passage |
 
 - A `lane` or a `camera` is up to 32 letters, digits, `-`, `_` and `.`.
 - A `time` is whole milliseconds on the gate's clock, and says when the mark or the picture was taken.
 - `text` is all or part of one container's number: 1 to 16 capitals and digits, with `?` for a character that couldn't be read. `confidences` has a number from 0 to 100 for each, with commas between. All or the start of a size code, such as 22G1, may follow the number, even if the number's start is cut off. Other text from the container's side may be taken for part of a second number.
+- `arrived` is the time on the truck's `ARRIVE`, and `load` is one number, two in either order, or `EMPTY`. A booking is optional, and may come at any point while that passage is open. It replaces any earlier one, ends with the passage, and isn't counted as a reading.
 
 A passage has the lane's readings from its arrival up to, but not including, its departure. Send `ARRIVE` before them, and `DEPART` once the cameras have reported. A reading that was sent before `DEPART` but taken after it is left out, and may be sent again for the next truck.
 
 A passage's reply is `PASSAGE lane arrived ended readings n`, where `readings` is how many it had, and then n lines, from 1 to 4, with the best attested container first:
 
 - `ACCEPT number`
+- `EMPTY`, as the only line, for a truck that's booked empty and has no readings. No clerk is needed.
 - `CLERK reason seen number:score …`, where `seen` is what the cameras made of it, with `?` for gaps. Up to three valid candidates follow, best first. Room is kept for two numbers that cameras read, however few points they have, and only numbers that were read are listed if there's more than one gap.
 
 A truck doesn't pass without a clerk if even one reading is a whole valid number, with a confidence over 50 for all eleven characters, and its seven digits differ in two places or more from those of each number that would be accepted. That number is then a candidate on a `CLERK` line, unless more than two that were read whole compete for that line.
 
 | Reason | Why a clerk is needed |
 |-|-|
-| `close` | Another valid number scores within the margin |
+| `close` | Another valid number scores within the margin, or within half of it if the best one is booked |
 | `check_digit` | The cameras are sure of a number that fails its check digit |
 | `inconsistent` | The readings disagree too much, even with the best number, or another valid number was read, which may be the right one or a second container's |
 | `incomplete` | Some character wasn't read at all |
@@ -56,15 +74,18 @@ A truck doesn't pass without a clerk if even one reading is a whole valid number
 | `crowded` | There seem to be more than two containers, so it may be two trucks |
 | `no_departure` | The next truck arrived, and this one had no departure mark. An `ARRIVE` that's refused for an earlier time counts too, since the clock may have been set back |
 | `too_many_readings` | Some readings were refused for lack of room |
-| `no_readings` | The truck is empty, or the cameras failed |
+| `no_readings` | The truck is empty but wasn't booked so, or the cameras failed |
 | `unreadable` | There were readings, but too poor to show a container |
+| `not_booked` | The first candidate would have been accepted, but the truck's booking doesn't have it |
+| `not_seen` | Two containers are booked, and only one was found |
 
 A refused request is answered with `ERR` and a word, and the connection stays open.
 
 | Word | What was wrong |
 |-|-|
 | `bad_reading` | The `READ` line couldn't be parsed |
-| `no_truck` | The lane has no open passage |
+| `bad_booking` | The `BOOK` line couldn't be parsed, or has an invalid number or one number twice |
+| `no_truck` | The lane has no open passage, or for `BOOK`, none that arrived at exactly that time |
 | `late` | The reading was taken before the lane's last mark |
 | `duplicate` | The passage already has exactly this reading |
 | `out_of_order` | The mark is before the lane's last one, or no later than the open passage's arrival |
@@ -77,27 +98,41 @@ Lanes belong to their connection, so send a lane's marks and readings on the sam
 
 **If `out_of_order` and `late` keep coming,** the gate's clock has probably been set back, or a mark was sent with a time far in the future. The lane will refuse everything until the clock catches up. Connect again, and resend each open passage from its `ARRIVE`. Correct any times from before the jump to the clock as it now runs, or the new connection will refuse the later ones too.
 
+## Booked trucks
+A booking gives no points, and doesn't change how many containers are found or which number is each one's best. It's ignored if the passage lacks its departure, ran out of room or is crowded. Otherwise:
+
+- **A booked number needs less.** If it's a container's best, it has to lead by only half the margin, rounded up. If some camera read it whole, with a confidence over 50 for all eleven characters, that one reading is enough. Every other reason for a clerk stands.
+- **A number that isn't booked is never accepted.** Where it would be, its line is `CLERK not_booked`. The truck's other container may still be accepted.
+- **A missing box is reported.** If two numbers are booked and just one container is found, a `CLERK not_seen` line follows. It lists each booked number that isn't the first line's accepted number or best candidate, in alphabetical order and with a score of 0.
+- **An empty truck passes,** if it's booked `EMPTY` and its passage has no readings. With any reading, however poor, it goes to a clerk. So does a truck that has a number booked and no readings.
+
+**A loaded truck that's booked empty passes if every camera fails.** The server can't tell it from an empty one. The same goes if all of its readings were refused, as `bad_reading` or `late`.
+
 ## How it decides
-1. **src/gate.stet** collects a passage's readings.
+1. **src/gate.stet** collects a passage's readings, and any booking (**src/booking.stet**).
 2. **src/size_code.stet** cuts any size codes off them. It goes by each reading's shape, the numbers that were read whole, and the codes that other readings show.
 3. **src/separate.stet** sorts them by container, using **src/align.stet** to line each up with a number's 11 columns, despite cut ends and missed or stray characters.
 4. **src/tally.stet** gives points. A character gives its own symbol 10 times its confidence. It gives a twin, such as 0 for O, 9 times, and another lookalike, such as 3 for 8, 5 times (**src/lookalike.stet**). One camera counts for at most two sure readings, since it repeats its mistakes.
 5. **src/ranking.stet** finds the best of all the valid numbers (**src/number.stet**, ISO 6346).
 6. **src/verdict.stet** accepts it if it leads by the margin and none of the other reasons applies. The margin is 700 points, and `--margin POINTS` changes it.
-7. **src/rival.stet** looks at the readings once more, as they were sent, for another valid number that was read and that the steps above were unfair to. Last, any number that was surely read whole, and is two digits or more from each accepted one, is sent to a clerk.
+7. **src/rival.stet** looks at the readings once more, as they were sent, for another valid number that was read and that the steps above were unfair to. Then any number that was surely read whole, and is two digits or more from each accepted one, is sent to a clerk.
+8. Last, **src/verdict.stet** compares the result with the booking, if there is one.
 
 ## What's proved
 The numbers are those of the rules in NOTES.md. The proofs are about calls that return, so it's only tested that judging a passage ends and doesn't panic. A *whole reading* is a valid number, followed at most by a size code or its start.
 
 - **The number (1).** An accepted number has four letters, seven digits and the standard's check digit, and its `ACCEPT` line has exactly that number. Putting the lines together into a reply is only tested.
-- **Close calls (2).** On the points that its container was given, an accepted number leads every other valid number by at least the margin. That those points are the right ones is only tested.
+- **Close calls (2).** On the points that its container was given, an accepted number leads every other valid number by at least the margin, or by half of it if the number is booked. That those points are the right ones is only tested.
 - **Lanes and passages (3).** A passage holds only readings of its own lane that were taken while it lasted, and all such readings that weren't refused. A lane's passages don't overlap, and a request changes no other lane. A mark or a reading is refused only for the reasons in the table above, and a passage says whether another arrival came before its departure, even one that was refused for an earlier time, and whether a reading was refused for lack of room. A parsed reading has the characters that were sent. The rest of parsing, and keeping connections apart, are only tested.
 - **Nothing made up (4).** Each character of an accepted number has at least 300 points, and some reading of the passage has that character or a lookalike, with a confidence over 0. Cutting only shortens a reading, and a character gives points only in the column where it's lined up. That it's the right column, and which characters look alike, are only tested.
 - **One container or two (5).** If a truck passes with no clerk, every number that has a sure whole reading was accepted, or else it differs from each accepted one in its first eight characters. If a second camera also read it whole, some accepted number has its serial. This is checked on every passage, on the readings as they were sent, and it's proved that no truck gets past the check. Containers that weren't read whole are only tested.
-- **The answer (6).** A passage that's judged gets one to four lines, one for each container that was found or one if none was, and each lists at most three candidates. If two numbers are accepted, there's no third line. Nothing is accepted from a passage that lacks its departure, ran out of room or is crowded, and each line gives that reason. Nor is a container accepted if it was found to be confusable, or to lack readings that place its characters. Finding those, and counting the containers, are only tested.
+- **The answer (6).** A passage that's judged gets one to four lines, one for each container that was found or one if none was, and a second if two were booked and one was found. Each lists at most three candidates. If two numbers are accepted, there's no third line. Nothing is accepted from a passage that lacks its departure, ran out of room or is crowded, and each line gives that reason. Nor is a container accepted if it was found to be confusable, or to lack readings that place its characters. Finding those, and counting the containers, are only tested.
 - **No pieced number over a whole one (7).** If some reading begins with a valid number, a truck doesn't pass unless some reading begins with one of its accepted numbers, with at most one character misread and no `?`. This is checked on every passage, and proved not to be missed. With two containers, that it's the right one of the two is only tested.
-- **Size codes (8).** Take a number that has a whole reading, drop one character and add the first digit of a code. If that gives another number, it isn't accepted, unless a whole reading of it rules that out, or the two are of one series and the passage has a second line. This too is checked on every passage, and proved not to be missed. Other ways for a code to pass for part of a number are only tested.
+- **Size codes (8).** Take a number that has a whole reading, drop one character and add the first digit of a code. If that gives another number, it isn't accepted, unless a whole reading of it rules that out, or the two are of one series and a second container was found. This too is checked on every passage, and proved not to be missed. Other ways for a code to pass for part of a number are only tested.
 - **A second container with a near number (11 and 12).** If a truck passes with no clerk, each sure whole reading differs from some accepted number in at most one of its seven digits. This is checked on every passage, and proved not to be missed. The check never accepts a number that wasn't already accepted, and it changes nothing unless some sure whole reading is two digits or more from each accepted number. That the clerk's list has the number is only tested.
+- **The booked load (13).** On a booked truck, only booked numbers are accepted, and none twice. If it needs no clerk, each booked number was accepted. A reply says `EMPTY` only if the truck is booked so and its passage has its departure and no readings. That such trucks do pass, and the reasons and lists on the new `CLERK` lines, are only tested.
+- **The cameras choose (14).** Everything above holds with a booking too, and the points and the containers come from the readings alone. That one reading is enough only for a booked number that was surely read whole is only tested.
+- **One passage's booking (15).** A passage has the last booking that its lane took while it was open, or none. A booking is taken just when it names the open passage's arrival, and a refused one changes nothing. A parsed booking has exactly the numbers that were sent. That a passage with no booking is answered as it was before there were bookings is only tested.
 
 ## What's only tested
 Everything else, including that good readings are accepted, that the containers are counted rightly, and that an accepted number is the one that's painted. The last two can't always hold. A second container that's barely glimpsed may be missed, and the check digit lets about one wrong number in eleven through if the cameras agree on it. The limits below have more.
@@ -112,6 +147,7 @@ These are tested on drawn numbers, cuts and size codes (src/rules.tests):
 - If every camera has the same doubtful stray character in a number, no other number is accepted (2 and 9).
 - Beside a right whole reading, other cameras' readings that dropped a digit or two and end in a code get no wrong number accepted (8).
 - Nothing is accepted if every reading dropped the same digit or two, and one has the rest of the number and all of the code. Nor is it from up to three letters, six digits and a code (4 and 8).
+- Booking the best candidate gets no wrong number accepted from one reading with a `?`, a doubtful stray character, or dropped digits and a whole code. Nor does it beside a right whole reading (4, 7, 8 and 14). One whole reading at 70 or more passes a booked number, whatever its code (10).
 
 The scores (src/points.tests), the lining up (src/align.tests) and the replies on several lanes and connections (src/main.tests) are each compared with a plain model.
 
@@ -126,6 +162,17 @@ These are the results for made-up cameras (src/traffic.tests), which also drop c
 | 12 in 100 | no | 2875 | 2111 | 13 | 4 |
 | 12 in 100 | yes | 2613 | 2366 | 23 | 4 |
 
+These are the same trucks, each with a right booking. None of them is empty.
+
+| Characters misread | Size codes | Passed rightly | Sent to a clerk | Wrong numbers accepted | Passed with a wrong count |
+|-|-|-:|-:|-:|-:|
+| 1 in 100 | no | 4781 | 219 | 0 | 0 |
+| 1 in 100 | yes | 4758 | 242 | 0 | 0 |
+| 5 in 100 | no | 4467 | 533 | 0 | 0 |
+| 5 in 100 | yes | 4356 | 644 | 0 | 0 |
+| 12 in 100 | no | 3246 | 1754 | 0 | 0 |
+| 12 in 100 | yes | 2952 | 2048 | 0 | 0 |
+
 A truck with 16 readings takes about 4 ms, and one with 1000 up to 0.5 s, during which other connections are served. With one connection's lanes all full, the server used 26 MB.
 
 ## Limits
@@ -134,6 +181,7 @@ A truck with 16 readings takes about 4 ms, and one with 1000 up to 0.5 s, during
 - A serial that's exactly a known number's end and a code's start is no sign of a second container. So 3333002 is ignored beside OOLU3333300, though OOLU3333002 is valid.
 - A number that no camera read whole may be accepted. So SIOU168 and O1686609 can be joined as SIOU1686609, though they're of SIOU1686208 and BSOO1686609.
 - If a reading has one sure character too many, that's taken to be its last. So WHLU03034149 is accepted as WHLU0303414, though WHLU0304149 is valid too.
+- A booking can't show that there's nothing else on the truck. If one number is booked and accepted, a second container that no camera caught still passes unrecorded.
 - A lane's time never goes back. If the gate's clock jumps, the gate has to connect again and resend its open passages.
 
 ## Limits with size codes
