@@ -15,6 +15,7 @@ pub fn parse(words: [Str]) -> Booking? {
     } else {
       booking.numbers.size == words.size
         and every word in words { booking.numbers.any(booked => booked.text == word) }
+        and every booked in booking.numbers { words.any(word => word == booked.text) }
     }
   }
 
