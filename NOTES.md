@@ -1,8 +1,9 @@
 # Notes
 
 ## Open questions
-- Should a `READ` line that was refused as `bad_reading` hold up a truck that's booked `EMPTY`? For now
-  it doesn't, since a refused line isn't one of the passage's readings, and may name no lane.
+- If a truck follows closely, `--early` reaches back into the lane's previous passage. Should a reading
+  from that time count for the new truck, as the ticket's words have it? For now it gets `ERR late`,
+  since it may show the truck before, and rule 3 outranks the ticket.
 
 ## Rules that must always hold
 1. An accepted number has four letters, seven digits and a correct check digit.
@@ -23,6 +24,8 @@
 14. A booking never chooses for the cameras. An accepted number still leads every other valid number
     by at least half the margin, on the readings alone, and none of its characters is made up.
 15. A booking counts only for its own passage, and has no effect on the answer for any other.
+16. A reading that was taken more than `--early` before a truck's arrival never counts for that truck.
+17. Without `--early`, or with `--early 0`, every reply is just as it was before there was that option.
 
 ## Other rules
 - Two valid numbers score "too closely" if they're less than 700 points apart, which `--margin`
@@ -33,10 +36,14 @@
   size codes and without.
 - The cameras and the sensors share a clock. A reading belongs to a truck by the time that it was
   taken, and not by when it reached the server.
+- A reading that was taken up to `--early` before an open passage's arrival is one of its readings like
+  any other, unless it was taken before the lane's previous passage ended. So a truck whose `ARRIVE`
+  ends that passage gets no early readings. Marks and bookings still go by the time on the `ARRIVE`.
 - A truck carries at most two containers. More than that goes to a clerk, since it may be two trucks
   that the sensors took for one.
 - A truck with no readings goes to a clerk, with a reason of its own, since the server can't tell an
   empty truck from dead cameras. But if it's booked `EMPTY`, it passes. With any reading it doesn't.
+  A `READ` that's refused as `bad_reading` doesn't hold it up, since the `ERR` tells the gate.
 - A booking gives no points, and doesn't change which containers are found or their best numbers. It's
   ignored if the passage lacks its departure, ran out of room or is crowded.
 - A `BOOK` line of over 256 bytes closes the connection, as any line that long does.
