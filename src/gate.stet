@@ -5,11 +5,15 @@ import ./reading { Reading, Time }
 pub const max_lanes = 64
 pub const max_readings = 1000  // in one passage
 
+// How many milliseconds before a truck's arrival a reading of it may be taken.
+pub type Early = Int where 0 <= it <= 5000
+
 pub type Refusal = no_truck | out_of_order | too_many_lanes | late | duplicate | too_many_readings
 
 // One truck's time in a lane, from `arrived` up to but not including `ended`.
 pub type Passage {
   pub readonly lane: Text,
+  pub readonly earliest: Time,  // Its readings may be from this time on.
   pub readonly arrived: Time,
   pub readonly ended: Time,
   pub readonly has_departure: Bool,   // false if another arrival was sent while it was open
@@ -17,13 +21,14 @@ pub type Passage {
   pub readonly booking: Booking?,
   pub readonly readings: List<Reading>,
 }
-  // Every reading was taken in this lane, while this truck was in it.
-  claim every reading in @readings { reading.lane == @lane and @arrived <= reading.time < @ended }
+  // Every reading was taken in this lane, while this truck was in it or just before.
+  claim every reading in @readings { reading.lane == @lane and @earliest <= reading.time < @ended }
 
 // While there's a truck in the lane, `last_mark` is when it arrived. If an earlier arrival was
 // refused since, the clock may have been set back, and the lane `may_have_next_truck`.
 type Lane {
   last_mark: Time,
+  earliest: Time,  // A reading from before this is late.
   has_truck: Bool,
   has_overflowed: Bool = false,
   may_have_next_truck: Bool = false,
@@ -31,11 +36,11 @@ type Lane {
   readings: List<Reading> = [],
 }
 
-pub type Gate { lanes: Map<Text, Lane> = Map() }
+pub type Gate { early: Early, lanes: Map<Text, Lane> = Map() }
   claim every name, lane in @lanes { lane.is_own(name) }
 
 spec fn Lane.is_own(self, name: Str) -> Bool {
-  every reading in @readings { reading.lane == name and reading.time >= @last_mark }
+  every reading in @readings { reading.lane == name and reading.time >= @earliest }
 }
 
 // The passage begins at its lane's last mark and ends at the new one. A lane's marks never go back,
@@ -44,6 +49,7 @@ spec fn Lane.is_own(self, name: Str) -> Bool {
 spec fn Passage.is_cut_from(self, before: Gate, name: Str, time: Time) -> Bool {
   before.lanes.get(name) is some(lane)
     and @lane == name
+    and @earliest == lane.earliest
     and @arrived == lane.last_mark
     and @ended == time
     and @has_overflowed == lane.has_overflowed
@@ -79,10 +85,16 @@ spec fn Gate.arrival_refusal(self, name: Str, time: Time) -> Refusal? {
 // The same for a reading.
 spec fn Gate.reading_refusal(self, reading: Reading) -> Refusal? {
   lane = @lanes.get(reading.lane) else return :no_truck
-  if reading.time < lane.last_mark { return :late }
+  if reading.time < lane.earliest { return :late }
   if not lane.has_truck { return :no_truck }
   if lane.readings.has(reading) { return :duplicate }
   if lane.readings.size < 1000 { none } else { :too_many_readings }
+}
+
+// When the passage before an arrival at `time` ended, or 0 if it's the lane's first.
+spec fn Gate.previous_end(self, name: Str, time: Time) -> Time {
+  lane = @lanes.get(name) else return 0
+  if lane.has_truck { time } else { lane.last_mark }
 }
 
 // Any arrival but a repeat may be the next truck's, even if it's refused.
@@ -95,7 +107,7 @@ spec fn Gate.after_refused_arrival(self, name: Str, time: Time) -> Lane? {
   }
 }
 
-pub fn Gate.new() -> Gate { Gate {} }
+pub fn Gate.new(early: Early = 0) -> Gate { Gate { early } }
 
 // Begins a passage. If the truck before it has no departure mark, this ends that truck's passage
 // and returns it.
@@ -110,7 +122,9 @@ pub fn Gate.arrive(edit self, name: Str, time: Time) -> Passage? fails Refusal {
   claim if fails {
     @lanes.get(name) == (old self).after_refused_arrival(name, time)
   } else {
-    @has_new_mark(old self, name, time) and @has_truck(name)
+    @has_new_mark(old self, name, time)
+      and @has_truck(name)
+      and @lanes[name].earliest == max(time - @early, (old self).previous_end(name, time))
   }
 
   claim if succeeds { (result is not none) == (old self).has_truck(name) }
@@ -118,16 +132,19 @@ pub fn Gate.arrive(edit self, name: Str, time: Time) -> Passage? fails Refusal {
     passage.is_cut_from(old self, name, time) and not passage.has_departure
   }
 
-  var unfinished: Passage? = none
+  var unfinished: Passage? = none, earliest: Time = max(time - @early, 0)
   if edit @lanes.get(name) is some(lane) {
     if lane.has_truck and time < lane.last_mark { lane.may_have_next_truck = true }
     if not lane.is_in_order(time) { fail Refusal.out_of_order }
     if lane.has_truck { unfinished = lane.passage(name, time, has_departure: false) }
+
+    // A reading from before the previous passage ended may show that truck, and not this one.
+    earliest = if lane.has_truck { time } else { max(earliest, lane.last_mark) }
   } else if @lanes.size >= max_lanes {
     fail Refusal.too_many_lanes
   }
 
-  @lanes[name] = Lane { last_mark: time, has_truck: true }
+  @lanes[name] = Lane { last_mark: time, earliest, has_truck: true }
   unfinished
 }
 
@@ -144,6 +161,7 @@ pub fn Gate.add(edit self, take reading: Reading) fails Refusal {
   claim every name, before in old @lanes {
     @lanes.get(name) is some(after)
       and after.last_mark == before.last_mark
+      and after.earliest == before.earliest
       and after.has_truck == before.has_truck
       and after.may_have_next_truck == before.may_have_next_truck
       and after.booking == before.booking
@@ -160,7 +178,7 @@ pub fn Gate.add(edit self, take reading: Reading) fails Refusal {
   }
 
   edit lane = @lanes.get(reading.lane) else fail Refusal.no_truck
-  if reading.time < lane.last_mark { fail Refusal.late }
+  if reading.time < lane.earliest { fail Refusal.late }
   if not lane.has_truck { fail Refusal.no_truck }
 
   // A frame that's sent twice mustn't vote twice.
@@ -195,7 +213,7 @@ pub fn Gate.depart(edit self, name: Str, time: Time) -> Passage fails Refusal {
   claim if fails {
     identical(self, old self)
   } else {
-    @has_new_mark(old self, name, time) and not @has_truck(name)
+    @has_new_mark(old self, name, time) and not @has_truck(name) and @lanes[name].earliest == time
   }
 
   claim if succeeds {
@@ -208,7 +226,7 @@ pub fn Gate.depart(edit self, name: Str, time: Time) -> Passage fails Refusal {
   if not lane.is_in_order(time) { fail Refusal.out_of_order }
 
   passage = lane.passage(name, time, has_departure: not lane.may_have_next_truck)
-  @lanes[name] = Lane { last_mark: time, has_truck: false }
+  @lanes[name] = Lane { last_mark: time, earliest: time, has_truck: false }
   passage
 }
 
@@ -224,6 +242,7 @@ fn Lane.passage(self, name: Str, ended: Time, has_departure: Bool) -> Passage {
   readings = @readings.filter(reading => reading.time < ended)
   Passage {
     lane: name,
+    earliest: @earliest,
     arrived: @last_mark,
     ended,
     has_departure,

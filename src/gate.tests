@@ -53,6 +53,44 @@ test "a passage has the readings that were taken in its lane while it lasted" {
   expect gate.depart("2", 400).readings == [reading_at("2", 150)]
 }
 
+test "a passage also has the readings that were taken just before its arrival" {
+  var gate = Gate.new(early: 30)
+  _ = gate.arrive("1", 100)
+  expect gate.add(reading_at("1", 69)) fails :late
+  for time in [70, 99] { gate.add(reading_at("1", time)) }
+  passage = gate.depart("1", 200)
+  expect passage.arrived == 100 and passage.readings == [reading_at("1", 70), reading_at("1", 99)]
+
+  // With no truck in the lane, a reading from before the departure is still late.
+  expect gate.add(reading_at("1", 199)) fails :late
+  expect gate.add(reading_at("1", 200)) fails :no_truck
+}
+
+test "an early reading is late if it was taken before the previous truck departed" {
+  var gate = Gate.new(early: 500)
+  _ = gate.arrive("1", 100)
+  _ = gate.depart("1", 200)
+  for lane in ["1", "2"] { _ = gate.arrive(lane, 300) }
+  for time in [0, 100, 199] { expect gate.add(reading_at("1", time)) fails :late }
+  gate.add(reading_at("1", 200))
+  gate.add(reading_at("2", 199))
+}
+
+test "a truck has no early readings if its arrival ended the previous passage" {
+  var gate = Gate.new(early: 500)
+  for time in [100, 1000] { _ = gate.arrive("1", time) }
+  expect gate.add(reading_at("1", 999)) fails :late
+  gate.add(reading_at("1", 1000))
+}
+
+test "early readings count toward the limit" {
+  var gate = Gate.new(early: 5000)
+  _ = gate.arrive("1", 5000)
+  for time in 0..max_readings { gate.add(reading_at("1", time)) }
+  expect gate.add(reading_at("1", each(4999, 5000))) fails :too_many_readings
+  expect gate.depart("1", 6000).has_overflowed
+}
+
 test "a reading that's sent again is refused, but a frame may show two numbers" {
   var gate = Gate.new()
   _ = gate.arrive("1", 100)
