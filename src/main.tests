@@ -7,6 +7,10 @@ fn with_server(scenario: fn()) {
   scenarios.run(main, settings: ["--listen", "127.0.0.1:8090"], scenario)
 }
 
+fn with_early_server(early: Int, scenario: fn()) {
+  scenarios.run(main, settings: ["--listen", "127.0.0.1:8090", "--early", "{early}"], scenario)
+}
+
 // Sends text on the named connection, which stays open, and returns what arrives within a second.
 fn send(connection: Str, text: Str) -> Text {
   write_bytes(connection, text, 1s).bytes().utf8_lossy()
@@ -183,6 +187,96 @@ test "a refused booking changes nothing, and leaves the connection open" with sc
     for camera in ["a", "b", "c"] { _ = send("a", read_line("1", 2000, camera, "TEMU6801609")) }
     expect send("a", "DEPART 1 3000\n") == "PASSAGE 1 1000 3000 3 1\nACCEPT TEMU6801609\n"
     expect send("a", "BOOK 1 1000 EMPTY\n") == "ERR no_truck\n"
+  })
+}
+
+// Each frame is a camera, and when it read TEMU6801609 in lane 1.
+fn temu_lines(frames: [(Str, Int)]) -> Text {
+  frames.map(((camera, time)) => read_line("1", time, camera, "TEMU6801609")).join("")
+}
+
+test "--early counts the readings from just before each truck's arrival" with scenarios {
+  with_early_server(500, () => {
+    expect send("a", "ARRIVE 1 1000\n" + temu_lines([("a", 500), ("b", 999)])) == "OK\nOK\nOK\n"
+    expect send("a", "DEPART 1 3000\n") == "PASSAGE 1 1000 3000 2 1\nACCEPT TEMU6801609\n"
+
+    // The arrival still has to be sent first.
+    early_line = read_line("1", 8600, "a", "CSQU3054383")
+    expect send("a", early_line) == "ERR no_truck\n"
+    expect send("a", "ARRIVE 1 9000\n{early_line}") == "OK\nOK\n"
+    expect send("a", read_line("1", 9100, "b", "CSQU3054383")) == "OK\n"
+    expect send("a", "DEPART 1 11000\n") == "PASSAGE 1 9000 11000 2 1\nACCEPT CSQU3054383\n"
+  })
+}
+
+test "without --early, or with 0, they're late" with scenarios {
+  option: List<Text> = each([], ["--early", "0"])
+  scenarios.run(main, settings: option + ["--listen", "127.0.0.1:8090"], () => {
+    expect send("a", "ARRIVE 1 1000\n") == "OK\n"
+    expect send("a", temu_lines([("a", 500), ("b", 999)])) == "ERR late\nERR late\n"
+    expect send("a", "DEPART 1 3000\n")
+      == "PASSAGE 1 1000 3000 0 1\nCLERK no_readings ???????????\n"
+  })
+}
+
+test "a reading from before what --early allows is late" with scenarios {
+  with_early_server(500, () => {
+    expect send("a", "ARRIVE 1 1000\n") == "OK\n"
+    expect send("a", temu_lines([("a", 499), ("b", 1200)])) == "ERR late\nOK\n"
+    expect send("a", "DEPART 1 3000\n")
+      .starts_with("PASSAGE 1 1000 3000 1 1\nCLERK weak TEMU6801609 ")
+  })
+}
+
+test "an early reading can be a duplicate" with scenarios {
+  with_early_server(500, () => {
+    expect send("a", "ARRIVE 1 1000\n") == "OK\n"
+    expect send("a", temu_lines([("a", 800), ("a", 800), ("a", 1000)])) == "OK\nERR duplicate\nOK\n"
+    expect send("a", "DEPART 1 3000\n") == "PASSAGE 1 1000 3000 2 1\nACCEPT TEMU6801609\n"
+  })
+}
+
+test "early readings hold up a truck that's booked empty at its arrival" with scenarios {
+  with_early_server(500, () => {
+    expect send("a", "ARRIVE 1 1000\nBOOK 1 1000 EMPTY\n") == "OK\nOK\n"
+    expect send("a", temu_lines([("a", 700), ("b", 700)])) == "OK\nOK\n"
+    expect send("a", "BOOK 1 700 TEMU6801609\n") == "ERR no_truck\n"
+    expect send("a", "DEPART 1 3000\n")
+      .starts_with("PASSAGE 1 1000 3000 2 1\nCLERK not_booked TEMU6801609 TEMU6801609:19800 ")
+  })
+}
+
+test "early readings may go back to time 0, and a departure can't" with scenarios {
+  with_early_server(500, () => {
+    expect send("a", "ARRIVE 1 100\n" + temu_lines([("a", 0), ("b", 0)])) == "OK\nOK\nOK\n"
+    expect send("a", "DEPART 1 50\n") == "ERR out_of_order\n"
+    expect send("a", "DEPART 1 101\n") == "PASSAGE 1 100 101 2 1\nACCEPT TEMU6801609\n"
+  })
+}
+
+test "a truck that follows closely doesn't get the number of the one before" with scenarios {
+  with_early_server(500, () => {
+    frames = read_twice(2900, "TEMU6801609")
+    _ = send("a", "ARRIVE 1 1000\n" + each(frames, "") + each("DEPART 1 3000\n", ""))
+    _ = send("a", "ARRIVE 1 3200\n")
+    expect send("a", frames) == "ERR late\nERR late\n"
+    expect send("a", "DEPART 1 5000\n")
+      == "PASSAGE 1 3200 5000 0 1\nCLERK no_readings ???????????\n"
+  })
+}
+
+test "--early may be as much as 5000" with scenarios {
+  with_early_server(5000, () => {
+    expect send("a", "ARRIVE 1 6000\n") == "OK\n"
+    expect send("a", temu_lines([("a", 999), ("a", 1000)])) == "ERR late\nOK\n"
+  })
+}
+
+test "any other --early is a bad option" with scenarios {
+  with_server(() => {
+    value = each("5001", "-1", "soon", "0.5")
+    ended = scenarios.run_command("--listen 127.0.0.1:8091 --early {value}")
+    expect ended.exit_code == 2 and ended.stderr.starts_with("error: --early ")
   })
 }
 

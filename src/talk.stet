@@ -3,7 +3,7 @@ import cores
 import net
 import tasks
 import server/listener
-import ./gate { Gate, Passage, Refusal }
+import ./gate { Early, Gate, Passage, Refusal }
 import ./protocol { Request }
 import ./verdict { Margin }
 
@@ -18,8 +18,8 @@ pub const options: listener.Options = listener.Options {
 }
 
 // Each connection has a gate of its own, so no client can add to another's passages or end them.
-pub fn handle_connection(edit connection: listener.Connection, margin: Margin) {
-  var gate = Gate.new()
+pub fn handle_connection(edit connection: listener.Connection, margin: Margin, early: Early) {
+  var gate = Gate.new(early)
   loop {
     connection.mark_idle()  // A shutdown doesn't wait for a connection that is between requests.
     line = connection.read_line(max_line_size)
