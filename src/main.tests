@@ -324,6 +324,7 @@ data Frame { time: Int, camera: Text, number: Text }
 
 data ModelLane {
   mark: Int = -1,
+  last_ended: Int = -1,  // when the lane's last passage ended
   has_truck: Bool = false,
   is_doubtful: Bool = false,
   booked: List<Text>? = none,
@@ -335,7 +336,8 @@ fn ModelLane.arrive(edit self, name: Str, time: Int) -> List<Text> {
   if time < @mark { @is_doubtful = true }
   if time < @mark or (time == @mark and @has_truck) { return ["ERR out_of_order"] }
   reply: List<Text> = if @has_truck { @passage(name, time, has_departure: false) } else { ["OK"] }
-  self = ModelLane { mark: time, has_truck: true }
+  last_ended = if @has_truck { time } else { @last_ended }
+  self = ModelLane { mark: time, last_ended, has_truck: true }
   reply
 }
 
@@ -343,12 +345,13 @@ fn ModelLane.depart(edit self, name: Str, time: Int) -> List<Text> {
   if not @has_truck { return ["ERR no_truck"] }
   if time <= @mark { return ["ERR out_of_order"] }
   reply = @passage(name, time, has_departure: not @is_doubtful)
-  self = ModelLane { mark: time }
+  self = ModelLane { mark: time, last_ended: time }
   reply
 }
 
-fn ModelLane.add(edit self, frame: Frame) -> List<Text> {
-  if frame.time < @mark { return ["ERR late"] }
+fn ModelLane.add(edit self, frame: Frame, early: Int) -> List<Text> {
+  is_just_early = @has_truck and @mark - frame.time <= early and frame.time >= @last_ended
+  if frame.time < @mark and not is_just_early { return ["ERR late"] }
   if not @has_truck { return ["ERR no_truck"] }
   if @frames.has(frame) { return ["ERR duplicate"] }
   @frames.push(frame)
@@ -396,7 +399,8 @@ fn outline(reply: Str) -> List<Text> {
 }
 
 test "every reply agrees with a plain model of two gates' lanes" (seed: u32) with scenarios {
-  with_server(() => {
+  early = each(0, 1, 5000)
+  with_early_server(early, () => {
     var rng = random.new(seed), lanes = Map<(Text, Text), ModelLane>()
     for step in 0..144 {
       gate = if rng.chance(0.8) { "a" } else { "b" }
@@ -420,7 +424,7 @@ test "every reply agrees with a plain model of two gates' lanes" (seed: u32) wit
             number: model_numbers[rng.below(2) * rng.between(1, 2)],
           }
 
-          (read_line(name, time, frame.camera, frame.number), lane.add(frame))
+          (read_line(name, time, frame.camera, frame.number), lane.add(frame, early))
         }
       }
 
@@ -431,7 +435,7 @@ test "every reply agrees with a plain model of two gates' lanes" (seed: u32) wit
 
 // Each truck has one container. The clock may be set back at any time, and departures may be lost.
 test "a truck passes only with its own number, whatever the clock does" (seed: u32) with scenarios {
-  with_server(() => {
+  with_early_server(each(0, 500), () => {
     var rng = random.new(seed), time = 10_000, is_steady = true
     for truck in 0..12 {
       number = model_numbers[truck % 3]
@@ -449,6 +453,26 @@ test "a truck passes only with its own number, whatever the clock does" (seed: u
         expect reply.lines().all(line => not line.starts_with("ACCEPT") or line.ends_with(number))
         if step == 2 and is_steady { expect reply.ends_with("ACCEPT {number}\n") }
       }
+    }
+  })
+}
+
+// Trucks follow closely. Each is sent its own early frames, and then stale ones of all the trucks
+// before it, from before they arrived and from just before they departed.
+test "a truck that's read early passes with just its own number" (seed: u32) with scenarios {
+  with_early_server(500, () => {
+    var rng = random.new(seed), departed = 0, stale = ""
+    for truck in 0..8 {
+      number = model_numbers[truck % 3]
+      arrived = departed + rng.between(1, 700)
+      early_frames = read_twice(rng.between(max(arrived - 500, departed), arrived - 1), number)
+      departed = arrived + rng.between(1, 300)
+
+      expect send("a", "ARRIVE 1 {arrived}\n{early_frames}") == "OK\nOK\nOK\n"
+      expect send("a", stale) == "ERR late\n".repeat(4 * truck)
+      expect send("a", "DEPART 1 {departed}\n")
+        == "PASSAGE 1 {arrived} {departed} 2 1\nACCEPT {number}\n"
+      stale.add(early_frames + read_twice(departed - 1, number))
     }
   })
 }

@@ -10,7 +10,7 @@ import server/listener
 fn main() {
   program = Env.get("PROGRAM") else panic("PROGRAM isn't set")
   port = settings.port("PORT") else panic("PORT isn't set")
-  command = exec.any_program(program, ["--listen", "127.0.0.1:{port}"])
+  command = exec.any_program(program, ["--listen", "127.0.0.1:{port}", "--early", "5000"])
   :started(server) = exec.start(command, exec.Start { output: :pipe, error: :inherit })
     else panic("the server didn't start")
   if Exec.stream(server, :output)?.next() is none { panic("the server didn't start") }
@@ -36,11 +36,12 @@ fn main() {
 // from a camera of its own. Every eighth lane is noise, which is the slowest to separate. In lane
 // 1, half of the readings have lost their start. In lane 2, just one is of a second container.
 // Lanes 3 to 31 are booked. Lane 3 lacks a booked container, and lane 4 has the wrong one.
+// The readings were taken from 5000 ms before the arrival until just before the departure.
 fn fill_every_lane(edit connection: listener.Connection) {
   var rng = random.new(1)
   for lane in 0..64 {
     name = lane.zero_pad(32)
-    connection.send("ARRIVE {name} 0\n")
+    connection.send("ARRIVE {name} 5000\n")
     for camera in 0..1000 {
       noise = "MSKU{rng.below(1_000_000_000_000).zero_pad(12)}"
       coded = if camera % 2 == 0 { "CSQU305438322G11" } else { "U305438322G1" }
@@ -51,7 +52,7 @@ fn fill_every_lane(edit connection: listener.Connection) {
         else => if lane % 8 == 0 { noise[..] } else { "CSQU305438322G11" }
       }
 
-      connection.send(read_line(name, 5, camera.zero_pad(32), text))
+      connection.send(read_line(name, camera * 6, camera.zero_pad(32), text))
     }
 
     for _ in 0..=1000 { expect_line(edit connection, "OK") }
@@ -62,7 +63,7 @@ fn fill_every_lane(edit connection: listener.Connection) {
         else => "CSQU3054383"
       }
 
-      connection.send("BOOK {name} 0 {load}\n")
+      connection.send("BOOK {name} 5000 {load}\n")
       expect_line(edit connection, "OK")
     }
   }
@@ -72,29 +73,29 @@ fn fill_every_lane(edit connection: listener.Connection) {
 
   for lane in 0..64 {
     name = lane.zero_pad(32)
-    connection.send("DEPART {name} 9\n")
+    connection.send("DEPART {name} 6000\n")
     if lane % 8 == 0 {
-      expect_line(edit connection, "PASSAGE {name} 0 9 1000 4")
+      expect_line(edit connection, "PASSAGE {name} 5000 6000 1000 4")
       for _ in 0..4 {
         if not connection.read_line(256).starts_with("CLERK ") { panic("noise was accepted") }
       }
     } else if lane == 2 {
-      expect_line(edit connection, "PASSAGE {name} 0 9 1000 1")
+      expect_line(edit connection, "PASSAGE {name} 5000 6000 1000 1")
       line = connection.read_line(256)
       if not line.starts_with("CLERK ") or not line.contains(" OOLU4880621:") {
         panic("a container was lost")
       }
     } else if lane == 3 {
-      expect_line(edit connection, "PASSAGE {name} 0 9 1000 2")
+      expect_line(edit connection, "PASSAGE {name} 5000 6000 1000 2")
       expect_line(edit connection, "ACCEPT CSQU3054383")
       expect_line(edit connection, "CLERK not_seen ??????????? OOLU4880621:0")
     } else if lane == 4 {
-      expect_line(edit connection, "PASSAGE {name} 0 9 1000 1")
+      expect_line(edit connection, "PASSAGE {name} 5000 6000 1000 1")
       if not connection.read_line(256).starts_with("CLERK not_booked CSQU3054383 CSQU3054383:") {
         panic("a container wasn't checked against its booking")
       }
     } else {
-      expect_line(edit connection, "PASSAGE {name} 0 9 1000 1")
+      expect_line(edit connection, "PASSAGE {name} 5000 6000 1000 1")
       expect_line(edit connection, "ACCEPT CSQU3054383")
     }
   }
