@@ -38,6 +38,14 @@ type Lane {
 
 pub type Gate { early: Early, lanes: Map<Text, Lane> = Map() }
   claim every name, lane in @lanes { lane.is_own(name) }
+  claim every _, lane in @lanes { lane.last_mark - @early <= lane.earliest <= lane.last_mark }
+
+  // Once a time is late in a lane, it stays late.
+  claim every method {
+    @early == old @early and every name, before in old @lanes {
+      @lanes.get(name) is some(after) and after.earliest >= before.earliest
+    }
+  }
 
 spec fn Lane.is_own(self, name: Str) -> Bool {
   every reading in @readings { reading.lane == name and reading.time >= @earliest }
@@ -55,6 +63,14 @@ spec fn Passage.is_cut_from(self, before: Gate, name: Str, time: Time) -> Bool {
     and @has_overflowed == lane.has_overflowed
     and @booking == lane.booking
     and @readings == lane.readings.filter(reading => reading.time < time)
+}
+
+// No reading in the passage was taken too long before its truck arrived, and none that was taken
+// before it ended can count for a later truck.
+spec fn Gate.keeps_apart(self, passage: Passage) -> Bool {
+  @lanes.get(passage.lane) is some(lane)
+    and lane.earliest >= passage.ended
+    and every reading in passage.readings { passage.arrived - reading.time <= @early }
 }
 
 spec fn Gate.has_new_mark(self, before: Gate, name: Str, time: Time) -> Bool {
@@ -107,7 +123,11 @@ spec fn Gate.after_refused_arrival(self, name: Str, time: Time) -> Lane? {
   }
 }
 
-pub fn Gate.new(early: Early = 0) -> Gate { Gate { early } }
+pub fn Gate.new(early: Early = 0) -> Gate {
+  claim result.early == early and result.lanes.is_empty()
+
+  Gate { early }
+}
 
 // Begins a passage. If the truck before it has no departure mark, this ends that truck's passage
 // and returns it.
@@ -129,7 +149,9 @@ pub fn Gate.arrive(edit self, name: Str, time: Time) -> Passage? fails Refusal {
 
   claim if succeeds { (result is not none) == (old self).has_truck(name) }
   claim if succeeds and result is some(passage) {
-    passage.is_cut_from(old self, name, time) and not passage.has_departure
+    passage.is_cut_from(old self, name, time)
+      and not passage.has_departure
+      and @keeps_apart(passage)
   }
 
   var unfinished: Passage? = none, earliest: Time = max(time - @early, 0)
@@ -218,6 +240,7 @@ pub fn Gate.depart(edit self, name: Str, time: Time) -> Passage fails Refusal {
 
   claim if succeeds {
     result.is_cut_from(old self, name, time)
+      and @keeps_apart(result)
       and result.has_departure != (old @lanes)[name].may_have_next_truck
   }
 
