@@ -53,7 +53,7 @@ A request is a line of words, ended by LF or CR LF, and each gets one reply, in 
 - `text` is all or part of one container's number: 1 to 16 capitals and digits, with `?` for a character that couldn't be read. `confidences` has a number from 0 to 100 for each, with commas between. All or the start of a size code, such as 22G1, may follow the number, even if the number's start is cut off. Other text from the container's side may be taken for part of a second number.
 - `arrived` is the time on the truck's `ARRIVE`, and `load` is one number, two in either order, or `EMPTY`. A booking is optional, and may come at any point while that passage is open. It replaces any earlier one, ends with the passage, and isn't counted as a reading.
 
-A passage has the lane's readings from its arrival up to, but not including, its departure. Send `ARRIVE` before them, and `DEPART` once the cameras have reported. A reading that was sent before `DEPART` but taken after it is left out, and may be sent again for the next truck.
+A passage has the lane's readings from its arrival (or just before, with [`--early`](#frames-from-just-before-a-truck-arrives)) up to, but not including, its departure. Send `ARRIVE` before them, and `DEPART` once the cameras have reported. A reading that was sent before `DEPART` but taken after it is left out, and may be sent again for the next truck.
 
 A passage's reply is `PASSAGE lane arrived ended readings n`, where `readings` is how many it had, and then n lines, from 1 to 4, with the best attested container first:
 
@@ -86,7 +86,7 @@ A refused request is answered with `ERR` and a word, and the connection stays op
 | `bad_reading` | The `READ` line couldn't be parsed |
 | `bad_booking` | The `BOOK` line couldn't be parsed, or has an invalid number or one number twice |
 | `no_truck` | The lane has no open passage, or for `BOOK`, none that arrived at exactly that time |
-| `late` | The reading was taken before the lane's last mark |
+| `late` | The reading was taken before the lane's last mark, and `--early` doesn't let it count |
 | `duplicate` | The passage already has exactly this reading |
 | `out_of_order` | The mark is before the lane's last one, or no later than the open passage's arrival |
 | `too_many_readings` | The passage already has 1000 |
@@ -97,6 +97,17 @@ Any other line, or one over 256 bytes, gets `BYE bad_line` and closes the connec
 Lanes belong to their connection, so send a lane's marks and readings on the same one. Nothing is saved: if the connection ends, send its open passages again on a new one. There's no sign-in or encryption, so listen only on the gate's own network.
 
 **If `out_of_order` and `late` keep coming,** the gate's clock has probably been set back, or a mark was sent with a time far in the future. The lane will refuse everything until the clock catches up. Connect again, and resend each open passage from its `ARRIVE`. Correct any times from before the jump to the clock as it now runs, or the new connection will refuse the later ones too.
+
+## Frames from just before a truck arrives
+If cameras see the front container before the truck reaches the arrival sensor, start the server with `--early MS`. `MS` is a whole number of milliseconds from 0 to 5000, for all lanes, and the default is 0.
+
+    tmp/main --listen 127.0.0.1:9000 --early 500
+
+While a passage is open, a reading that was taken up to `MS` before its arrival is one of its readings like any other. So after `ARRIVE 1 1000`, one from 500 gets `OK`, and one from 499 gets `ERR late`. The gate still sends `ARRIVE` first, and that mark's time is still the one in `BOOK` and in the `PASSAGE` line.
+
+**The option never reaches back into the lane's previous passage,** since a reading from then may show the truck before. After `DEPART 1 3000` and `ARRIVE 1 3200`, one from 3000 counts, and one from 2999 gets `ERR late`. If the truck before has no departure, its passage lasts until this arrival, so every early reading is late.
+
+Keep `MS` as small as the cameras need. A frame from that time counts for the new truck even if it shows the back of one that has just departed. The server also can't know of a truck whose `ARRIVE` was lost, or that passed on an earlier connection.
 
 ## Booked trucks
 A booking gives no points, and doesn't change how many containers are found or which number is each one's best. It's ignored if the passage lacks its departure, ran out of room or is crowded. Otherwise:
@@ -123,7 +134,7 @@ The numbers are those of the rules in NOTES.md. The proofs are about calls that 
 
 - **The number (1).** An accepted number has four letters, seven digits and the standard's check digit, and its `ACCEPT` line has exactly that number. Putting the lines together into a reply is only tested.
 - **Close calls (2).** On the points that its container was given, an accepted number leads every other valid number by at least the margin, or by half of it if the number is booked. That those points are the right ones is only tested.
-- **Lanes and passages (3).** A passage holds only readings of its own lane that were taken while it lasted, and all such readings that weren't refused. A lane's passages don't overlap, and a request changes no other lane. A mark or a reading is refused only for the reasons in the table above, and a passage says whether another arrival came before its departure, even one that was refused for an earlier time, and whether a reading was refused for lack of room. A parsed reading has the characters that were sent. The rest of parsing, and keeping connections apart, are only tested.
+- **Lanes and passages (3 and 16).** A passage holds only readings of its own lane that were taken while it lasted or at most `--early` before, and all such readings that were sent while it was open and weren't refused. A lane's passages don't overlap, no reading that was taken before one ended counts for a later one, and a request changes no other lane. A mark or a reading is refused only for the reasons in the table above, and a passage says whether another arrival came before its departure, even one that was refused for an earlier time, and whether a reading was refused for lack of room. A parsed reading has the characters that were sent. The rest of parsing, passing `--early` from the command line to each connection, and keeping connections apart, are only tested. So is that the replies are unchanged without that option (17).
 - **Nothing made up (4).** Each character of an accepted number has at least 300 points, and some reading of the passage has that character or a lookalike, with a confidence over 0. Cutting only shortens a reading, and a character gives points only in the column where it's lined up. That it's the right column, and which characters look alike, are only tested.
 - **One container or two (5).** If a truck passes with no clerk, every number that has a sure whole reading was accepted, or else it differs from each accepted one in its first eight characters. If a second camera also read it whole, some accepted number has its serial. This is checked on every passage, on the readings as they were sent, and it's proved that no truck gets past the check. Containers that weren't read whole are only tested.
 - **The answer (6).** A passage that's judged gets one to four lines, one for each container that was found or one if none was, and a second if two were booked and one was found. Each lists at most three candidates. If two numbers are accepted, there's no third line. Nothing is accepted from a passage that lacks its departure, ran out of room or is crowded, and each line gives that reason. Nor is a container accepted if it was found to be confusable, or to lack readings that place its characters. Finding those, and counting the containers, are only tested.
