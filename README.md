@@ -130,20 +130,28 @@ A booking gives no points, and doesn't change how many containers are found or w
 8. Last, **src/verdict.stet** compares the result with the booking, if there is one.
 
 ## What's proved
-The numbers are those of the rules in NOTES.md. The proofs are about calls that return, so it's only tested that judging a passage ends and doesn't panic. A *whole reading* is a valid number, followed at most by a size code or its start.
+The numbers in brackets are those of the rules in NOTES.md. A truck *passes* if it needs no clerk. The proofs are about calls that return, so it's only tested that judging a passage ends and doesn't panic. So are most of the parsing, getting `--margin` and `--early` to each connection, keeping connections apart, and putting a reply's lines together.
 
-- **The number (1).** An accepted number has four letters, seven digits and the standard's check digit, and its `ACCEPT` line has exactly that number. Putting the lines together into a reply is only tested.
-- **Close calls (2).** On the points that its container was given, an accepted number leads every other valid number by at least the margin, or by half of it if the number is booked. That those points are the right ones is only tested.
-- **Lanes and passages (3 and 16).** A passage holds only readings of its own lane that were taken while it lasted or at most `--early` before, and all such readings that were sent while it was open and weren't refused. A lane's passages don't overlap, no reading that was taken before one ended counts for a later one, and a request changes no other lane. A mark or a reading is refused only for the reasons in the table above, and a passage says whether another arrival came before its departure, even one that was refused for an earlier time, and whether a reading was refused for lack of room. A parsed reading has the characters that were sent. The rest of parsing, passing `--early` from the command line to each connection, and keeping connections apart, are only tested. So is that the replies are unchanged without that option (17).
-- **Nothing made up (4).** Each character of an accepted number has at least 300 points, and some reading of the passage has that character or a lookalike, with a confidence over 0. Cutting only shortens a reading, and a character gives points only in the column where it's lined up. That it's the right column, and which characters look alike, are only tested.
-- **One container or two (5).** If a truck passes with no clerk, every number that has a sure whole reading was accepted, or else it differs from each accepted one in its first eight characters. If a second camera also read it whole, some accepted number has its serial. This is checked on every passage, on the readings as they were sent, and it's proved that no truck gets past the check. Containers that weren't read whole are only tested.
-- **The answer (6).** A passage that's judged gets one to four lines, one for each container that was found or one if none was, and a second if two were booked and one was found. Each lists at most three candidates. If two numbers are accepted, there's no third line. Nothing is accepted from a passage that lacks its departure, ran out of room or is crowded, and each line gives that reason. Nor is a container accepted if it was found to be confusable, or to lack readings that place its characters. Finding those, and counting the containers, are only tested.
-- **No pieced number over a whole one (7).** If some reading begins with a valid number, a truck doesn't pass unless some reading begins with one of its accepted numbers, with at most one character misread and no `?`. This is checked on every passage, and proved not to be missed. With two containers, that it's the right one of the two is only tested.
-- **Size codes (8).** Take a number that has a whole reading, drop one character and add the first digit of a code. If that gives another number, it isn't accepted, unless a whole reading of it rules that out, or the two are of one series and a second container was found. This too is checked on every passage, and proved not to be missed. Other ways for a code to pass for part of a number are only tested.
-- **A second container with a near number (11 and 12).** If a truck passes with no clerk, each sure whole reading differs from some accepted number in at most one of its seven digits. This is checked on every passage, and proved not to be missed. The check never accepts a number that wasn't already accepted, and it changes nothing unless some sure whole reading is two digits or more from each accepted number. That the clerk's list has the number is only tested.
-- **The booked load (13).** On a booked truck, only booked numbers are accepted, and none twice. If it needs no clerk, each booked number was accepted. A reply says `EMPTY` only if the truck is booked so and its passage has its departure and no readings. That such trucks do pass, and the reasons and lists on the new `CLERK` lines, are only tested.
-- **The cameras choose (14).** Everything above holds with a booking too, and the points and the containers come from the readings alone. That one reading is enough only for a booked number that was surely read whole is only tested.
+- **The number (1).** An accepted number has four letters, seven digits and the standard's check digit, and its `ACCEPT` line has exactly that number.
+- **Close calls (2).** An accepted number leads every other valid number by at least the margin, or by half of it if the number is booked. That's on the points that its container was given. Giving the right points to the right container is only tested.
+- **Lanes and passages (3 and 16).** A passage holds only readings of its own lane that were taken while it lasted or at most `--early` before. It holds all such readings that were sent while it was open and weren't refused. A lane's passages don't overlap, no reading from before one ended counts for a later one, and a request changes no other lane. This goes by the times on the readings and on the marks that weren't refused, so it can't show which truck is in a picture. That the replies are unchanged without `--early` is only tested (17).
+- **Refusals.** A parsed reading has the characters that were sent, and a parsed mark or reading is refused only for the reasons in the table above. A passage records whether it ran out of room, and whether another arrival came before its departure, even one that was refused for an earlier time.
+- **Nothing made up (4).** Each character of an accepted number has at least 300 points, and some reading of the passage has that character or a lookalike, with a confidence over 0. That it was read in that place, on that container and not in a size code is only tested. So is which characters look alike.
+- **The answer (6).** A passage gets one to four lines: one for each container that was found, or one if none was, and a second if two were booked and one was found. Each lists at most three candidates. If two numbers are accepted, there's no third line. Nothing is accepted from a passage that lacks its departure, ran out of room or is crowded, and each line gives that reason. Nor is a container accepted if it was found to be confusable, or to lack readings that place its characters. Finding those is only tested.
+- **No pieced number over a whole one (7).** If some reading begins with a valid number, a truck passes only if one of its accepted numbers was also read in one piece, at a reading's start, with no `?` and at most one wrong character. This is checked on every passage. It says nothing of the truck's other container, or of an `ACCEPT` beside a `CLERK` line.
+- **The booked load (13).** On a booked truck, only booked numbers are accepted, and none twice. If it passes, each booked number was accepted. A reply says `EMPTY` only if the truck is booked so and its passage has its departure and no readings. That rightly booked trucks do pass, and the reasons and lists on the `CLERK` lines for wrong bookings, are only tested.
+- **The cameras choose (14).** The other rules here hold with a booking too, and the points and the containers come from the readings alone. It's only tested that one reading isn't enough unless the number is booked and was surely read whole.
 - **One passage's booking (15).** A passage has the last booking that its lane took while it was open, or none. A booking is taken just when it names the open passage's arrival, and a refused one changes nothing. A parsed booking has exactly the numbers that were sent. That a passage with no booking is answered as it was before there were bookings is only tested.
+
+The next three rules are checked on every passage, and it's proved that no truck gets past the checks. But they protect a number only if it has a *whole reading*: its eleven characters, and after them nothing, or all or the start of a well-formed size code. A whole reading is *sure* if each of the eleven has a confidence over 50.
+
+**A reading with anything else before or after the number doesn't count as whole.** That includes a code with a `?`, a misread one such as 2261, and one such as 9510. Such a reading can be outvoted with no clerk, even if the number in it is right (REVIEWS.md, bugs 1 and 2).
+
+- **No lost container (5).** If a truck passes, any number that has a sure whole reading and shares its first eight characters with an accepted one was accepted too. If two cameras have whole readings of any number, and one is sure, some accepted number has its seven digits.
+- **Nor one with a near number (11 and 12).** If a truck passes, each sure whole reading differs from some accepted number in at most one of its seven digits. This check only adds clerks, and only where a sure whole reading is two digits or more from each accepted number. That the clerk's list has the number is only tested.
+- **Size codes (8).** Take a number that has a whole reading, drop one character, and add a code's first digit at the end. If that gives another valid number, it isn't accepted, with two exceptions. One is if it has a whole reading in which the last digit and what follows can't be a code. The other is if the two numbers share their first eight characters and a second container was found. Other ways for a code to pass for part of a number are only tested.
+
+**The rest of counting the containers is only tested.** Nothing proves that a second accepted container is really there, and a few bad frames can add one to a truck with no booking (REVIEWS.md, bug 3).
 
 ## What's only tested
 Everything else, including that good readings are accepted, that the containers are counted rightly, and that an accepted number is the one that's painted. The last two can't always hold. A second container that's barely glimpsed may be missed, and the check digit lets about one wrong number in eleven through if the cameras agree on it. The limits below have more.
