@@ -71,3 +71,76 @@ I saw each of these. README.md or NOTES.md allows it, but it could hurt.
 - **More frames mean more clerks,** which README.md's tables don't show. With one container and 5
   characters in 100 misread or dropped, about 4% of trucks needed one at 16 frames, 10% at 50, 36% at 200
   and 69% at 600.
+
+## 2027-01-07, a second look, away from size codes
+I sent the built server about 1.3 million drawn passages, most with no code: two or three containers
+with related numbers, a character that no camera saw, stray marks, weights, uneven confidences and
+bookings. Shuffling the readings or renaming the cameras changed none of 40,000 answers. No number was
+accepted twice, and nothing panicked. These did what README.md says: lines sent a byte at a time, cut
+short or run together; a half-closed connection; a bad line amid others; the three cases of 60 seconds'
+silence; the smallest and largest `--margin`; and 1000 readings with doubtful strays (0.4 s at worst).
+
+### Bugs
+They're written as above, and numbered on from there. Bugs 1 to 3 are still open. None of these has a
+size code.
+
+**4. A number is accepted though no camera saw one of its digits, and a container is lost.** The truck
+has the consecutive numbers BMOU0263930 and BMOU0263945. Nothing is misread, but neither camera can
+read the tenth character of either.
+
+    a:BMOU02639?0 b:BMOU02639?0 a:BMOU02639?5 b:BMOU02639?5
+
+- Right: a clerk (rules 4, 5 and 9). README.md says that nothing is accepted if every camera has a `?`
+  for the same character or stops before it.
+- Got: only `ACCEPT BMOU0263950`, which is neither container. Of 20,000 consecutive pairs that were read
+  this way, 605 passed with one wrong number, and 580 with just one of the two.
+- It also happens if every reading stops before the check digit. BMOU2465570 and BMOU2465436 pass as
+  `ACCEPT BMOU2465457`. Of 20,000 pairs of one series, 161 passed with a wrong number, and 211 with just
+  one of the two.
+
+      a:BMOU246557 b:BMOU246557 a:BMOU246543 b:BMOU246543
+
+- One container is enough, if a frame misreads its check digit. BMOU2465570 passes as
+  `ACCEPT BMOU2465550`. Of 20,000 drawn, 1127 passed with the unread digit filled in, 152 of them wrongly.
+
+      a:BMOU24655?0 b:BMOU24655?0 c:BMOU24655?5
+
+**5. A mark before a second container's number loses that container.** The truck has BMOU0035349 and
+BMOU0075341, which are two digits apart.
+
+    a:BMOU0035349 b:BMOU0035349 a:?BMOU0075341
+
+- Right: a clerk, with BMOU0075341 listed. That's rule 11: a camera surely read all eleven characters.
+  This is like bug 2, but at the other end. "What's proved" says that the proofs leave it out, but
+  neither rule 11 nor README.md's limits make an exception for it.
+- Got: only `ACCEPT BMOU0035349`, and the same if just that number is booked. Without the `?`, it's
+  `CLERK inconsistent`. The mark lost the container in 3210 of 5000 drawn near pairs, and without it
+  none was lost.
+- It can happen though two cameras read both. This gets only `ACCEPT BSIU8431491`:
+
+      a:BSIU8431491 b:BSIU8431491 a:?BSIU8433149 b:?BSIU8433149
+
+**6. The truck's other container changes which owner's code is accepted.** The truck has MSCU3387306 and
+TCLU3387360. Both cameras take an edge before the second for an L.
+
+    a:MSCU3387306 b:MSCU3387306 a:LTCLU3387360 b:LTCLU3387360
+
+- Right: both numbers, or a clerk (rules 2 and 9). The last two readings alone get `ACCEPT TCLU3387360`,
+  and the first two say nothing about that container.
+- Got: `ACCEPT LTCU3387360` and `ACCEPT MSCU3387306`. No reading has LTCU.
+- It's rare: 13 of 20,000 drawn pairs with near serials and such a stray, and none of 20,000 unrelated
+  pairs.
+
+### For the owner to decide
+I saw each of these. README.md allows it or comes close to, but it could hurt.
+
+- **One consecutive pair in five passes as one container if the second's check digit isn't read.** Two
+  readings of `BMOU0003589` and two of `BMOU000359?` give only `ACCEPT BMOU0003589`, though both cameras
+  surely read the other serial. That was 4005 of 20,000 pairs, with two cameras or with four. The limits
+  allow it, as "only a part", but consecutive numbers often travel together.
+- **A weight can be accepted as a container.** Two readings of `TARE7080LBS` give `ACCEPT TARE7080185`,
+  alone or beside the real number, and the truck passes. That was 9% of drawn tares in pounds. README.md
+  says only that other text may be taken for part of a number.
+- **A doubled letter can give a wrong owner.** Two readings of `MRKUU1710084` give `ACCEPT RKUU1710084`,
+  though MRKU1710084 is valid too. The limits say that a sure character too many is taken to be the
+  last, and here it's the first.
