@@ -2,8 +2,7 @@
 // these have to hold for every passage that's drawn.
 import random { Rng }
 import ./reading { Confidence, Glyph, Reading }
-import ./samples { all_symbols, judge, pick, size_codes, with_check_digit }
-import ./verdict { Verdict }
+import ./samples { accepted_in, all_symbols, judge, pick, size_codes, with_check_digit }
 
 const lookalike_digits = "06 08 09 17 27 35 38 56 68 89"
 
@@ -31,10 +30,6 @@ fn cuts_of(edit rng: Rng, painted: Str, first: Int) -> Text {
   }
 
   list
-}
-
-fn accepted_in(verdicts: [Verdict]) -> List<Text> {
-  verdicts.filter_map(found => if found is :accept(valid) { valid.text } else { none })
 }
 
 fn accepted_from(list: Str) -> List<Text> { accepted_in(judge(samples.readings_of(list))) }

@@ -96,6 +96,10 @@ pub fn judge(
   verdict.judge_passage(passage, margin)
 }
 
+pub fn accepted_in(verdicts: [Verdict]) -> List<Text> {
+  verdicts.filter_map(found => if found is :accept(valid) { valid.text } else { none })
+}
+
 // The numbers that are accepted, or listed for a clerk.
 pub fn named_in(verdicts: [Verdict]) -> List<Text> {
   verdicts.flat_map(found => match found {

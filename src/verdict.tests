@@ -446,3 +446,40 @@ test "one number on two lines doesn't pass for two booked containers" {
   expect refer_unbooked([line, line], [tally, tally], [], booked)
     is [:clerk(:confusable, _, _), :clerk(:confusable, _, _)]
 }
+
+// The truck has no booking unless it has a `load`.
+fn verdicts_on(list: Str, load: Str? = none) -> List<Verdict> {
+  samples.judge(readings_of(list), booking: load.map(given => samples.booking_of(given)))
+}
+
+fn accepted(list: Str, load: Str? = none) -> List<Text> {
+  samples.accepted_in(verdicts_on(list, load))
+}
+
+// These are BMOU0263930 and BMOU0263945, and BMOU0263950 is valid too.
+test "a check digit isn't moved up to where no camera could read a digit" {
+  code = each("", "22G1")
+  (first, second) = ("BMOU02639?0{code}", "BMOU02639?5{code}")
+  expect accepted("a:{first} b:{first} a:{second} b:{second}") == []
+}
+
+// This is BMOU2465570, and one frame misreads its check digit. BMOU2465550 is valid too.
+test "nor is a misread one, even if that gives the booked number" {
+  load: Str? = each(none, "BMOU2465550")
+  expect accepted("a:BMOU24655?0 b:BMOU24655?0 c:BMOU24655?5", load) == []
+}
+
+// These are BMOU2465570 and BMOU2465436, and BMOU2465457 is valid too.
+test "a digit isn't moved back to a check digit that every reading stops before" {
+  expect accepted("a:BMOU246557 b:BMOU246557 a:BMOU246543 b:BMOU246543") == []
+}
+
+test "a digit may be moved if its reading has all eleven characters, or another has it in place" {
+  list = each(
+    "a:TEMU680?1609 b:TEMU680?1609",
+    "a:?TEMU6801609 b:?TEMU6801609",
+    "a:TEMU680160922?1 b:TEMU680160922?1",
+    "a:TEMU6801609 b:TEMU680609 c:TEMU68016?9",
+  )
+  expect judged(list) == "TEMU6801609"
+}
