@@ -490,6 +490,43 @@ test "no scrap of a number makes up for a character that no camera saw" (seed: u
   }
 }
 
+// A reading of the number that lacks one of its characters, since a digit is dropped or can't be
+// read, or since a mark pushes the check digit out.
+fn with_slip(edit rng: Rng, number: Str) -> Text {
+  at = rng.between(4, 10)
+  mark = ["?", "?", "X", "~X"][rng.below(4)]
+  match rng.below(4) {
+    0 => "{number[..at]}{number[at + 1..]}"
+    1 => "{number[..at]}{mark}{number[at + 1..]}"
+    2 => "{number[..at]}{mark}{number[at..10]}"
+    else => "{number[..max(at, 8)]}"
+  }
+}
+
+// The readings are all made from the number, to tempt the server, but a truck with other numbers
+// could give them too. Counting from the letters, none has one of its digits, or a lookalike.
+test "a number isn't accepted if no reading has one of its digits in its place" (seed: u32) {
+  var rng = random.new(seed)
+  for _ in 0..10 {
+    number = awkward_number(edit rng)
+    column = rng.between(4, 10)
+    var list = ""
+    for _ in 0..rng.between(2, 6) {
+      text = with_slip(edit rng, number)
+      if text.replace("~", "").get(column) is some(seen) and looks_alike(seen, number[column]) {
+        continue
+      }
+
+      start = if rng.chance(0.3) { rng.between(1, 3) } else { 0 }
+      for camera in 0..rng.between(1, 3) { list.add("{camera}:{text[start..]} ") }
+    }
+
+    booking = if rng.chance(0.3) { samples.booking_of(number) } else { none }
+    verdicts = judge(samples.readings_of(list, rng.between(70, 100)), booking: booking)
+    expect not accepted_in(verdicts).has(number)
+  }
+}
+
 // The numbers that are accepted if the truck is booked with each container's best candidate.
 fn accepted_if_booked(list: Str, confidence: Confidence) -> List<Text> {
   readings = samples.readings_of(list, confidence)
