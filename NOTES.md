@@ -1,9 +1,7 @@
 # Notes
 
 ## Open questions
-- If a truck follows closely, `--early` reaches back into the lane's previous passage. Should a reading
-  from that time count for the new truck, as the ticket's words have it? For now it gets `ERR late`,
-  since it may show the truck before, and rule 3 outranks the ticket.
+None.
 
 ## Rules that must always hold
 1. An accepted number has four letters, seven digits and a correct check digit.
