@@ -24,6 +24,7 @@ None.
 15. A booking counts only for its own passage, and has no effect on the answer for any other.
 16. A reading that was taken more than `--early` before a truck's arrival never counts for that truck.
 17. Without `--early`, or with `--early 0`, every reply is just as it was before there was that option.
+18. A partial reading's digits are never moved to fill a place that no other reading shows.
 
 ## Other rules
 - Two valid numbers score "too closely" if they're less than 700 points apart, which `--margin`
@@ -82,6 +83,11 @@ None.
   clerk is asked, unless some other reading is against that number.
 - A `?` inside a reading may be skipped as a stray mark. But if the check digit is 1 to 4, as a code's
   first may be, each character has to be read without such a skip. Otherwise a clerk is asked.
+- Under rule 18, skipping any stray character moves a digit, just as skipping a `?` does. Places are
+  counted from a reading's last letter, so a slip among the letters moves no digit. A reading with no
+  letters shows no place at all if it needs a skip or a drop.
+- A reading may have a twin, such as O for 0, and still have all eleven characters for rule 18. No
+  other lookalike will do.
 - A reading that fits in two places, as a few digits may, can add points to a character, but can't be
   the only one to show it. The number's end and the start of a code count as one such place.
 - A reading of just a size code is ignored if another reading shows a code. Otherwise it's treated as

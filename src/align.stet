@@ -11,7 +11,8 @@ pub const blank: Template = [unreadable; width]
 
 // `fit` is how well the reading agrees with the template. For each unit of its confidence, a
 // character adds 6 if it's the same and 1 if it's similar, and takes 4 away if it's different.
-pub data Placement { columns: [Glyph?; width], fit: Int }
+// `sources` says where in the reading each column's character is, if the column has one.
+pub data Placement { columns: [Glyph?; width], sources: [Int; width] = [0; width], fit: Int }
 
 // Lining a reading up makes up no character.
 pub spec fn Placement.is_made_of(self, glyphs: [Glyph]) -> Bool {
@@ -90,12 +91,13 @@ pub fn place(glyphs: Glyphs, template: Template) -> Placement {
   }
 
   // Walk back along the steps that gave that fit.
-  var columns: [Glyph?; width] = [none; width], left = glyphs.size
+  var columns: [Glyph?; width] = [none; width], sources = [0; width], left = glyphs.size
   while left > 0 and end > 0 {
     glyph = glyphs[left - 1]
     column = end - 1
     if fits[left][end] == fits[left - 1][column] + agreement(glyph, column, template[column]) {
       columns[column] = glyph
+      sources[column] = left - 1
       left -= 1
       end -= 1
     } else if fits[left][end] == fits[left - 1][end] - stray_cost(glyph, end) {
@@ -105,5 +107,5 @@ pub fn place(glyphs: Glyphs, template: Template) -> Placement {
     }
   }
 
-  Placement { columns, fit }
+  Placement { columns, sources, fit }
 }

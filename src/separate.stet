@@ -5,7 +5,7 @@
 // The order of the readings makes no difference.
 import ./align { Placement, Template, blank }
 import ./lookalike { symbol_limit }
-import ./number { Number, letter_count, series_width, width }
+import ./number { Column, Number, letter_count, series_width, width }
 import ./ranking
 import ./reading { Glyph, Glyphs, Reading, unreadable }
 import ./size_code
@@ -64,7 +64,8 @@ pub fn containers(readings: [Reading]) -> List<Container> {
     found.push(Container {
       tally,
       is_confusable,
-      is_anchored: group.is_anchored() and not size_code.may_finish(readings, group.template),
+      is_anchored: group.is_anchored(template_of(tally))
+        and not size_code.may_finish(readings, group.template),
     })
   }
 
@@ -280,8 +281,8 @@ fn Group.standing(self) -> Int {
 }
 
 // Whether the readings show that the letters aren't made of a serial's or a size code's digits, and
-// that each character belongs in its column.
-fn Group.is_anchored(self) -> Bool {
+// that each character belongs in its column. `best` is the number that may be accepted.
+fn Group.is_anchored(self, best: Template) -> Bool {
   // A digit can't be the last letter if the readings, by themselves, put it in the serial.
   frame = @frame()
   has_last_letter = frame[letter_count - 1] != unreadable
@@ -290,11 +291,11 @@ fn Group.is_anchored(self) -> Bool {
   has_last_letter
     and @members.any(member => shows_first_letter(member.placement))
     and @members.any(member => shows_last_letter(member.placement))
-    and @has_every_column(frame)
+    and @has_every_column(frame, best)
 }
 
 // Whether each character, or a lookalike, is in a reading whose place isn't in doubt.
-fn Group.has_every_column(self, frame: Template) -> Bool {
+fn Group.has_every_column(self, frame: Template, best: Template) -> Bool {
   // Skipping a character that couldn't be read moves the rest up, and may bring in a code's first.
   may_end_in_code = size_code.can_start_with(@template[width - 1])
 
@@ -302,11 +303,47 @@ fn Group.has_every_column(self, frame: Template) -> Bool {
   for member in @members {
     if (may_end_in_code and member.skips_gap()) or member.fits_elsewhere(frame) { continue }
     for column, placed in member.placement.columns {
-      if placed is some(glyph) and glyph.resembles(@template[column]) { is_read[column] = true }
+      if placed is some(glyph) and glyph.resembles(@template[column]) {
+        if column < letter_count or member.has_in_place(column, best) { is_read[column] = true }
+      }
     }
   }
 
   not is_read.has(false)
+}
+
+// Lining up moves digits to wherever they agree, even into a place that no camera saw. So a digit
+// has to be there with nothing skipped or dropped, unless the reading has the whole number.
+fn Member.has_in_place(self, column: Column, best: Template) -> Bool {
+  if @has_all_of(best) { return true }
+  start = @serial_start() else return false
+  @glyphs.get(start + column - letter_count) is some(glyph) and glyph.resembles(best[column])
+}
+
+// A twin will do, but no other lookalike, since a code's first may look like the check digit.
+fn Member.has_all_of(self, best: Template) -> Bool {
+  for column, placed in @placement.columns {
+    glyph = placed else return false
+    if lookalike.likeness(glyph.symbol, best[column]) < lookalike.twin_likeness { return false }
+  }
+
+  true
+}
+
+// Where in the reading the serial begins, which is negative if that was cut off.
+fn Member.serial_start(self) -> Int? {
+  Placement { columns, sources, .. } = @placement
+  if columns[..letter_count].find_last_where(glyph => is_letter(glyph)) is some(last) {
+    return sources[last] + columns[last..letter_count].count(glyph => glyph is not none)
+  }
+
+  // With no letter to count from, a skip or a drop may have moved the digits on either side of it.
+  var starts = List<Int>()
+  for column, placed in columns {
+    if placed is not none { starts.push_unique(sources[column] - column + letter_count) }
+  }
+
+  if starts is [only] and @text().count("?") == @gaps_placed() { only } else { none }
 }
 
 // The template, as far as it's borne out by readings that begin among the letters, each lined up by
@@ -346,7 +383,11 @@ fn Member.skips_gap(self) -> Bool {
     text.trim_suffix("?")
   }
 
-  inside.count("?") > columns.count(glyph => glyph?.symbol == unreadable)
+  inside.count("?") > @gaps_placed()
+}
+
+fn Member.gaps_placed(self) -> Int {
+  @placement.columns.count(glyph => glyph?.symbol == unreadable)
 }
 
 fn Member.text(self) -> Text { @glyphs.map(glyph => u8(glyph.symbol)).utf8_lossy() }

@@ -474,6 +474,27 @@ test "a digit isn't moved back to a check digit that every reading stops before"
   expect accepted("a:BMOU246557 b:BMOU246557 a:BMOU246543 b:BMOU246543") == []
 }
 
+// In the first, a misread digit is skipped. In the others, the second reading has no letters.
+test "nor is it moved past any other mark, or in a reading that lost its start" {
+  (first, second) = each(
+    ("BMOU02639X0", "BMOU02639X5"),
+    ("MSKU05773?0", "05773?7"),
+    ("MSKU150006?", "0069?"),
+    ("BMOU246543", "246557"),
+  )
+  expect accepted("a:{first} b:{first} a:{second} b:{second}") == []
+}
+
+// The 5 is a check digit, and the 2 is a code's first. It looks like the 7 of BMOU0263457.
+test "the start of a code doesn't give a moved digit's reading all eleven characters" {
+  expect accepted(read_by_all("BMOU02634?7") + "a:BMOU02634?52 b:BMOU02634?52") == []
+}
+
+test "digits stay in place after a slip in the letters, or before one in the serial" {
+  text = each("?TEMU68016", "TMU68016", "TEM68016", "TE?MU68016", "TEMU6801?60", "TEMU680109")
+  expect judged("a:{text} b:{text} a:TEMU680?609 b:TEMU680?609") == "TEMU6801609"
+}
+
 test "a digit may be moved if its reading has all eleven characters, or another has it in place" {
   list = each(
     "a:TEMU680?1609 b:TEMU680?1609",
