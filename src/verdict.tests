@@ -504,3 +504,36 @@ test "a digit may be moved if its reading has all eleven characters, or another 
   )
   expect judged(list) == "TEMU6801609"
 }
+
+// The container is MSCU2791524. Without its 1, and with the code's first 2, it's valid too.
+test "a misread code doesn't let a reading that dropped a digit outvote a right one" {
+  right = "MSCU2791524{each("22?1", "2261", "22G1")}"
+  verdicts = verdicts_on("a:{right} d:{right} b:MSCU2795242 c:MSCU2795242")
+  expect samples.accepted_in(verdicts) == [] and samples.listed_in(verdicts).has("MSCU2791524")
+}
+
+test "a number whose last digit begins a code, up to its type letter, is still outvoted" {
+  expect judged("a:MSCU279152422G1 b:MSCU279152422G1 c:MSCU27952422G1") == "MSCU2791524"
+}
+
+test "a second container isn't lost for what follows its number" {
+  after = each("22?1", "2261", "?", "22G1?", "9510")
+  verdicts = verdicts_on("a:TCLU858784422G1 b:TCLU858784422G1 a:TCLU5587840{after}")
+  expect samples.listed_in(verdicts).has("TCLU5587840")
+}
+
+test "nor if two cameras misread its code" {
+  verdicts = verdicts_on("a:HLXU877991722G1 b:HLXU877991722G1 a:HLXU837799122?1 b:HLXU837799122?1")
+  expect samples.listed_in(verdicts).has("HLXU8377991")
+}
+
+test "nor for a mark before its number, whether or not the first is booked" {
+  second = each("?BMOU0075341", "LBMOU0075341", "?BMOU007534122?1")
+  load: Str? = each(none, "BMOU0035349")
+  verdicts = verdicts_on("a:BMOU0035349 b:BMOU0035349 a:{second}", load)
+  expect samples.listed_in(verdicts).has("BMOU0075341")
+}
+
+test "a number with a mark before it still has to be sure" {
+  expect judged("a:BMOU0035349 b:BMOU0035349 a:?BMOU00~75341") == "BMOU0035349"
+}
