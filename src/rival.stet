@@ -29,9 +29,9 @@ fn sightings(readings: [Reading]) -> List<Sighting> {
 fn finished_number(start: [u8], reading: Reading) -> Number? {
   claim if start.is_empty() {
     if result is some(whole) {
-      is_whole(reading) and whole.text.bytes == shown(reading)
+      is_clean(reading) and whole.text.bytes == shown(reading)
     } else {
-      not is_whole(reading)
+      not is_clean(reading)
     }
   }
 
@@ -290,23 +290,52 @@ fn has_two_cameras(all: [Sighting], whole: Number) -> Bool {
   all.any(sighting => sighting.number == whole and sighting.reading.camera != first.reading.camera)
 }
 
-// A reading's first 11 characters.
-pub spec fn shown(reading: Reading) -> [u8] {
-  reading.glyphs.first_items(11).map(glyph => u8(glyph.symbol))
+// The reading's eleven characters from `start` on, or none if it has fewer.
+pub spec fn text_from(reading: Reading, start: Int) -> [u8] {
+  (reading.glyphs.slice(start, start + 11) else []).map(glyph => u8(glyph.symbol))
 }
 
-pub spec fn begins_with_number(reading: Reading) -> Bool { number.is_valid(shown(reading)) }
+// Where the reading has a valid number's characters in a row, or else 0. It has no room for two.
+pub spec fn number_start(reading: Reading) -> Int {
+  claim 0 <= result <= 5
+  claim every start: Int {
+    if number.is_valid(text_from(reading, start)) { start == result }
+  }
+
+  range_list(0, 6).first_where(start => number.is_valid(text_from(reading, start))) else 0
+}
+
+// The valid number in the reading, or else its first eleven characters.
+pub spec fn shown(reading: Reading) -> [u8] { text_from(reading, number_start(reading)) }
+
+pub spec fn begins_with_number(reading: Reading) -> Bool { number.is_valid(text_from(reading, 0)) }
 
 // The reading is a valid number, and at most a size code follows it.
-pub spec fn is_whole(reading: Reading) -> Bool {
+pub spec fn is_clean(reading: Reading) -> Bool {
   reading.glyphs.size >= 11
-    and number.is_valid(shown(reading))
+    and begins_with_number(reading)
     and size_code.is_code(reading.glyphs[11..])
 }
 
-pub spec fn is_surely_whole(reading: Reading) -> Bool {
-  is_whole(reading) and every glyph in reading.glyphs[..11] { glyph.confidence > 50 }
+// The reading has a valid number, whatever is beside it. But unless it's clean, the number's last
+// digit or two mustn't begin a code that goes on to its type letter.
+pub spec fn is_whole(reading: Reading) -> Bool {
+  end = number_start(reading) + 11
+  is_clean(reading)
+    or (number.is_valid(shown(reading))
+      and not size_code.is_typed_code_at(reading.glyphs, end - 1)
+      and not size_code.is_typed_code_at(reading.glyphs, end - 2))
 }
+
+pub spec fn is_surely_whole(reading: Reading) -> Bool {
+  start = number_start(reading)
+  is_whole(reading) and every at, glyph in reading.glyphs {
+    if start <= at < start + 11 { glyph.confidence > 50 }
+  }
+}
+
+// Parts alone can't overrule such a reading.
+pub spec fn has_number(reading: Reading) -> Bool { begins_with_number(reading) or is_whole(reading) }
 
 pub spec fn differ_in_two_digits(a: [u8], b: [u8]) -> Bool {
   any first in 4..11 {
@@ -331,13 +360,13 @@ pub spec fn is_confirmed(reading: Reading, readings: [Reading]) -> Bool {
   }
 }
 
-// Every whole reading of `text` could be of `other`, with a character dropped and then a code.
+// Every clean reading of `text` could be of `other`, with a character dropped and then a code.
 pub spec fn may_be_dropped_from(text: [u8], other: [u8], readings: [Reading]) -> Bool {
   text.size == 11
     and (any at in 0..other.size { text[..10] == other.without(at) })
     and text[10] is '1'..='4'
     and every own in readings {
-      if is_whole(own) and shown(own) == text { size_code.is_code(own.glyphs[10..]) }
+      if is_clean(own) and shown(own) == text { size_code.is_code(own.glyphs[10..]) }
     }
 }
 
@@ -362,7 +391,7 @@ pub spec fn is_unrivaled_by(
 
 // The reading begins with `text`, or with no valid number and just one character misread.
 pub spec fn is_read_in(text: [u8], reading: Reading) -> Bool {
-  seen = shown(reading)
+  seen = text_from(reading, 0)
   seen == text
     or (seen.size == 11 and text.size == 11 and not number.is_valid(seen) and any flaw in 0..11 {
       seen[flaw] != '?' and every at in 0..11 { at == flaw or seen[at] == text[at] }
@@ -376,7 +405,7 @@ pub spec fn was_read(whole: Number, readings: [Reading]) -> Bool {
 // Unless `best` was read whole, each number that was read is a leader or is nearer to another one.
 pub spec fn overrules_none(best: Number, readings: [Reading], leaders: [Number]) -> Bool {
   was_read(best, readings) or every reading in readings {
-    if begins_with_number(reading) {
+    if has_number(reading) {
       (nearest(reading, leaders) else best) != best
         or any leader in leaders { leader.text.bytes == shown(reading) }
     }

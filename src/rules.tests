@@ -419,6 +419,55 @@ test "nor if the readings have lost their start too, and have all of the code" (
   }
 }
 
+// The number, with up to five characters of any kind around it. Its last digits begin no code.
+fn amid_marks(edit rng: Rng, number: Str) -> Text {
+  loop {
+    var before = "", after = any_code(edit rng).first_bytes(rng.below(5)).bytes.list()
+    for _ in 0..rng.between(1, 5) {
+      mark = if rng.chance(0.4) { '?' } else { pick(edit rng, all_symbols) }
+      match rng.below(3) {
+        0 => before.push(mark)
+        1 if not after.is_empty() => after[rng.below(after.size)] = mark
+        else => after.push(mark)
+      }
+    }
+
+    has_type = after.first_items(2).any(symbol => "ABGHKNPRSTUVW".has(symbol))
+    if before.size + after.size <= 5 and not has_type {
+      return before + number + after.utf8_lossy()
+    }
+  }
+}
+
+test "a number that's surely read is as safe among marks as it is by itself" (seed: u32) {
+  var rng = random.new(seed)
+  for _ in 0..5 {
+    (number, other) = match rng.below(3) {
+      0 => near_numbers(edit rng)
+      1 => similar_numbers(edit rng, 4)
+      else => {
+        (painted, _, dropped) = valid_by_chance(edit rng)
+        (copy dropped[..11], painted)
+      }
+    }
+
+    var clean = whole_readings(edit rng, number + any_code(edit rng), rng.between(1, 4))
+    var marked = copy clean
+    for camera in 0..rng.between(1, 2) {
+      clean.add("{camera}:{other} ")
+      marked.add("{camera}:{amid_marks(edit rng, other)} ")
+    }
+
+    confidence = sure_confidence(edit rng)
+    booking = if rng.chance(0.3) { samples.booking_of(number) } else { none }
+    if samples.named_in(judge(samples.readings_of(clean, confidence), booking: booking))
+        .has(other) {
+      verdicts = judge(samples.readings_of(marked, confidence), booking: booking)
+      expect samples.named_in(verdicts).has(other)
+    }
+  }
+}
+
 // A number, and a reading of it with a doubtful stray character, as `readings_of` takes it. Half of
 // the readings begin with another valid number.
 fn with_stray(edit rng: Rng) -> (Text, Text) {

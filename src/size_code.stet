@@ -262,6 +262,13 @@ pub spec fn is_code(glyphs: [Glyph]) -> Bool {
   glyphs.size <= 4 and every place, glyph in glyphs { fits_place(place, glyph.symbol) }
 }
 
+// A code begins here, and goes on at least to the letter of one of ISO 6346's types.
+pub spec fn is_typed_code_at(glyphs: [Glyph], start: Int) -> Bool {
+  glyphs.slice(start, start + 3) is some(code)
+    and is_code(code)
+    and code[2].symbol is 'A' | 'B' | 'G' | 'H' | 'K' | 'N' | 'P' | 'R'..='W'
+}
+
 pub spec fn fits_place(place: Int, symbol: u8) -> Bool {
   match place {
     0 => symbol is '1'..='4' | 'A'..='H' | 'K'..='N' | 'P'

@@ -399,7 +399,7 @@ spec fn agrees_with_readings(verdicts: [Verdict], readings: [Reading], container
   })
     and (if passes(verdicts) {
       every reading in readings {
-        if rival.begins_with_number(reading) { accepts_number_read(verdicts, readings) }
+        if rival.has_number(reading) { accepts_number_read(verdicts, reading, readings) }
       }
     })
     and every verdict in verdicts {
@@ -432,10 +432,11 @@ spec fn is_unmatched(reading: Reading, verdicts: [Verdict]) -> Bool {
   }
 }
 
-// The accepted numbers weren't all pieced together.
-spec fn accepts_number_read(verdicts: [Verdict], readings: [Reading]) -> Bool {
+// The accepted numbers weren't all pieced together, or else one is this reading's.
+spec fn accepts_number_read(verdicts: [Verdict], reading: Reading, readings: [Reading]) -> Bool {
   any verdict in verdicts {
-    verdict is :accept(accepted) and rival.was_read(accepted, readings)
+    verdict is :accept(accepted)
+      and (rival.was_read(accepted, readings) or accepted.text.bytes == rival.shown(reading))
   }
 }
 
@@ -582,8 +583,8 @@ proof fn unrivaled_agree(verdicts: [Verdict], readings: [Reading], leaders: [Num
   }
 
   prove every reading in readings {
-    if passes(verdicts) and rival.begins_with_number(reading) {
-      accepts_number_read(verdicts, readings)
+    if passes(verdicts) and rival.has_number(reading) {
+      accepts_number_read(verdicts, reading, readings)
     }
   } by {
     is_not_overruled(verdicts, readings, leaders, reading)
@@ -621,11 +622,12 @@ proof fn is_not_overruled(
   reading: Reading,
 ) {
   require verdicts.size == leaders.size, are_unrivaled(verdicts, readings, leaders)
-  require passes(verdicts), readings.has(reading), rival.begins_with_number(reading)
-  claim accepts_number_read(verdicts, readings)
+  require passes(verdicts), readings.has(reading), rival.has_number(reading)
+  claim accepts_number_read(verdicts, reading, readings)
 
   at = leaders.find_where(leader => leader.text.bytes == rival.shown(reading))
     else leaders.find(rival.nearest(reading, leaders) else leaders[0])
     else 0
-  prove verdicts[at] is :accept(accepted) and rival.was_read(accepted, readings)
+  prove verdicts[at] is :accept(accepted)
+    and (rival.was_read(accepted, readings) or accepted.text.bytes == rival.shown(reading))
 }
