@@ -15,9 +15,12 @@ None.
 8. A size code is no evidence for any character of the number. README.md has the limits on finding one.
 9. Where the readings can't show which characters are the number's, a clerk is asked.
 10. Size codes send hardly any more trucks to a clerk than the same readings would without them.
-11. A truck never passes without a clerk if a camera surely read a whole valid number whose seven
-    digits differ in two places or more from those of every accepted one.
-12. Rule 11 only adds clerks. It never gets a number accepted that wouldn't be without it.
+11. A truck never passes without a clerk if a camera surely read a valid number whose seven digits
+    differ in two places or more from those of every accepted one, whatever is beside it in the
+    reading. The one exception is if its last digit or two begin a size code, up to its type letter,
+    and the reading isn't clean. A clean reading is a number, and at most a well-formed code after it.
+12. Rule 11 only adds clerks. It never gets a number accepted that wouldn't be without it. Nor does
+    protecting a number whose reading isn't clean.
 13. A booked truck passes without a clerk only if the accepted numbers are exactly the booked ones.
 14. A booking never chooses for the cameras. An accepted number still leads every other valid number
     by at least half the margin, on the readings alone, and none of its characters is made up.
@@ -29,8 +32,8 @@ None.
 ## Other rules
 - Two valid numbers score "too closely" if they're less than 700 points apart, which `--margin`
   changes. If the better one is booked, half of that is enough, rounded up.
-- A number needs more points than one perfect reading gives, unless it's booked and some camera surely
-  read it whole.
+- A number needs more points than one perfect reading gives, unless it's booked and has a sure clean
+  reading.
 - A wrong number is worse than a wait, so the clerk counts in README.md's table are acceptable, with
   size codes and without.
 - The cameras and the sensors share a clock. A reading belongs to a truck by the time that it was
@@ -55,18 +58,21 @@ None.
   up to about 335, as four characters at 85 or seven at 50 do. So is a valid number that's surely
   shown and differs from a known one only in its last three digits, even by one lookalike. Less than
   that is ignored, so a container can be missed.
+- A code's type letter is one that ISO 6346 has assigned: A, B, G, H, K, N, P or R to W. What follows
+  that letter makes no difference to rule 11's exception.
 - Under rule 11, the container that the reading fits best is held up as `inconsistent`, and the other
   may still be accepted. None is held up if a `CLERK` line already lists the number.
 - To list such a number, a full line first drops a candidate that's only there for its points, and
   then one that was read in some other way. Its best candidate always stays.
 - A valid number that two cameras read whole, one of them surely, is never just outvoted, unless it
   has the same serial as the best one. A clerk is asked, whatever the margin.
-- Parts alone never overrule a valid number that was read whole. That takes a whole reading of the
-  best number too, with no `?`, and with at most one wrong character that leaves it invalid.
+- Parts alone never overrule a valid number that was read whole. That takes a clean reading of the
+  best number too, or one that begins with it but for one wrong character, not a `?`, that leaves it
+  invalid.
 - If a whole reading of a valid number has to be shifted to fit the best one, a clerk is asked, unless
-  two cameras read the best one whole, only one read the other, and rule 11 doesn't apply.
+  two cameras read the best one cleanly, only one read the other, and rule 11 doesn't apply.
 - A number isn't accepted if it could be another one that was read whole, with a digit or two dropped
-  and a size code's first digits in their place, unless one of its own whole readings rules that out.
+  and a size code's first digits in their place, unless one of its own clean readings rules that out.
   Two containers of one series are let off if two cameras each read both.
 - If a reading has a code, up to its type letter, where the number's last digit or two should be, some
   reading has to show a check digit that can't be part of that code. Otherwise a clerk is asked. The

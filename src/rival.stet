@@ -15,15 +15,47 @@ const max_stray_preference = 650
 // A serial that differs from an accepted one in fewer digits is likelier to be a misreading of it.
 const min_digits_apart = 2
 
-// A reading of a whole valid number, and at most a size code after it.
-pub type Sighting { pub readonly number: Number, pub readonly reading: Reading }
+// A reading that has a valid number's characters in a row, from `start` on. Any sighting protects
+// its number. But it takes a clean one to get a number accepted, so marks beside one only add
+// clerks.
+pub type Sighting { pub readonly number: Number, pub readonly reading: Reading, start: Size }
   claim is_whole(@reading) and @number.text.bytes == shown(@reading)
+  claim @start == number_start(@reading)
 
 fn sightings(readings: [Reading]) -> List<Sighting> {
   claim are_sightings_of(result, readings)
 
-  readings.filter_map(reading => Sighting { number: try finished_number("", reading), reading })
+  readings.filter_map(reading => sighting_in(reading))
 }
+
+// A reading that dropped a digit is often valid by chance, with a code's first in its place. If the
+// code shows that, it isn't worth a clerk.
+fn sighting_in(reading: Reading) -> Sighting? {
+  claim if result is some(found) { found.reading == reading } else { not is_whole(reading) }
+
+  glyphs = reading.glyphs
+  for start in 0..max(glyphs.size - width + 1, 0) {
+    invariant every done in 0..start { not number.is_valid(text_from(reading, done)) }
+
+    end = start + width
+    whole = Number.of(symbols(glyphs[start..end]).utf8_lossy()) else continue
+    ends_in_code = [end - 1, end - 2].any(at => size_code.has_type(glyphs[at..]))
+    if ends_in_code and finished_number("", reading) is none { return none }
+    return Sighting { number: whole, reading, start }
+  }
+
+  none
+}
+
+// Whether nothing is before the number, and at most a size code after it.
+fn Sighting.is_clean(self) -> Bool {
+  claim result == is_clean(@reading)
+
+  @start == 0 and size_code.has_form(@reading.glyphs[width..])
+}
+
+// The number's own characters.
+fn Sighting.glyphs(self) -> [Glyph] { @reading.glyphs[@start..@start + width] }
 
 // The valid number that begins with `start`, if the reading is the rest of it and at most a code.
 fn finished_number(start: [u8], reading: Reading) -> Number? {
@@ -46,9 +78,11 @@ pub fn find(readings: [Reading], leaders: [Number], best: Number) -> Number? {
   claim if result is none { is_unrivaled(best, readings, leaders) }
 
   all = sightings(readings)
-  whole = all.filter(sighting => sighting.is_rival(all, leaders, best)).map(rival => rival.number)
+  own = all.filter(sighting => sighting.number == best and sighting.is_clean())
+  whole =
+    all.filter(sighting => sighting.is_rival(all, own, leaders, best)).map(rival => rival.number)
   parts = readings.filter_map(reading => lost_neighbor(reading, leaders, best))
-  others = overruled(readings, all, leaders, best) + behind_strays(readings, leaders, best)
+  others = overruled(readings, own, leaders, best) + behind_strays(readings, leaders, best)
   (whole + parts + others).min_by(rival => rival.text[..])
 }
 
@@ -66,12 +100,13 @@ pub fn unmatched(readings: [Reading], accepted: [Number]) -> List<Sighting> {
   })
 }
 
-// Whether some camera surely read the number whole.
+// Whether some camera surely read the number, in a clean reading.
 pub fn was_surely_read(whole: Number, readings: [Reading]) -> Bool {
-  sightings(readings).any(sighting => sighting.number == whole and sighting.is_sure())
+  sightings(readings)
+    .any(sighting => sighting.number == whole and sighting.is_clean() and sighting.is_sure())
 }
 
-fn Sighting.is_sure(self) -> Bool { @reading.glyphs[..width].all(glyph => glyph.is_sure()) }
+fn Sighting.is_sure(self) -> Bool { @glyphs().all(glyph => glyph.is_sure()) }
 
 fn is_far_from(a: Number, b: Number) -> Bool {
   claim result == differ_in_two_digits(a.text.bytes, b.text.bytes)
@@ -84,37 +119,37 @@ fn is_far_from(a: Number, b: Number) -> Bool {
   differences >= min_digits_apart
 }
 
-// The numbers that readings of `best`'s container begin with, or show without a doubtful character.
+// The numbers that readings of `best`'s container have, or show without a doubtful character.
 pub fn numbers_read(readings: [Reading], leaders: [Number], best: Number) -> List<Number> {
   var found = Set<Number>()
   for reading in readings {
     if not is_nearest(best, reading, leaders) { continue }
-    if opening_number(reading) is some(opening) { found.add(opening) }
+    if number_in(reading) is some(whole) { found.add(whole) }
     found.extend(without_stray(reading))
   }
 
   found.keys()
 }
 
-// The other numbers that readings of `best`'s container begin with. Parts alone can't overrule
+// The other numbers that readings of `best`'s container have. Parts alone can't overrule
 // them, since they may be of two containers. That takes a reading of all of `best`, with at most
 // one flaw.
 fn overruled(
   readings: [Reading],
-  all: [Sighting],
+  own: [Sighting],
   leaders: [Number],
   best: Number,
 ) -> List<Number> {
-  claim if result.is_empty() and are_sightings_of(all, readings) {
+  claim if result.is_empty() and are_clean_sightings(own, best, readings) {
     overrules_none(best, readings, leaders)
   }
 
-  if all.any(sighting => sighting.number == best) { return [] }
+  if not own.is_empty() { return [] }
   misreadings = readings.filter(reading => is_misreading_of(best, reading))
   readings.filter_map(reading => {
-    other = try opening_number(reading)
+    other = try number_in(reading)
     if leaders.has(other) or not is_nearest(best, reading, leaders) { return none }
-    if misreadings.all(own => is_misreading_of(other, own)) { other } else { none }
+    if misreadings.all(flawed => is_misreading_of(other, flawed)) { other } else { none }
   })
 }
 
@@ -131,6 +166,13 @@ fn is_misreading_of(whole: Number, reading: Reading) -> Bool {
   }
 
   false
+}
+
+fn number_in(reading: Reading) -> Number? {
+  claim (result is not none) == has_number(reading)
+  claim if result is some(whole) { whole.text.bytes == shown(reading) }
+
+  opening_number(reading) else sighting_in(reading)?.number
 }
 
 // The valid number that the reading begins with, whatever follows it.
@@ -198,9 +240,19 @@ fn is_ending_of(whole: Number, reading: Reading) -> Bool {
 
 fn symbols(glyphs: [Glyph]) -> List<u8> { glyphs.map(glyph => u8(glyph.symbol)) }
 
-fn Sighting.is_rival(self, all: [Sighting], leaders: [Number], best: Number) -> Bool {
+// `own` has the clean sightings of `best`.
+fn Sighting.is_rival(
+  self,
+  all: [Sighting],
+  own: [Sighting],
+  leaders: [Number],
+  best: Number,
+) -> Bool {
   claim every readings: List<Reading> {
-    if are_sightings_of(all, readings) and all.has(self) and not result {
+    if are_sightings_of(all, readings)
+        and are_clean_sightings(own, best, readings)
+        and all.has(self)
+        and not result {
       is_unrivaled_by(best, @reading, readings, leaders)
     }
   }
@@ -209,7 +261,7 @@ fn Sighting.is_rival(self, all: [Sighting], leaders: [Number], best: Number) -> 
   // cameras each read both.
   is_neighbor = @number.series() == best.series()
   if leaders.has(@number) and is_neighbor { return false }
-  if may_end_in_code(all, best, @number) { return true }
+  if may_end_in_code(own, best, @number) { return true }
   if leaders.has(@number) { return false }
 
   // Misreadings seldom make another number of the series, so it may be a second container's.
@@ -221,14 +273,14 @@ fn Sighting.is_rival(self, all: [Sighting], leaders: [Number], best: Number) -> 
   if @is_sure() and is_confirmed and @number.serial() != best.serial() { return true }
 
   // A reading that's shifted to fit gives its own number hardly any points, so count the cameras.
-  @is_shifted_by(best) and (is_confirmed or not has_two_cameras(all, best))
+  @is_shifted_by(best) and (is_confirmed or not has_two_cameras(own, best))
 }
 
-// Whether every whole reading of `best` could be of `other`, with a digit or two dropped and then
+// Whether every clean reading of `best` could be of `other`, with a digit or two dropped and then
 // the start of a code. A code's third character is a letter, so it can't make up for more.
-fn may_end_in_code(all: [Sighting], best: Number, other: Number) -> Bool {
+fn may_end_in_code(own: [Sighting], best: Number, other: Number) -> Bool {
   claim every readings: List<Reading> {
-    if are_sightings_of(all, readings)
+    if are_clean_sightings(own, best, readings)
         and may_be_dropped_from(best.text.bytes, other.text.bytes, readings) {
       result
     }
@@ -237,7 +289,7 @@ fn may_end_in_code(all: [Sighting], best: Number, other: Number) -> Bool {
   [width - 1, width - 2].any(end => {
     size_code.can_start_with(best.text[end])
       and is_within(best.text.bytes[..end], other.text.bytes)
-      and all.all(own => own.number != best or size_code.has_form(own.reading.glyphs[end..]))
+      and own.all(sighting => size_code.has_form(sighting.reading.glyphs[end..]))
   })
 }
 
@@ -276,7 +328,7 @@ fn placed_on(reading: Reading, leader: Number) -> Placement {
 }
 
 fn Sighting.is_shifted_by(self, leader: Number) -> Bool {
-  placed_on(@reading, leader).columns.filter_map(glyph => glyph) != @reading.glyphs[..width]
+  placed_on(@reading, leader).columns.filter_map(glyph => glyph) != @glyphs()
 }
 
 fn has_two_cameras(all: [Sighting], whole: Number) -> Bool {
@@ -335,7 +387,9 @@ pub spec fn is_surely_whole(reading: Reading) -> Bool {
 }
 
 // Parts alone can't overrule such a reading.
-pub spec fn has_number(reading: Reading) -> Bool { begins_with_number(reading) or is_whole(reading) }
+pub spec fn has_number(reading: Reading) -> Bool {
+  begins_with_number(reading) or is_whole(reading)
+}
 
 pub spec fn differ_in_two_digits(a: [u8], b: [u8]) -> Bool {
   any first in 4..11 {
@@ -350,6 +404,12 @@ spec fn are_sightings_of(all: [Sighting], readings: [Reading]) -> Bool {
     if is_whole(reading) {
       any sighting in all { sighting.reading == reading }
     }
+  }
+}
+
+spec fn are_clean_sightings(own: [Sighting], whole: Number, readings: [Reading]) -> Bool {
+  every sighting in own {
+    sighting.number == whole and is_clean(sighting.reading) and readings.has(sighting.reading)
   }
 }
 

@@ -451,6 +451,9 @@ test "a number that's surely read is as safe among marks as it is by itself" (se
       }
     }
 
+    // A code's letter may have taken a dropped digit's place.
+    if not number[4..].bytes.all(symbol => symbol.is_digit()) { continue }
+
     var clean = whole_readings(edit rng, number + any_code(edit rng), rng.between(1, 4))
     var marked = copy clean
     for camera in 0..rng.between(1, 2) {

@@ -231,6 +231,13 @@ pub fn has_form(glyphs: [Glyph]) -> Bool {
   true
 }
 
+// Whether the glyphs begin with a code, up to the letter of its type.
+pub fn has_type(glyphs: [Glyph]) -> Bool {
+  claim result == is_typed_code_at(glyphs, 0)
+
+  glyphs.size >= 3 and has_form(glyphs[..3]) and type_letters.has(glyphs[2].symbol)
+}
+
 // Whether the glyphs could be the number's from this column on, and any that are left over a
 // code's.
 pub fn fits_from(glyphs: [Glyph], template: Template, start: Size) -> Bool {

@@ -177,7 +177,7 @@ test "a truck that lingers for up to 30 frames from each camera still usually pa
 }
 
 test "size codes send hardly any more trucks to a clerk, and let no more wrong numbers in" {
-  (error_rate, max_extra) = each((0.0, 0), (0.01, 2), (0.05, 8))
+  (error_rate, max_extra) = each((0.0, 0), (0.01, 2), (0.05, 10))
   without = drive(2, 400, error_rate)
   with_codes = drive(2, 400, error_rate, has_size_codes: true)
   expect with_codes.referred <= without.referred + max_extra

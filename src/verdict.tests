@@ -302,8 +302,12 @@ test "a doubtful stray character isn't kept at the cost of a sure check digit" {
 }
 
 test "readings without the doubtful character settle it" {
-  other = each("PCIU3839729", "PCIU3893972")
-  expect judged("a:PCIU38~939729 b:{other} c:{other}") == other
+  other = each("PCIU383972922G1", "PCIU3893972")
+  expect judged("a:PCIU38~939729 b:{other} c:{other}") == other[..11]
+
+  // With no code after it, PCIU3839729 may be PCIU3893972 less two digits, and with a code's 29.
+  first = each("PCIU38~93972", "PCIU38~939729")
+  expect judged("a:{first} b:PCIU3839729 c:PCIU3839729") == "inconsistent:PCIU3839729"
 }
 
 test "a clerk's list has the number that was read, though it was lined up to suit another" {
@@ -532,6 +536,41 @@ test "nor for a mark before its number, whether or not the first is booked" {
   load: Str? = each(none, "BMOU0035349")
   verdicts = verdicts_on("a:BMOU0035349 b:BMOU0035349 a:{second}", load)
   expect samples.listed_in(verdicts).has("BMOU0075341")
+}
+
+// TCLU1587842 is valid, and either its 2 or its 42 could begin a code.
+test "a sure number is outvoted if its last digits begin a code that has its type letter" {
+  (before, after) = each(("", "2G1"), ("", "2G"), ("", "2G?"), ("", "G?"), ("?", "2G1"))
+  expect judged(read_by_all("TCLU8587844") + "a:{before}TCLU1587842{after}") == "TCLU8587844"
+}
+
+// No type begins with L, and G1 may be the start of a code by itself.
+test "but not if that code is misread or cut short, or if the reading is clean" {
+  after = each("2?1", "261", "2?", "?G1", "L5?1", "G1")
+  verdicts = verdicts_on(read_by_all("TCLU8587844") + "a:TCLU1587842{after}")
+  expect samples.listed_in(verdicts).has("TCLU1587842")
+}
+
+test "parts alone don't overrule a number that was read beside a mark" {
+  text = each("?MSAU1234565", "LMSAU12345659")
+  verdicts = verdicts_on("a:{text} b:MSKU12345 c:SKU1234565 d:MSKU1234")
+  expect samples.listed_in(verdicts).has("MSAU1234565")
+}
+
+// LTCU3387360 is valid too.
+test "the truck's other container doesn't get an edge taken for an owner's first letter" {
+  expect accepted("a:MSCU3387306 b:MSCU3387306 a:LTCLU3387360 b:LTCLU3387360") == ["MSCU3387306"]
+}
+
+test "a reading with a mark never helps to get its number accepted" {
+  (list, load) = each(
+    ("a:?MSCU0728100", "MSCU0728100"),
+    ("a:MSCU072810022?1", "MSCU0728100"),
+    ("a:EQSF5932759 b:~EQSF5327594 c:?EQSF5932759", "EQSF5932759"),
+    ("a:~SEGU4244806 b:SEGU424806222?1 c:SEGU4248062", "SEGU4248062"),
+    ("a:MSAU1234565 b:?MSKU1234565 c:?MSKU1234565 d:?MSKU1234565", "MSKU1234565"),
+  )
+  expect accepted(list, load) == []
 }
 
 test "a number with a mark before it still has to be sure" {
