@@ -557,6 +557,15 @@ test "parts alone don't overrule a number that was read beside a mark" {
   expect samples.listed_in(verdicts).has("MSAU1234565")
 }
 
+// With no mark before it, each second number goes to a clerk. With one, its end looks like a code.
+test "a mark doesn't lose a number by getting its last digits cut off" {
+  (list, load, second) = each(
+    ("a:GESU6657466 b:GESU6657466 c:IGES~U665740345", "GESU6657466", "GESU6657403"),
+    ("a:HLXU8202720 b:UHLXE82027262TT", "HLXU8202720", "HLXE8202726"),
+  )
+  expect samples.listed_in(verdicts_on(list, load)).has(second)
+}
+
 // LTCU3387360 is valid too.
 test "the truck's other container doesn't get an edge taken for an owner's first letter" {
   expect accepted("a:MSCU3387306 b:MSCU3387306 a:LTCLU3387360 b:LTCLU3387360") == ["MSCU3387306"]
