@@ -471,6 +471,22 @@ test "a number that's surely read is as safe among marks as it is by itself" (se
   }
 }
 
+// Only its points protect such a number. With a mark before it, its end may pass for a code.
+test "so is one with a doubtful character, whatever is cut off its reading" (seed: u32) {
+  var rng = random.new(seed)
+  for _ in 0..5 {
+    (number, other) = near_numbers(edit rng)
+    at = rng.below(11)
+    doubtful = "{other[..at]}~{other[at..]}"
+    marked = amid_marks(edit rng, other).replace(other, doubtful)
+    first = whole_readings(edit rng, number + any_code(edit rng), 2)
+    if accepted_from("{first} c:{doubtful}") != [number] {
+      verdicts = judge(samples.readings_of("{first} c:{marked}"))
+      expect verdicts.size > 1 or accepted_in(verdicts) != [number]
+    }
+  }
+}
+
 // A number, and a reading of it with a doubtful stray character, as `readings_of` takes it. Half of
 // the readings begin with another valid number.
 fn with_stray(edit rng: Rng) -> (Text, Text) {
