@@ -100,6 +100,18 @@ pub fn unmatched(readings: [Reading], accepted: [Number]) -> List<Sighting> {
   })
 }
 
+// The sightings of other numbers on `best`'s container that aren't clean.
+pub fn marked(readings: [Reading], leaders: [Number], best: Number) -> List<Sighting> {
+  sightings(readings).filter(sighting => {
+    not sighting.is_clean()
+      and not leaders.has(sighting.number)
+      and is_nearest(best, sighting.reading, leaders)
+  })
+}
+
+// The reading, with nothing but the number.
+pub fn Sighting.cleaned(self) -> Reading { Reading { ..@reading, glyphs: copy @glyphs() } }
+
 // Whether some camera surely read the number, in a clean reading.
 pub fn was_surely_read(whole: Number, readings: [Reading]) -> Bool {
   sightings(readings)

@@ -366,11 +366,37 @@ fn judge_among(
     :clerk(reason, _, _) => return refer(tally, reason, shown)
   }
 
-  if rival.find(readings, leaders, accepted) is some(other) {
+  contender = rival.find(readings, leaders, accepted)
+    else behind_marks(readings, leaders, accepted, booked, margin)
+  if contender is some(other) {
     return refer(tally, :inconsistent, [other] + shown.filter(valid => valid != other))
   }
 
   if container.is_anchored { :accept(accepted) } else { refer(tally, :weak, shown) }
+}
+
+// Marks beside a number can get its last digits cut off as a code, and so cost it its points. This
+// returns such a number if, without them, it would be a container's best or on a clerk's list.
+fn behind_marks(
+  readings: [Reading],
+  leaders: [Number],
+  best: Number,
+  booked: [Number],
+  margin: Margin,
+) -> Number? {
+  marked = rival.marked(readings, leaders, best)
+  if marked.is_empty() { return none }
+
+  cleaned = readings.map(reading => {
+    marked.first_where(sighting => sighting.reading == reading)?.cleaned() else reading
+  })
+
+  lines = separate.containers(cleaned)
+    .map(container => judge_container(container.tally, margin, booked, cleaned))
+  marked
+    .map(sighting => sighting.number)
+    .filter(other => lines.any(line => line == :accept(other) or line.lists(other)))
+    .min_by(other => other.text[..])
 }
 
 fn best_of(tally: Tally) -> Candidate { ranking.best_candidates(tally, 1)[0] }
