@@ -585,3 +585,21 @@ test "a reading with a mark never helps to get its number accepted" {
 test "a number with a mark before it still has to be sure" {
   expect judged("a:BMOU0035349 b:BMOU0035349 a:?BMOU00~75341") == "BMOU0035349"
 }
+
+// The only container is GESU9933470. Without a 9, and with the code's first 2, it's valid too.
+test "two bad frames don't add a container" {
+  right = "GESU993347022G1"
+  frames = "a:{right} b:{right} c:{right} d:{right} ".repeat(each(1, 25))
+  expect judged("{frames} c:GESU9334702G1 d:GFSU93347022G1") == "GESU9933470 confusable:GESU9334702"
+}
+
+// WHLU3519304 is WHLU3519330 without a 3, and with the code's first 4.
+test "nor do a few among many add one of the same series" {
+  list = read_by_all("WHLU351933042G1", 3) + "a:WHLU3519304G1 b:WHLU3519304G1"
+  expect judged(list) == "WHLU3519330 confusable:WHLU3519304"
+}
+
+test "such a pair passes if both were read as well" {
+  list = "a:WHLU351933042G1 b:WHLU351933042G1 a:WHLU351930442G1 b:WHLU351930442G1"
+  expect judged(list) == "WHLU3519304 WHLU3519330"
+}
