@@ -442,6 +442,27 @@ pub spec fn may_be_dropped_from(text: [u8], other: [u8], readings: [Reading]) ->
     }
 }
 
+// If `whole` is `other` with a digit dropped and a 1, 2, 3 or 4 added, then two cameras read it, and
+// at least a third as many readings have it as have `other`.
+pub spec fn is_told_from(whole: Number, other: Number, readings: [Reading]) -> Bool {
+  text = whole.text.bytes
+  if whole != other
+      and text[10] is '1'..='4'
+      and (any at in 4..11 { text[..10] == other.text.bytes.without(at) }) {
+    (any a in readings {
+      any b in readings { a.camera != b.camera and has_in_row(a, whole) and has_in_row(b, whole) }
+    })
+      and 3 * readings.count(reading => has_in_row(reading, whole))
+        >= readings.count(reading => has_in_row(reading, other))
+  } else {
+    true
+  }
+}
+
+spec fn has_in_row(reading: Reading, whole: Number) -> Bool {
+  reading.glyphs.map(glyph => u8(glyph.symbol)).contains(whole.text.bytes)
+}
+
 // What `best` needs of one whole reading, unless that's of a container's best number.
 pub spec fn is_unrivaled_by(
   best: Number,

@@ -419,6 +419,40 @@ test "nor if the readings have lost their start too, and have all of the code" (
   }
 }
 
+// A number, its code, and another valid number that lacks one of its digits and ends in the code's
+// first.
+fn with_phantom(edit rng: Rng) -> (Text, Text, Text) {
+  loop {
+    (number, code, dropped) = valid_by_chance(edit rng)
+    if dropped.size == 14 and code[0].is_digit() { return (number, code, copy dropped[..11]) }
+  }
+}
+
+test "a few frames that dropped a digit add no container, whatever else they got wrong" (
+  seed: u32,
+) {
+  var rng = random.new(seed)
+  for _ in 0..3 {
+    (number, code, phantom) = with_phantom(edit rng)
+    bad_frames = rng.between(2, 4)
+    cameras = rng.between(1, 3)
+    var list = ""
+    for frame in 0..if cameras == 1 { 4 } else { 3 * bad_frames + 1 } {
+      list.add("{frame % 4}:{number}{code} ")
+    }
+
+    for frame in 0..bad_frames {
+      var text = copy "{phantom}{code[1..]}".bytes
+      at = if rng.chance(0.7) { 11 } else { rng.below(text.size) }
+      if rng.chance(0.7) { _ = text.remove(at) } else { text[at] = pick(edit rng, all_symbols) }
+      list.add("{frame % cameras}:{text.utf8_lossy()} ")
+    }
+
+    booking = if rng.chance(0.3) { samples.booking_of("{number} {phantom}") } else { none }
+    expect not accepted_in(judge(samples.readings_of(list), booking: booking)).has(phantom)
+  }
+}
+
 // The number, with up to five characters of any kind around it. Its last digits begin no code.
 fn amid_marks(edit rng: Rng, number: Str) -> Text {
   loop {

@@ -91,6 +91,17 @@ pub fn judge_passage(passage: Passage, margin: Margin) -> List<Verdict> {
     every reading in passage.readings { not is_unmatched(reading, result) }
   }
 
+  // No container is added by a few frames that dropped a digit of another and went on to its code.
+  claim every verdict in result {
+    if verdict is :accept(accepted) {
+      every container in separate.containers(passage.readings) {
+        rival.is_told_from(accepted, best_of(container.tally).number, passage.readings)
+      }
+    }
+  }
+
+  claim are_told_apart(result, passage.readings)
+
   // The check digit makes up no character.
   claim every verdict in result {
     if verdict is :accept(accepted) {
@@ -481,6 +492,14 @@ spec fn owes_nothing_to_code(accepted: Number, readings: [Reading], containers: 
     other = rival.shown(reading)
     if rival.is_whole(reading) and rival.may_be_dropped_from(text, other, readings) {
       other == text or (other[..8] == text[..8] and containers >= 2)
+    }
+  }
+}
+
+spec fn are_told_apart(verdicts: [Verdict], readings: [Reading]) -> Bool {
+  every a in verdicts {
+    every b in verdicts {
+      if a is :accept(first) and b is :accept(second) { rival.is_told_from(first, second, readings) }
     }
   }
 }
