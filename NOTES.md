@@ -28,6 +28,8 @@ None.
 16. A reading that was taken more than `--early` before a truck's arrival never counts for that truck.
 17. Without `--early`, or with `--early 0`, every reply is just as it was before there was that option.
 18. A partial reading's digits are never moved to fill a place that no other reading shows.
+19. A number that could be the truck's other one, with a digit dropped and a code's first added, is
+    never accepted from one camera or from a few frames among many.
 
 ## Other rules
 - Two valid numbers score "too closely" if they're less than 700 points apart, which `--margin`
@@ -75,7 +77,11 @@ None.
   two cameras read the best one cleanly, only one read the other, and rule 11 doesn't apply.
 - A number isn't accepted if it could be another one that was read whole, with a digit or two dropped
   and a size code's first digits in their place, unless one of its own clean readings rules that out.
-  Two containers of one series are let off if two cameras each read both.
+  Two containers of one series are let off if two cameras each read both, but not from rule 19.
+- Under rule 19, the other number is another container's best, even if that goes to a clerk. A
+  reading counts for either if it has exactly its eleven characters in a row, with any confidence
+  and whatever is beside them. The line is `confusable`, unless it has a reason from the readings
+  already, and a booking makes no difference.
 - If a reading has a code, up to its type letter, where the number's last digit or two should be, some
   reading has to show a check digit that can't be part of that code. Otherwise a clerk is asked. The
   same goes for a code anywhere in the serial, if the reading has a digit for the last letter.

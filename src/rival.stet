@@ -15,6 +15,9 @@ const max_stray_preference = 650
 // A serial that differs from an accepted one in fewer digits is likelier to be a misreading of it.
 const min_digits_apart = 2
 
+// A number that may be made of another's bad frames needs one reading for this many of the other's.
+const max_readings_ratio = 3
+
 // A reading that has a valid number's characters in a row, from `start` on. Any sighting protects
 // its number. But it takes a clean one to get a number accepted, so marks beside one only add
 // clerks.
@@ -305,6 +308,26 @@ fn may_end_in_code(own: [Sighting], best: Number, other: Number) -> Bool {
   })
 }
 
+// Whether `best` may only be some frames of the container `other` that dropped a digit and went on
+// to its code. A second slip can hide the code, so no one reading can rule that out.
+pub fn may_be_phantom(best: Number, other: Number, readings: [Reading]) -> Bool {
+  claim if not result { is_told_from(best, other, readings) }
+
+  if best == other or not size_code.can_start_with(best.text[width - 1]) { return false }
+  if not is_within(best.text.bytes[..width - 1], other.text.bytes) { return false }
+
+  own = readings.filter(reading => contains(reading, best))
+  first = own.first() else return true
+  own.all(reading => reading.camera == first.camera)
+    or own.size * max_readings_ratio < readings.count(reading => contains(reading, other))
+}
+
+fn contains(reading: Reading, whole: Number) -> Bool {
+  claim result == has_in_row(reading, whole)
+
+  symbols(reading.glyphs).contains(whole.text)
+}
+
 // Whether `part` is `whole` with some of its characters left out.
 fn is_within(part: [u8], whole: [u8]) -> Bool {
   claim if any at in 0..whole.size { part == whole.without(at) } { result }
@@ -442,15 +465,17 @@ pub spec fn may_be_dropped_from(text: [u8], other: [u8], readings: [Reading]) ->
     }
 }
 
-// If `whole` is `other` with a digit dropped and a 1, 2, 3 or 4 added, then two cameras read it, and
-// at least a third as many readings have it as have `other`.
+// If `whole` is `other` with a digit dropped and a 1, 2, 3 or 4 added, then two cameras read it,
+// and at least a third as many readings have it as have `other`.
 pub spec fn is_told_from(whole: Number, other: Number, readings: [Reading]) -> Bool {
   text = whole.text.bytes
   if whole != other
       and text[10] is '1'..='4'
       and (any at in 4..11 { text[..10] == other.text.bytes.without(at) }) {
     (any a in readings {
-      any b in readings { a.camera != b.camera and has_in_row(a, whole) and has_in_row(b, whole) }
+      any b in readings {
+        a.camera != b.camera and has_in_row(a, whole) and has_in_row(b, whole)
+      }
     })
       and 3 * readings.count(reading => has_in_row(reading, whole))
         >= readings.count(reading => has_in_row(reading, other))

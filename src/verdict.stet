@@ -92,14 +92,7 @@ pub fn judge_passage(passage: Passage, margin: Margin) -> List<Verdict> {
   }
 
   // No container is added by a few frames that dropped a digit of another and went on to its code.
-  claim every verdict in result {
-    if verdict is :accept(accepted) {
-      every container in separate.containers(passage.readings) {
-        rival.is_told_from(accepted, best_of(container.tally).number, passage.readings)
-      }
-    }
-  }
-
+  claim are_told_from(result, separate.containers(passage.readings), passage.readings)
   claim are_told_apart(result, passage.readings)
 
   // The check digit makes up no character.
@@ -338,6 +331,7 @@ fn judge_all(
   }
 
   claim agrees_with_readings(result, readings, containers.size)
+  claim are_told_apart(result, readings) and are_told_from(result, containers, readings)
 
   var leaders = List<Number>()
   for container in containers { leaders.push(best_of(container.tally).number) }
@@ -366,6 +360,7 @@ fn judge_among(
     accepted == best_of(container.tally).number
       and may_accept(accepted, container, booked, margin)
       and rival.is_unrivaled(accepted, readings, leaders)
+      and every other in leaders { rival.is_told_from(accepted, other, readings) }
   }
 
   tally = container.tally
@@ -383,7 +378,12 @@ fn judge_among(
     return refer(tally, :inconsistent, [other] + shown.filter(valid => valid != other))
   }
 
-  if container.is_anchored { :accept(accepted) } else { refer(tally, :weak, shown) }
+  if not container.is_anchored { return refer(tally, :weak, shown) }
+  if leaders.any(other => rival.may_be_phantom(accepted, other, readings)) {
+    return refer(tally, :confusable, shown)
+  }
+
+  :accept(accepted)
 }
 
 // Marks beside a number can get its last digits cut off as a code, and so cost it its points. This
@@ -496,10 +496,22 @@ spec fn owes_nothing_to_code(accepted: Number, readings: [Reading], containers: 
   }
 }
 
+spec fn are_told_from(verdicts: [Verdict], containers: [Container], readings: [Reading]) -> Bool {
+  every verdict in verdicts {
+    if verdict is :accept(accepted) {
+      every other in containers {
+        rival.is_told_from(accepted, best_of(other.tally).number, readings)
+      }
+    }
+  }
+}
+
 spec fn are_told_apart(verdicts: [Verdict], readings: [Reading]) -> Bool {
   every a in verdicts {
     every b in verdicts {
-      if a is :accept(first) and b is :accept(second) { rival.is_told_from(first, second, readings) }
+      if a is :accept(first) and b is :accept(second) {
+        rival.is_told_from(first, second, readings)
+      }
     }
   }
 }
@@ -610,7 +622,9 @@ fn numbers_read(tally: Tally, readings: [Reading], leaders: [Number]) -> List<Nu
 spec fn are_unrivaled(verdicts: [Verdict], readings: [Reading], leaders: [Number]) -> Bool {
   every at, verdict in verdicts {
     if verdict is :accept(accepted) {
-      leaders.get(at) == accepted and rival.is_unrivaled(accepted, readings, leaders)
+      leaders.get(at) == accepted
+        and rival.is_unrivaled(accepted, readings, leaders)
+        and every other in leaders { rival.is_told_from(accepted, other, readings) }
     }
   }
 }

@@ -599,6 +599,21 @@ test "nor do a few among many add one of the same series" {
   expect judged(list) == "WHLU3519330 confusable:WHLU3519304"
 }
 
+test "the second of such a pair needs two cameras, and a third as many readings" {
+  (times, second, expected) = each(
+    (2, "a:WHLU351930442G1 b:WHLU351930442G1", "WHLU3519304 WHLU3519330"),
+    (2, "a:WHLU351930442G1 b:?WHLU351930442?1", "WHLU3519304 WHLU3519330"),
+    (2, "a:WHLU351930442G1 b:WHLU351930442G1 d:WHLU3519330", "WHLU3519330 confusable:WHLU3519304"),
+    (1, "a:WHLU351930442G1 a:WHLU351930442G1 b:HLU3519304", "WHLU3519330 confusable:WHLU3519304"),
+  )
+  expect judged(read_by_all("WHLU351933042G1", times) + second) == expected
+}
+
+test "a booking doesn't let one camera add such a number" {
+  list = read_by_all("GESU993347022G1") + "d:GESU993347022G1 c:GESU9334702G1 d:GFSU93347022G1"
+  expect accepted(list, "GESU9933470 GESU9334702") == ["GESU9933470"]
+}
+
 test "such a pair passes if both were read as well" {
   list = "a:WHLU351933042G1 b:WHLU351933042G1 a:WHLU351930442G1 b:WHLU351930442G1"
   expect judged(list) == "WHLU3519304 WHLU3519330"
