@@ -15,12 +15,11 @@ const max_stray_preference = 650
 // A serial that differs from an accepted one in fewer digits is likelier to be a misreading of it.
 const min_digits_apart = 2
 
-// A number that may be made of another's bad frames needs one reading for this many of the other's.
+// A number that may be another's bad frames needs one reading for every three of the other's.
 const max_readings_ratio = 3
 
 // A reading that has a valid number's characters in a row, from `start` on. Any sighting protects
-// its number. But it takes a clean one to get a number accepted, so marks beside one only add
-// clerks.
+// its number from being outvoted, but only a clean one can help it to outvote another.
 pub type Sighting { pub readonly number: Number, pub readonly reading: Reading, start: Size }
   claim is_whole(@reading) and @number.text.bytes == shown(@reading)
   claim @start == number_start(@reading)
@@ -146,9 +145,9 @@ pub fn numbers_read(readings: [Reading], leaders: [Number], best: Number) -> Lis
   found.keys()
 }
 
-// The other numbers that readings of `best`'s container have. Parts alone can't overrule
-// them, since they may be of two containers. That takes a reading of all of `best`, with at most
-// one flaw.
+// The other numbers that readings of `best`'s container have. Parts alone can't overrule them,
+// since they may be of two containers. That takes a reading of all of `best`, with at most one
+// flaw. `own` has its clean sightings.
 fn overruled(
   readings: [Reading],
   own: [Sighting],
@@ -183,6 +182,7 @@ fn is_misreading_of(whole: Number, reading: Reading) -> Bool {
   false
 }
 
+// The valid number that the reading begins with, or has whole.
 fn number_in(reading: Reading) -> Number? {
   claim (result is not none) == has_number(reading)
   claim if result is some(whole) { whole.text.bytes == shown(reading) }
@@ -377,7 +377,7 @@ fn has_two_cameras(all: [Sighting], whole: Number) -> Bool {
   all.any(sighting => sighting.number == whole and sighting.reading.camera != first.reading.camera)
 }
 
-// The reading's eleven characters from `start` on, or none if it has fewer.
+// The reading's eleven characters from `start` on, or nothing if it has fewer.
 pub spec fn text_from(reading: Reading, start: Int) -> [u8] {
   (reading.glyphs.slice(start, start + 11) else []).map(glyph => u8(glyph.symbol))
 }

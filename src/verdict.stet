@@ -15,7 +15,7 @@ pub type Margin = Int where it >= 1
 pub const default_margin: Margin = 700
 
 // An accepted number needs more points than one perfect reading gives, and some in every column. If
-// it's booked, and was surely read whole, it only needs those in every column.
+// it's booked, and has a sure clean reading, it only needs those in every column.
 const min_score = 11_001
 const min_column_points = 300
 
