@@ -36,6 +36,8 @@ fn main() {
 // from a camera of its own. Every eighth lane is noise, which is the slowest to separate. In lane
 // 1, half of the readings have lost their start. In lane 2, just one is of a second container.
 // Lanes 3 to 31 are booked. Lane 3 lacks a booked container, and lane 4 has the wrong one.
+// In lane 33, the one reading of a second container has marks around it. Lane 34 has only four
+// cameras, and two of its readings dropped a digit. In lane 35, none has the tenth character.
 // The readings were taken from 5000 ms before the arrival until just before the departure.
 fn fill_every_lane(edit connection: listener.Connection) {
   var rng = random.new(1)
@@ -46,13 +48,20 @@ fn fill_every_lane(edit connection: listener.Connection) {
       noise = "MSKU{rng.below(1_000_000_000_000).zero_pad(12)}"
       coded = if camera % 2 == 0 { "CSQU305438322G11" } else { "U305438322G1" }
       pair = if camera == 0 { "OOLU488062145G1" } else { "OOLU488628145G1" }
+      marked = if camera == 0 { "?OOLU488062145?1" } else { "?OOLU488628145?1" }
+      dropped = ["GESU9334702G1", "GFSU93347022G1"].get(camera) else "GESU993347022G1"
+      gapped = if camera % 2 == 0 { "BMOU02639?022G1" } else { "BMOU02639?522G1" }
       text = match lane {
         1 => coded
         2 => pair
+        33 => marked
+        34 => dropped
+        35 => gapped
         else => if lane % 8 == 0 { noise[..] } else { "CSQU305438322G11" }
       }
 
-      connection.send(read_line(name, camera * 6, camera.zero_pad(32), text))
+      taken_by = if lane == 34 { camera % 4 } else { camera }
+      connection.send(read_line(name, camera * 6, taken_by.zero_pad(32), text))
     }
 
     for _ in 0..=1000 { expect_line(edit connection, "OK") }
@@ -79,7 +88,7 @@ fn fill_every_lane(edit connection: listener.Connection) {
       for _ in 0..4 {
         if not connection.read_line(256).starts_with("CLERK ") { panic("noise was accepted") }
       }
-    } else if lane == 2 {
+    } else if lane == 2 or lane == 33 {
       expect_line(edit connection, "PASSAGE {name} 5000 6000 1000 1")
       line = connection.read_line(256)
       if not line.starts_with("CLERK ") or not line.contains(" OOLU4880621:") {
@@ -94,6 +103,15 @@ fn fill_every_lane(edit connection: listener.Connection) {
       if not connection.read_line(256).starts_with("CLERK not_booked CSQU3054383 CSQU3054383:") {
         panic("a container wasn't checked against its booking")
       }
+    } else if lane == 34 {
+      expect_line(edit connection, "PASSAGE {name} 5000 6000 1000 2")
+      expect_line(edit connection, "ACCEPT GESU9933470")
+      if not connection.read_line(256).starts_with("CLERK confusable GESU9334702 ") {
+        panic("a container was made up")
+      }
+    } else if lane == 35 {
+      expect_line(edit connection, "PASSAGE {name} 5000 6000 1000 1")
+      if not connection.read_line(256).starts_with("CLERK weak ") { panic("a digit was made up") }
     } else {
       expect_line(edit connection, "PASSAGE {name} 5000 6000 1000 1")
       expect_line(edit connection, "ACCEPT CSQU3054383")
