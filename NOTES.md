@@ -26,7 +26,7 @@ None.
     by at least half the margin, on the readings alone, and none of its characters is made up.
 15. A booking counts only for its own passage, and has no effect on the answer for any other.
 16. A reading that was taken more than `--early` before a truck's arrival never counts for that truck.
-17. Without `--early`, or with `--early 0`, every reply is just as it was before there was that option.
+17. Without `--early`, or with `--early 0`, every reply is just as if there were no such option.
 18. A partial reading's digits are never moved to fill a place that no other reading shows.
 19. A number that could be the truck's other one, with a digit dropped and a code's first added, is
     never accepted from one camera or from a few frames among many.
@@ -85,6 +85,8 @@ None.
 - If a reading has a code, up to its type letter, where the number's last digit or two should be, some
   reading has to show a check digit that can't be part of that code. Otherwise a clerk is asked. The
   same goes for a code anywhere in the serial, if the reading has a digit for the last letter.
+- In these rules, a number is read whole if its eleven characters are in a row, but for rule 11's
+  exception.
 - A character is read surely if its confidence is over 50.
 - A lane's cameras and sensors share one connection. Lanes belong to their connection, and open
   passages end with it, unanswered.

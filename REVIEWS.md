@@ -1,4 +1,5 @@
 # Reviews
+Bugs 1 to 6 below have since been fixed. README.md has the limits that remain.
 
 ## 2027-01-07, after `--early`
 I ran the built server with: the edges of `--early`, of times and of lines; lost, repeated and refused

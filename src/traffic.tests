@@ -185,7 +185,7 @@ test "size codes send hardly any more trucks to a clerk, and let no more wrong n
   expect with_codes.miscounted <= without.miscounted
 }
 
-// Without bookings, 179 and 114 of these trucks pass rightly, and three wrong numbers are accepted.
+// Without bookings, 179 and 112 of these trucks pass rightly, and two wrong numbers are accepted.
 test "with right bookings, fewer trucks need a clerk, and none passes with the wrong load" {
   (error_rate, min_cleared) = each((0.01, 182), (0.12, 120))
   outcomes = drive(1, 200, error_rate, has_size_codes: true, is_booked: true)
