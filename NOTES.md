@@ -100,8 +100,9 @@ None.
 - A `?` inside a reading may be skipped as a stray mark. But if the check digit is 1 to 4, as a code's
   first may be, each character has to be read without such a skip. Otherwise a clerk is asked.
 - Under rule 18, skipping any stray character moves a digit, just as skipping a `?` does. Places are
-  counted from a reading's last letter, so a slip among the letters moves no digit. A reading with no
-  letters shows no place at all if it needs a skip or a drop.
+  counted from a reading's last letter, so a slip among the letters moves no digit. But one character
+  too many after that letter may be a misread first digit, even if it repeats the letter. A reading
+  with no letters shows no place at all if it needs a skip or a drop.
 - A reading may have a twin, such as O for 0, and still have all eleven characters for rule 18. No
   other lookalike will do.
 - A reading that fits in two places, as a few digits may, can add points to a character, but can't be

@@ -316,7 +316,7 @@ fn Group.has_every_column(self, frame: Template, best: Template) -> Bool {
 // has to be there with nothing skipped or dropped, unless the reading has the whole number.
 fn Member.has_in_place(self, column: Column, best: Template) -> Bool {
   if @has_all_of(best) { return true }
-  start = @serial_start() else return false
+  start = @serial_start(best) else return false
   @glyphs.get(start + column - letter_count) is some(glyph) and glyph.resembles(best[column])
 }
 
@@ -331,7 +331,14 @@ fn Member.has_all_of(self, best: Template) -> Bool {
 }
 
 // Where in the reading the serial begins, which is negative if that was cut off.
-fn Member.serial_start(self) -> Int? {
+fn Member.serial_start(self, best: Template) -> Int? {
+  // The last letter may have been lined up as the first digit, or a misread first digit as the last
+  // letter. Either moves all the rest.
+  first_digit = @glyphs.find_where(glyph => glyph.symbol.is_digit()) else @glyphs.size
+  for start in [first_digit, max(first_digit - 1, 0)] {
+    if could_end(@glyphs[..start].last_items(letter_count), best[..letter_count]) { return start }
+  }
+
   Placement { columns, sources, .. } = @placement
   if columns[..letter_count].find_last_where(glyph => is_letter(glyph)) is some(last) {
     return sources[last] + columns[last..letter_count].count(glyph => glyph is not none)
@@ -344,6 +351,18 @@ fn Member.serial_start(self) -> Int? {
   }
 
   if starts is [only] and @text().count("?") == @gaps_placed() { only } else { none }
+}
+
+// Whether the glyphs look like the last of these letters, and the very last could be read.
+fn could_end(glyphs: [Glyph], letters: [u8]) -> Bool {
+  require glyphs.size <= letters.size
+
+  if not is_letter(glyphs.last()) { return false }
+  for at, letter in letters.last_items(glyphs.size) {
+    if glyphs[at].symbol != unreadable and not glyphs[at].resembles(letter) { return false }
+  }
+
+  true
 }
 
 // The template, as far as it's borne out by readings that begin among the letters, each lined up by

@@ -489,6 +489,19 @@ test "nor is it moved past any other mark, or in a reading that lost its start" 
   expect accepted("a:{first} b:{first} a:{second} b:{second}") == []
 }
 
+// The drawn slips found the first two. Each fits better if the serial begins a place too early or
+// late.
+test "a digit isn't moved by taking the last letter for the first digit, or that for the letter" {
+  list = each(
+    "a:XFPB864017 a:XFPB8640 "
+      + ["XFPB864012", "B840172", "XFPB864172"].map(text => read_by_all(text)).join(""),
+    read_by_all("X~X888481") + read_by_all("ZHFX88848X5") + "a:ZHFXX888481 a:ZHFX8?88481",
+    "a:TEMU680160 b:TEMU680160 a:~U801609 b:~U801609",
+    "a:MSKU90703?3 b:MSKU90703?3 a:MSKUU907032 b:MSKUU907032",
+  )
+  expect accepted(list) == []
+}
+
 // The 5 is a check digit, and the 2 is a code's first. It looks like the 7 of BMOU0263457.
 test "the start of a code doesn't give a moved digit's reading all eleven characters" {
   expect accepted(read_by_all("BMOU02634?7") + "a:BMOU02634?52 b:BMOU02634?52") == []
