@@ -63,7 +63,7 @@ None.
 - A code's type letter is one that ISO 6346 has assigned: A, B, G, H, K, N, P or R to W. What follows
   that letter makes no difference to rule 11's exception.
 - A container is held up as `inconsistent` if another number is in a reading of it that isn't clean,
-  and would be a container's best, or on a clerk's list, if that reading had nothing else.
+  and there would be another container, or its best wouldn't win, if that reading had nothing else.
 - Under rule 11, the container that the reading fits best is held up as `inconsistent`, and the other
   may still be accepted. None is held up if a `CLERK` line already lists the number.
 - To list such a number, a full line first drops a candidate that's only there for its points, and

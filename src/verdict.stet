@@ -387,7 +387,7 @@ fn judge_among(
 }
 
 // Marks beside a number can get its last digits cut off as a code, and so cost it its points. This
-// returns such a number if, without them, it would be a container's best or on a clerk's list.
+// returns such a number if, without them, there would be another container or `best` wouldn't win.
 fn behind_marks(
   readings: [Reading],
   leaders: [Number],
@@ -402,12 +402,14 @@ fn behind_marks(
     marked.first_where(sighting => sighting.reading == reading)?.cleaned() else reading
   })
 
-  lines = separate.containers(cleaned)
-    .map(container => judge_container(container.tally, margin, booked, cleaned))
-  marked
-    .map(sighting => sighting.number)
-    .filter(other => lines.any(line => line == :accept(other) or line.lists(other)))
-    .min_by(other => other.text[..])
+  found = separate.containers(cleaned)
+  still_wins = found.any(container => {
+    judge_container(container.tally, margin, booked, cleaned) == :accept(best)
+  })
+
+  has_another = found.any(container => not leaders.has(best_of(container.tally).number))
+  if still_wins and not has_another { return none }
+  marked.map(sighting => sighting.number).min_by(other => other.text[..])
 }
 
 fn best_of(tally: Tally) -> Candidate { ranking.best_candidates(tally, 1)[0] }

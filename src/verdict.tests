@@ -574,6 +574,11 @@ test "parts alone don't overrule a number that was read beside a mark" {
 test "a mark doesn't lose a number by getting its last digits cut off" {
   (list, load, second) = each(
     ("a:GESU6657466 b:GESU6657466 c:IGES~U665740345", "GESU6657466", "GESU6657403"),
+    (
+      "a:OOGI224224142 a:OOGI224224142 b:OOGI224224142G1 c:0OOGI224~22009",
+      "OOGI2242241",
+      "OOGI2242200",
+    ),
     ("a:HLXU8202720 b:UHLXE82027262TT", "HLXU8202720", "HLXE8202726"),
   )
   expect samples.listed_in(verdicts_on(list, load)).has(second)
