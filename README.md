@@ -189,8 +189,8 @@ These are the results for made-up cameras (src/traffic.tests), which also drop c
 | 1 in 100 | yes | 4583 | 415 | 0 | 2 |
 | 5 in 100 | no | 4181 | 813 | 2 | 4 |
 | 5 in 100 | yes | 4060 | 934 | 2 | 4 |
-| 12 in 100 | no | 2828 | 2160 | 11 | 4 |
-| 12 in 100 | yes | 2555 | 2428 | 17 | 4 |
+| 12 in 100 | no | 2827 | 2161 | 11 | 4 |
+| 12 in 100 | yes | 2553 | 2430 | 17 | 4 |
 
 These are the same trucks, each with a right booking. None of them is empty.
 
@@ -198,10 +198,10 @@ These are the same trucks, each with a right booking. None of them is empty.
 |-|-|-:|-:|-:|-:|
 | 1 in 100 | no | 4773 | 227 | 0 | 0 |
 | 1 in 100 | yes | 4747 | 253 | 0 | 0 |
-| 5 in 100 | no | 4428 | 572 | 0 | 0 |
+| 5 in 100 | no | 4427 | 573 | 0 | 0 |
 | 5 in 100 | yes | 4301 | 699 | 0 | 0 |
-| 12 in 100 | no | 3185 | 1815 | 0 | 0 |
-| 12 in 100 | yes | 2879 | 2121 | 0 | 0 |
+| 12 in 100 | no | 3182 | 1818 | 0 | 0 |
+| 12 in 100 | yes | 2876 | 2124 | 0 | 0 |
 
 A truck with 16 readings takes about 4 ms, and one with 1000 up to 0.5 s, during which other connections are served. With one connection's lanes all full, the server used 26 MB.
 
