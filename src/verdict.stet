@@ -231,7 +231,26 @@ fn refer_unmatched(verdicts: [Verdict], tallies: [Tally], readings: [Reading]) -
   unlisted =
     unmatched.filter(sighting => not verdicts.any(verdict => verdict.lists(sighting.number)))
   var referred = copy verdicts
-  if unlisted.is_empty() { return referred }
+  if unlisted.is_empty() {
+    prove if passes(verdicts) { unmatched.is_empty() }
+    prove every valid in accepted {
+      any verdict in verdicts { verdict is :accept(other) and other == valid }
+    }
+
+    prove every reading in readings {
+      if is_unmatched(reading, verdicts) {
+        every valid in accepted {
+          rival.differ_in_two_digits(valid.text.bytes, rival.shown(reading))
+        }
+      }
+    }
+
+    prove if passes(verdicts) {
+      every reading in readings { not is_unmatched(reading, verdicts) }
+    }
+
+    return referred
+  }
 
   var leaders = List<Number>()
   for tally in tallies { leaders.push(best_of(tally).number) }
@@ -250,6 +269,7 @@ fn refer_unmatched(verdicts: [Verdict], tallies: [Tally], readings: [Reading]) -
     referred[at] = refer_again(verdicts[at], tally, own, needed, shown)
   }
 
+  prove not passes(referred)
   referred
 }
 
