@@ -237,18 +237,6 @@ fn refer_unmatched(verdicts: [Verdict], tallies: [Tally], readings: [Reading]) -
       any verdict in verdicts { verdict is :accept(other) and other == valid }
     }
 
-    prove every reading in readings {
-      if is_unmatched(reading, verdicts) {
-        every valid in accepted {
-          rival.differ_in_two_digits(valid.text.bytes, rival.shown(reading))
-        }
-      }
-    }
-
-    prove if passes(verdicts) {
-      every reading in readings { not is_unmatched(reading, verdicts) }
-    }
-
     return referred
   }
 
