@@ -27,7 +27,8 @@ None.
 15. A booking counts only for its own passage, and has no effect on the answer for any other.
 16. A reading that was taken more than `--early` before a truck's arrival never counts for that truck.
 17. Without `--early`, or with `--early 0`, every reply is just as if there were no such option.
-18. A partial reading's digits are never moved to fill a place that no other reading shows.
+18. A partial reading's digits are never moved to fill a place that no other reading shows. The limit
+    is a reading with no letters, which has no known place, and may fill a gap where it fits best.
 19. A number that could be the truck's other one, with a digit dropped and a code's first added, is
     never accepted from one camera or from a few frames among many.
 
