@@ -43,6 +43,41 @@ test "a departure is answered with its passage's numbers" with scenarios {
   })
 }
 
+test "README.md's two examples get the replies that it shows" with scenarios {
+  with_server(() => {
+    unbooked = """
+      ARRIVE 3 1000
+      READ 3 1200 left C5QU3O543 95,70,90,95,90,80,95,90,90
+      READ 3 1250 top SQU3054883 90,95,90,90,95,90,90,40,90,95
+      READ 3 1300 right CSQU30?4383 90,90,85,95,90,90,0,90,85,90,90
+      READ 3 2100 left MSKU9070323 80,95,90,95,90,90,90,95,90,90,90
+      READ 3 2400 rear WSKU9070323 70,90,90,95,95,90,90,90,90,95,90
+      DEPART 3 3000
+
+      """
+    expect send("a", unbooked) == "OK\n".repeat(6) + """
+      PASSAGE 3 1000 3000 5 2
+      ACCEPT CSQU3054383
+      CLERK close MSKU9070323 MSKU9070323:19450 WSKU9070323:19400 CSKU9070323:18300
+
+      """
+
+    booked = """
+      ARRIVE 3 4000
+      BOOK 3 4000 TEMU6801609 OOLU4886281
+      READ 3 4200 left TEMU6801609 90,95,90,90,85,90,90,95,90,90,90
+      DEPART 3 6000
+
+      """
+    expect send("a", booked) == "OK\n".repeat(3) + """
+      PASSAGE 3 4000 6000 1 2
+      ACCEPT TEMU6801609
+      CLERK not_seen ??????????? OOLU4886281:0
+
+      """
+  })
+}
+
 test "an arrival answers for the truck before, if its departure was missed" with scenarios {
   with_server(() => {
     expect send("a", "ARRIVE 1 100\nARRIVE 1 900\nDEPART 1 950\n") == """
@@ -56,6 +91,72 @@ test "an arrival answers for the truck before, if its departure was missed" with
   })
 }
 
+test "a near number after a mark is listed, however the passage is booked or ends" with scenarios {
+  with_server(() => {
+    candidates = "BMOU0035349 BMOU0035349:27900 BWOU0035349:26550 BMOU0075341:26100"
+    (rest, expected) = each(
+      ("DEPART 1 9\n", "PASSAGE 1 0 9 3 1\nCLERK inconsistent {candidates}\n"),
+      (
+        "BOOK 1 0 BMOU0035349 BMOU0075341\nDEPART 1 9\n",
+        "OK\nPASSAGE 1 0 9 3 2\nCLERK inconsistent {candidates}\n"
+          + "CLERK not_seen ??????????? BMOU0075341:0\n",
+      ),
+      ("ARRIVE 1 9\n", "PASSAGE 1 0 9 3 1\nCLERK no_departure {candidates}\n"),
+    )
+    readings = read_line("1", 1, "a", "BMOU0035349")
+      + read_line("1", 2, "b", "BMOU0035349")
+      + read_line("1", 3, "a", "?BMOU0075341")
+    expect send("a", "ARRIVE 1 0\n{readings}") == "OK\n".repeat(4)
+    expect send("a", rest) == expected
+  })
+}
+
+test "only an arrival uses up a lane's name, and a departure doesn't free it" with scenarios {
+  with_server(() => {
+    for lane in 1..=63 { expect send("a", "ARRIVE {lane} 0\n") == "OK\n" }
+    for line in [read_line("x", 1, "a", "TEMU6801609"), "BOOK y 0 EMPTY\n", "DEPART z 5\n"] {
+      expect send("a", line) == "ERR no_truck\n"
+    }
+
+    expect send("a", "ARRIVE 64 0\n") == "OK\n"
+    expect send("a", "DEPART 1 5\n") == "PASSAGE 1 0 5 0 1\nCLERK no_readings ???????????\n"
+    expect send("a", "ARRIVE 65 9\n") == "ERR too_many_lanes\n"
+  })
+}
+
+// Begins a passage in lane 1, and sends it as many readings as it can hold.
+fn fill_passage(connection: Str) {
+  readings = List.filled_by(1000, at => read_line("1", at + 1, "a", "TEMU6801609")).join("")
+  expect send(connection, "ARRIVE 1 0\n{readings}") == "OK\n".repeat(1001)
+}
+
+test "a duplicate doesn't make a full passage overflow" with scenarios {
+  with_server(() => {
+    fill_passage("a")
+    expect send("a", read_line("1", 1, "a", "TEMU6801609")) == "ERR duplicate\n"
+    expect send("a", "DEPART 1 2000\n") == "PASSAGE 1 0 2000 1000 1\nACCEPT TEMU6801609\n"
+  })
+}
+
+test "a missing departure is the reason, even if the passage overflowed too" with scenarios {
+  with_server(() => {
+    fill_passage("a")
+    expect send("a", read_line("1", 1001, "a", "TEMU6801609")) == "ERR too_many_readings\n"
+    expect send("a", "ARRIVE 1 2000\n")
+      .starts_with("PASSAGE 1 0 2000 1000 1\nCLERK no_departure TEMU6801609 TEMU6801609:22000 ")
+  })
+}
+
+test "a duplicate may have another confidence for a ?, but not another camera" with scenarios {
+  with_server(() => {
+    expect send("a", "ARRIVE 1 0\n") == "OK\n"
+    expect send("a", "READ 1 5 a TEMU68?1609 90,90,90,90,90,90,0,90,90,90,90\n") == "OK\n"
+    expect send("a", "READ 1 5 a TEMU68?1609 90,90,90,90,90,90,77,90,90,90,90\n")
+      == "ERR duplicate\n"
+    expect send("a", "READ 1 5 A TEMU68?1609 90,90,90,90,90,90,77,90,90,90,90\n") == "OK\n"
+  })
+}
+
 test "--margin sets how close is too close" with scenarios {
   (margin, verdict) = each(
     ("900", "ACCEPT MSKU9070323\n"),
@@ -65,6 +166,14 @@ test "--margin sets how close is too close" with scenarios {
     readings = read_line("1", 1, "left", "MSKU9070323") + read_line("1", 1, "rear", "MSKU9070323")
     reply = send("a", "ARRIVE 1 0\n{readings}DEPART 1 2\n")
     expect reply.starts_with("OK\nOK\nOK\nPASSAGE 1 0 2 2 1\n{verdict}")
+  })
+}
+
+test "--margin 0 is a bad option" with scenarios {
+  with_server(() => {
+    ended = scenarios.run_command("--listen 127.0.0.1:8091 --margin 0")
+    expect ended.exit_code == 2 and ended.stdout == ""
+    expect ended.stderr.starts_with("error: --margin ")
   })
 }
 
@@ -285,6 +394,13 @@ test "a bad or overlong line closes the connection" with scenarios {
     reply = write_bytes("a", "{each("DEPART 1", "x".repeat(300))}\nARRIVE 1 100\n", 1s)
     expect reply.bytes() == "BYE bad_line\n"
     expect reply.is_closed()
+  })
+}
+
+test "a line may have 256 bytes, not counting its ending" with scenarios {
+  with_server(() => {
+    (size, expected) = each((256, "OK\n"), (257, "BYE bad_line\n"))
+    expect send("a", "ARRIVE 1 1000".pad_end(size) + each("\n", "\r\n")) == expected
   })
 }
 
