@@ -1,20 +1,12 @@
 // The answers for booked trucks.
-import ./gate { Gate }
 import ./protocol
 import ./reading { Reading }
-import ./samples { booking_of, readings_of }
+import ./samples { judge, passage_of, read_by_all, readings_of }
 import ./verdict { Margin, default_margin }
 
 // The lines of the reply that follow PASSAGE. A truck with no `load` has no booking.
 fn answer_to(readings: [Reading], load: Str?, margin: Margin = default_margin) -> List<Text> {
-  var gate = Gate.new()
-  _ = gate.arrive("1", 0)
-  if load is some(given) { gate.book("1", 0, booking_of(given)) }
-  for sample in readings {
-    gate.add(sample) catch :too_many_readings {}
-  }
-
-  passage = gate.depart("1", 5000)
+  passage = passage_of(readings, load)
   reply = protocol.passage_reply(passage, verdict.judge_passage(passage, margin))
   reply.lines()[1..].map(line => "{line}")
 }
@@ -22,9 +14,6 @@ fn answer_to(readings: [Reading], load: Str?, margin: Margin = default_margin) -
 fn answer(list: Str, load: Str?, margin: Margin = default_margin) -> List<Text> {
   answer_to(readings_of(list), load, margin)
 }
-
-// Each of the cameras a, b and c reads the text.
-fn read_by_all(text: Str) -> Text { "a:{text} b:{text} c:{text} " }
 
 test "one sure whole reading is enough for a booked number" {
   list = "a:MSCU0728100{each("", "2", "22G1", "~4~5")}"
@@ -157,9 +146,9 @@ test "a passage that may be of two trucks, or lacks readings, is answered as if 
 }
 
 test "so is one that lacks its departure" {
-  booking = booking_of(each("EMPTY", "CSQU3054383", "CSQU3054383 TEMU6801609"))
+  load = each("EMPTY", "CSQU3054383", "CSQU3054383 TEMU6801609")
   readings = readings_of(each("", "a:CSQU3054383", read_by_all("CSQU3054383")))
-  verdicts = samples.judge(readings, has_departure: false, booking: booking)
-  expect verdicts == samples.judge(readings, has_departure: false)
+  verdicts = judge(readings, load: load, has_departure: false)
+  expect verdicts == judge(readings, has_departure: false)
   expect verdicts is [:clerk(:no_departure, _, _)]
 }

@@ -2,7 +2,9 @@
 // these have to hold for every passage that's drawn.
 import random { Rng }
 import ./reading { Confidence, Glyph, Reading }
-import ./samples { accepted_in, all_symbols, judge, pick, size_codes, with_check_digit }
+import ./samples {
+  accepted_from, accepted_in, all_symbols, judge, pick, size_codes, with_check_digit,
+}
 
 const lookalike_digits = "06 08 09 17 27 35 38 56 68 89"
 
@@ -31,8 +33,6 @@ fn cuts_of(edit rng: Rng, painted: Str, first: Int) -> Text {
 
   list
 }
-
-fn accepted_from(list: Str) -> List<Text> { accepted_in(judge(samples.readings_of(list))) }
 
 test "once a number is read whole, no cut and no size code gets another accepted" (seed: u32) {
   var rng = random.new(seed), passed = 0
@@ -448,8 +448,8 @@ test "a few frames that dropped a digit add no container, whatever else they got
       list.add("{frame % cameras}:{text.utf8_lossy()} ")
     }
 
-    booking = if rng.chance(0.3) { samples.booking_of("{number} {phantom}") } else { none }
-    expect not accepted_in(judge(samples.readings_of(list), booking: booking)).has(phantom)
+    load: Text? = if rng.chance(0.3) { "{number} {phantom}" } else { none }
+    expect not accepted_in(judge(samples.readings_of(list), load: load)).has(phantom)
   }
 }
 
@@ -496,10 +496,9 @@ test "a number that's surely read is as safe among marks as it is by itself" (se
     }
 
     confidence = sure_confidence(edit rng)
-    booking = if rng.chance(0.3) { samples.booking_of(number) } else { none }
-    if samples.named_in(judge(samples.readings_of(clean, confidence), booking: booking))
-        .has(other) {
-      verdicts = judge(samples.readings_of(marked, confidence), booking: booking)
+    load: Text? = if rng.chance(0.3) { number } else { none }
+    if samples.named_in(judge(samples.readings_of(clean, confidence), load: load)).has(other) {
+      verdicts = judge(samples.readings_of(marked, confidence), load: load)
       expect samples.named_in(verdicts).has(other)
     }
   }
@@ -623,8 +622,8 @@ test "a number isn't accepted if no reading has one of its digits in its place" 
       for camera in 0..rng.between(1, 3) { list.add("{camera}:{text[start..]} ") }
     }
 
-    booking = if rng.chance(0.3) { samples.booking_of(number) } else { none }
-    verdicts = judge(samples.readings_of(list, rng.between(70, 100)), booking: booking)
+    load: Text? = if rng.chance(0.3) { number } else { none }
+    verdicts = judge(samples.readings_of(list, rng.between(70, 100)), load: load)
     expect not accepted_in(verdicts).has(number)
   }
 }
@@ -634,7 +633,7 @@ fn accepted_if_booked(list: Str, confidence: Confidence) -> List<Text> {
   readings = samples.readings_of(list, confidence)
   best = Set.of(judge(readings).filter_map(found => samples.named_in([found]).first())).keys()
   if best.is_empty() { return [] }
-  accepted_in(judge(readings, booking: samples.booking_of(best.first_items(2).join(" "))))
+  accepted_in(judge(readings, load: best.first_items(2).join(" ")))
 }
 
 // Without a booking, a lone reading is refused before any of this matters.

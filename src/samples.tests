@@ -1,11 +1,11 @@
-// Makes readings for the other tests.
+// Makes readings for the other tests, judges them, and picks out parts of the verdicts.
 import random { Rng }
 import ./align { Placement }
 import ./booking { Booking }
-import ./gate { Gate }
+import ./gate { Gate, Passage }
 import ./reading { Confidence, Glyphs, Reading, Time }
 import ./tally { Tally }
-import ./verdict { Margin, Verdict }
+import ./verdict { Margin, Verdict, default_margin }
 
 pub const size_codes = [
   "22G1", "42G1", "45G1", "45R1", "L5G1", "22T6", "20B0", "42P3", "M5G1", "4EG1",
@@ -76,24 +76,61 @@ pub fn readings_of(list: Str, confidence: Confidence = 90) -> List<Reading> {
   readings
 }
 
+// Lists the cameras a, b and c as each reading the text, as `readings_of` takes it.
+pub fn read_by_all(text: Str, times: Int = 1) -> Text {
+  "a:{text} b:{text} c:{text} ".repeat(times)
+}
+
+// Sends the readings through a gate, which may run out of room for them. The truck has no booking
+// unless it has a `load`.
+pub fn passage_of(readings: [Reading], load: Str? = none, has_departure: Bool = true) -> Passage {
+  var lanes = Gate.new()
+  _ = lanes.arrive("1", 0)
+  if load is some(given) { lanes.book("1", 0, booking_of(given)) }
+  for sample in readings {
+    lanes.add(sample) catch :too_many_readings {}
+  }
+
+  if has_departure { return lanes.depart("1", 5000) }
+  lanes.arrive("1", 5000) else panic("no passage")
+}
+
 // Judges the readings as one passage.
 pub fn judge(
   readings: [Reading],
-  margin: Margin = verdict.default_margin,
+  margin: Margin = default_margin,
+  load: Str? = none,
   has_departure: Bool = true,
-  booking: Booking? = none,
 ) -> List<Verdict> {
-  var lanes = Gate.new()
-  _ = lanes.arrive("1", 0)
-  if booking is some(given) { lanes.book("1", 0, given) }
-  for sample in readings { lanes.add(sample) }
-  passage = if has_departure {
-    lanes.depart("1", 5000)
-  } else {
-    lanes.arrive("1", 5000) else panic("no passage")
-  }
+  verdict.judge_passage(passage_of(readings, load, has_departure), margin)
+}
 
-  verdict.judge_passage(passage, margin)
+// Shows each accepted number, or else the reason and the best candidate, in alphabetical order.
+pub fn summary(verdicts: [Verdict]) -> Text {
+  texts = verdicts.map(found => match found {
+    :accept(valid) => valid.text
+    :empty => "empty"
+    :clerk(reason, _, candidates) => "{reason.name}:{candidates.first()?.number.text else ""}"
+  })
+
+  texts.sorted().join(" ")
+}
+
+// This and the next two judge a list, as `readings_of` takes it.
+pub fn summary_from(
+  list: Str,
+  confidence: Confidence = 90,
+  margin: Margin = default_margin,
+) -> Text {
+  summary(judge(readings_of(list, confidence), margin))
+}
+
+pub fn accepted_from(list: Str, load: Str? = none) -> List<Text> {
+  accepted_in(judge(readings_of(list), load: load))
+}
+
+pub fn listed_from(list: Str, load: Str? = none) -> List<Text> {
+  listed_in(judge(readings_of(list), load: load))
 }
 
 pub fn accepted_in(verdicts: [Verdict]) -> List<Text> {

@@ -3,7 +3,9 @@
 import random { Rng }
 import ./align
 import ./reading { Glyph, Reading }
-import ./samples { all_symbols, booking_of, judge, named_in, pick, size_codes, with_check_digit }
+import ./samples {
+  accepted_in, all_symbols, judge, listed_in, named_in, pick, size_codes, with_check_digit,
+}
 
 const owners = ["MSKU", "MSCU", "CMAU", "TGHU", "HLXU", "OOLU", "PCIU", "EGHU", "WHLU", "ONEU"]
 
@@ -123,18 +125,11 @@ fn drive(
   for _ in 0..trucks {
     numbers = load(edit rng)
     readings = photograph(edit rng, numbers, error_rate, max_frames, has_size_codes)
-    booking = if is_booked { booking_of(numbers.join(" ")) } else { none }
-    verdicts = judge(readings, booking: booking)
-    var accepted = List<Text>(), listed = List<Text>()
-    for found in verdicts {
-      match found {
-        :accept(valid) => accepted.push(valid.text)
-        :empty => panic("no truck is booked empty")
-        :clerk(_, _, candidates) =>
-          listed.extend(candidates.map(candidate => candidate.number.text))
-      }
-    }
+    verdicts = judge(readings, load: if is_booked { numbers.join(" ") } else { none })
+    if verdicts.has(:empty) { panic("no truck is booked empty") }
 
+    accepted = accepted_in(verdicts)
+    listed = listed_in(verdicts)
     outcomes.wrong_numbers += accepted.count(text => not numbers.has(text))
     if accepted.size < verdicts.size {
       outcomes.referred += 1
@@ -208,7 +203,7 @@ test "whatever is booked, the cameras choose and the load has to match" (seed: u
   booked.truncate(rng.between(1, 2))
 
   margin = rng.between(1, 1400)
-  verdicts = judge(readings, margin, booking: booking_of(booked.join(" ")))
+  verdicts = judge(readings, margin, load: booked.join(" "))
   is_short = booked.size == 2 and lines is [:clerk(_, seen, _)] and seen != align.blank
   expect verdicts.size == if is_short { 2 } else { lines.size }
   if verdicts.all(found => found is not :clerk(_, _, _)) {
