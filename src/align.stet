@@ -1,13 +1,20 @@
 // Lines a reading up with a number's columns. A reading may begin and end anywhere in the number,
 // miss characters in between, and have stray ones.
 import ./lookalike
-import ./number { Column, width }
+import ./number { Column, Number, width }
 import ./reading { Glyph, Glyphs, max_glyphs, unreadable }
 
 // A guess at a container's number, with `unreadable` in each column that nothing is known about.
 pub type Template = [u8; width]
 
 pub const blank: Template = [unreadable; width]
+
+// The template for a number that's known in full.
+pub fn template_for(known: Number) -> Template {
+  var template = blank
+  for column in 0..width { template[column] = known.text[column] }
+  template
+}
 
 // `fit` is how well the reading agrees with the template. For each unit of its confidence, a
 // character adds 6 if it's the same and 1 if it's similar, and takes 4 away if it's different.

@@ -1,5 +1,6 @@
 // What a camera made of a painted number: all or part of it, and perhaps some text beside it.
 import ./lookalike
+import ./number { Number }
 
 // A number has 11 characters. The rest is room for stray marks and a size code.
 pub const max_glyphs = 16
@@ -22,6 +23,12 @@ pub fn Glyph.resembles(self, painted: u8) -> Bool {
 }
 
 pub type Glyphs = List<Glyph> where 1 <= it.size <= max_glyphs
+
+// What the glyphs say, without their confidences.
+pub fn symbols_of(glyphs: [Glyph]) -> List<u8> { glyphs.map(glyph => u8(glyph.symbol)) }
+
+// Returns none unless the glyphs are exactly a valid number.
+pub fn number_of(glyphs: [Glyph]) -> Number? { Number.of(symbols_of(glyphs).utf8_lossy()) }
 
 // Milliseconds on the gate's own clock, which its sensors and cameras share.
 pub type Time = Int where it >= 0

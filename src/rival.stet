@@ -5,7 +5,7 @@
 // this goes by the readings as they were sent.
 import ./align { Placement }
 import ./number { Number, letter_count, width }
-import ./reading { Glyph, Reading, unreadable }
+import ./reading { Glyph, Reading, number_of, symbols_of, unreadable }
 import ./size_code
 
 // The most that a doubtful character can make a reading prefer one number to another, in the units
@@ -40,7 +40,7 @@ fn sighting_in(reading: Reading) -> Sighting? {
     invariant every done in 0..start { not number.is_valid(text_from(reading, done)) }
 
     end = start + width
-    whole = Number.of(symbols(glyphs[start..end]).utf8_lossy()) else continue
+    whole = number_of(glyphs[start..end]) else continue
     ends_in_code = [end - 1, end - 2].any(at => size_code.has_type(glyphs[at..]))
     if ends_in_code and finished_number("", reading) is none { return none }
     return Sighting { number: whole, reading, start }
@@ -72,7 +72,7 @@ fn finished_number(start: [u8], reading: Reading) -> Number? {
   end = width - start.size
   glyphs = reading.glyphs
   if glyphs.size < end or not size_code.has_form(glyphs[end..]) { return none }
-  Number.of(concat([start, symbols(glyphs[..end])]).utf8_lossy())
+  Number.of(concat([start, symbols_of(glyphs[..end])]).utf8_lossy())
 }
 
 // Returns a number that keeps `best` from being accepted. `leaders` has each container's best.
@@ -172,7 +172,7 @@ fn is_misreading_of(whole: Number, reading: Reading) -> Bool {
   claim if result { is_read_in(whole.text.bytes, reading) }
 
   if reading.glyphs.size < width or opening_number(reading) is not none { return false }
-  text = symbols(reading.glyphs[..width])
+  text = symbols_of(reading.glyphs[..width])
   for column in 0..width {
     if text[column] != whole.text[column] {
       return text[column] != unreadable and text[column + 1..] == whole.text.bytes[column + 1..]
@@ -195,7 +195,7 @@ fn opening_number(reading: Reading) -> Number? {
   claim (result is not none) == begins_with_number(reading)
   claim if result is some(opening) { opening.text.bytes == shown(reading) }
 
-  Number.of(symbols(reading.glyphs.first_items(width)).utf8_lossy())
+  number_of(reading.glyphs.first_items(width))
 }
 
 // The numbers that readings of `best`'s container show without a doubtful character, unless another
@@ -245,15 +245,13 @@ fn lost_neighbor(reading: Reading, leaders: [Number], best: Number) -> Number? {
 fn is_ending_of(whole: Number, reading: Reading) -> Bool {
   glyphs = reading.glyphs
   for end in 1..=glyphs.size {
-    if size_code.has_form(glyphs[end..]) and whole.text.ends_with(symbols(glyphs[..end])) {
+    if size_code.has_form(glyphs[end..]) and whole.text.ends_with(symbols_of(glyphs[..end])) {
       return true
     }
   }
 
   false
 }
-
-fn symbols(glyphs: [Glyph]) -> List<u8> { glyphs.map(glyph => u8(glyph.symbol)) }
 
 // `own` has the clean sightings of `best`.
 fn Sighting.is_rival(
@@ -325,7 +323,7 @@ pub fn may_be_phantom(best: Number, other: Number, readings: [Reading]) -> Bool 
 fn contains(reading: Reading, whole: Number) -> Bool {
   claim result == has_in_row(reading, whole)
 
-  symbols(reading.glyphs).contains(whole.text)
+  symbols_of(reading.glyphs).contains(whole.text)
 }
 
 // Whether `part` is `whole` with some of its characters left out.
@@ -357,9 +355,7 @@ fn is_nearest(leader: Number, reading: Reading, leaders: [Number]) -> Bool {
 }
 
 fn placed_on(reading: Reading, leader: Number) -> Placement {
-  var template = align.blank
-  for column in 0..width { template[column] = leader.text[column] }
-  align.place(reading.glyphs, template)
+  align.place(reading.glyphs, align.template_for(leader))
 }
 
 fn Sighting.is_shifted_by(self, leader: Number) -> Bool {

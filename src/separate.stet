@@ -7,7 +7,7 @@ import ./align { Placement, Template, blank }
 import ./lookalike { symbol_limit }
 import ./number { Column, Number, letter_count, series_width, width }
 import ./ranking
-import ./reading { Glyph, Glyphs, Reading, unreadable }
+import ./reading { Glyph, Glyphs, Reading, symbols_of, unreadable }
 import ./size_code
 import ./tally { Tally, speaks_for }
 
@@ -409,7 +409,7 @@ fn Member.gaps_placed(self) -> Int {
   @placement.columns.count(glyph => glyph?.symbol == unreadable)
 }
 
-fn Member.text(self) -> Text { @glyphs.map(glyph => u8(glyph.symbol)).utf8_lossy() }
+fn Member.text(self) -> Text { symbols_of(@glyphs).utf8_lossy() }
 
 fn shows_first_letter(placement: Placement) -> Bool {
   first = placement.columns[0]

@@ -4,8 +4,8 @@
 // reading often can't show where its number ends, so the passage's other readings help.
 import ./align { Template, blank }
 import ./lookalike
-import ./number { Number, letter_count, width }
-import ./reading { Glyph, Glyphs, Reading, unreadable }
+import ./number { letter_count, width }
+import ./reading { Glyph, Glyphs, Reading, number_of, symbols_of, unreadable }
 
 const code_width = 4
 const max_cut = code_width + 1  // One stray character may follow a code.
@@ -44,12 +44,12 @@ data Split { end: Size, fit: Int }
 pub fn cut_off(readings: [Reading]) -> List<Reading> {
   claim result.size <= readings.size
   claim every cut in result {
-    any whole in readings {
-      cut.camera == whole.camera and cut.glyphs.is_prefix_of(whole.glyphs)
+    any sent in readings {
+      cut.camera == sent.camera and cut.glyphs.is_prefix_of(sent.glyphs)
     }
   }
 
-  known = whole_numbers(readings)
+  known = opening_numbers(readings)
   var seen = Seen()
   for reading in readings {
     glyphs = reading.glyphs
@@ -70,26 +70,19 @@ pub fn cut_off(readings: [Reading]) -> List<Reading> {
 
 // The valid numbers that some reading begins with. Lookalikes and stray characters mustn't be
 // allowed for here, since they're how a serial and a code come to pass for a number.
-fn whole_numbers(readings: [Reading]) -> List<Template> {
-  var found = Set<Template>()
-  for reading in readings {
-    if reading.glyphs.size < width { continue }
-    var symbols = blank
-    for column in 0..width { symbols[column] = reading.glyphs[column].symbol }
-    if Number.of(symbols.utf8_lossy()) is not none { found.add(symbols) }
-  }
-
-  found.keys()
+fn opening_numbers(readings: [Reading]) -> List<Template> {
+  numbers = readings.filter_map(reading => number_of(reading.glyphs.first_items(width)))
+  Set.of(numbers.map(known => align.template_for(known))).keys()
 }
 
 // Where the number ends, if the reading is part of a known one, or its end and then a code.
 fn known_end(glyphs: Glyphs, known: [Template]) -> Size? {
   for end in glyphs.size..=width {
-    if known.any(whole => is_ending(glyphs, whole[..end])) { return glyphs.size }
+    if known.any(template => is_ending(glyphs, template[..end])) { return glyphs.size }
   }
 
   for end in reverse max(glyphs.size - max_cut, 1)..glyphs.size {
-    if not known.any(whole => is_ending(glyphs[..end], whole)) { continue }
+    if not known.any(template => is_ending(glyphs[..end], template)) { continue }
     rest = glyphs[end..]
     if has_form(rest) { return end }
 
@@ -122,7 +115,7 @@ fn clear_end(glyphs: Glyphs) -> Size {
 
 // Where the number most likely ends, in a passage that has codes.
 fn likeliest_end(glyphs: Glyphs, known: [Template], seen: Seen) -> Size {
-  splits = known.map(whole => best_split(glyphs, whole, seen))
+  splits = known.map(template => best_split(glyphs, template, seen))
   if splits.max_by(split => (split.fit, split.end)) is some(best) and best.fit > known_fit(glyphs) {
     return best.end
   }
@@ -181,7 +174,7 @@ fn early_code(glyphs: Glyphs, template: Template) -> List<u8>? {
     is_near_end = columns[width - 3] is not none
     is_shifted = columns[letter_count - 1] is some(glyph) and glyph.symbol.is_digit()
     if columns[width - 1] is none and (is_near_end or is_shifted) {
-      return glyphs[end..].map(glyph => u8(glyph.symbol))
+      return symbols_of(glyphs[end..])
     }
   }
 

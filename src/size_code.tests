@@ -3,9 +3,7 @@ import ./samples { readings_of }
 // Takes texts with spaces between, each from a camera of its own, and lists what's left of them.
 fn left_of(texts: Str) -> Text {
   list = texts.words().map(text => "{text}:{text}").join(" ")
-  cut_off(readings_of(list))
-    .map(reading => reading.glyphs.map(glyph => u8(glyph.symbol)).utf8_lossy())
-    .join(" ")
+  cut_off(readings_of(list)).map(reading => symbols_of(reading.glyphs).utf8_lossy()).join(" ")
 }
 
 expect left_of("") == ""
