@@ -131,6 +131,8 @@ pub fn best_candidates(tally: Tally, count: Size) -> List<Candidate> {
   })
 }
 
+pub fn best_of(tally: Tally) -> Candidate { best_candidates(tally, 1)[0] }
+
 // No way to go on from this column and remainder scores more than `limit`.
 spec fn bounds(
   limit: Int,

@@ -4,10 +4,11 @@
 // the suggestion that explains the most is kept, until none is left that enough readings prefer.
 // The order of the readings makes no difference.
 import ./align { Placement, Template, blank }
+import ./anchor { Aligned }
 import ./lookalike { symbol_limit }
-import ./number { Column, Number, letter_count, series_width, width }
+import ./number { Number, series_width, width }
 import ./ranking
-import ./reading { Glyph, Glyphs, Reading, symbols_of, unreadable }
+import ./reading { Glyphs, Reading, unreadable }
 import ./size_code
 import ./tally { Tally, speaks_for }
 
@@ -31,7 +32,7 @@ const suggestions_per_attempt = 4
 const max_rounds = 6
 
 // The evidence about one container. If it `is_confusable`, it and another may really be one.
-// Unless it `is_anchored`, some of its readings may belong in later columns than they were given.
+// Unless it `is_anchored`, some character of its best number may not have been read in its place.
 pub data Container { tally: Tally, is_confusable: Bool, is_anchored: Bool }
 
 // `fits` has the reading's fit to each group's template.
@@ -61,12 +62,11 @@ pub fn containers(readings: [Reading]) -> List<Container> {
     tally = group.tally()
     prove tally.is_from(readings)
 
-    found.push(Container {
-      tally,
-      is_confusable,
-      is_anchored: group.is_anchored(template_of(tally))
-        and not size_code.may_finish(readings, group.template),
-    })
+    aligned =
+      group.members.map(member => Aligned { glyphs: member.glyphs, placement: member.placement })
+    is_anchored = anchor.is_anchored(ranking.best_of(tally).number, aligned, group.template)
+      and not size_code.may_finish(readings, group.template)
+    found.push(Container { tally, is_confusable, is_anchored })
   }
 
   found.sorted_by(container => (-container.tally.top_score(), container.tally.consensus()))
@@ -224,7 +224,7 @@ fn assign(
 // The best valid number, in the columns that were seen. A misreading with a wrong check digit
 // therefore can't be a template, and gains little by having a group of its own.
 fn template_of(tally: Tally) -> Template {
-  best = ranking.best_candidates(tally, 1)[0].number.text
+  best = ranking.best_of(tally).number.text
   var template = tally.consensus()
   for column in 0..width {
     if template[column] != unreadable { template[column] = best[column] }
@@ -279,152 +279,6 @@ fn Group.standing(self) -> Int {
 
   total
 }
-
-// Whether the readings show that the letters aren't made of a serial's or a size code's digits, and
-// that each character belongs in its column. `best` is the number that may be accepted.
-fn Group.is_anchored(self, best: Template) -> Bool {
-  // A digit can't be the last letter if the readings, by themselves, put it in the serial.
-  frame = @frame()
-  has_last_letter = frame[letter_count - 1] != unreadable
-    or @members.any(member => is_letter(member.placement.columns[letter_count - 1]))
-
-  has_last_letter
-    and @members.any(member => shows_first_letter(member.placement))
-    and @members.any(member => shows_last_letter(member.placement))
-    and @has_every_column(frame, best)
-}
-
-// Whether each character, or a lookalike, is in a reading whose place isn't in doubt.
-fn Group.has_every_column(self, frame: Template, best: Template) -> Bool {
-  // Skipping a character that couldn't be read moves the rest up, and may bring in a code's first.
-  may_end_in_code = size_code.can_start_with(@template[width - 1])
-
-  var is_read = [false; width]
-  for member in @members {
-    if (may_end_in_code and member.skips_gap()) or member.fits_elsewhere(frame) { continue }
-    for column, placed in member.placement.columns {
-      if placed is some(glyph) and glyph.resembles(@template[column]) {
-        if column < letter_count or member.has_in_place(column, best) { is_read[column] = true }
-      }
-    }
-  }
-
-  not is_read.has(false)
-}
-
-// Lining up moves digits to wherever they agree, even into a place that no camera saw. So a digit
-// has to be there with nothing skipped or dropped, unless the reading has the whole number.
-fn Member.has_in_place(self, column: Column, best: Template) -> Bool {
-  if @has_all_of(best) { return true }
-  start = @serial_start(best) else return false
-  @glyphs.get(start + column - letter_count) is some(glyph) and glyph.resembles(best[column])
-}
-
-// A twin will do, but no other lookalike, since a code's first may look like the check digit.
-fn Member.has_all_of(self, best: Template) -> Bool {
-  for column, placed in @placement.columns {
-    glyph = placed else return false
-    if lookalike.likeness(glyph.symbol, best[column]) < lookalike.twin_likeness { return false }
-  }
-
-  true
-}
-
-// Where in the reading the serial begins, which is negative if that was cut off.
-fn Member.serial_start(self, best: Template) -> Int? {
-  // The last letter may have been lined up as the first digit, or a misread first digit as the last
-  // letter. Either moves all the rest.
-  first_digit = @glyphs.find_where(glyph => glyph.symbol.is_digit()) else @glyphs.size
-  for start in [first_digit, max(first_digit - 1, 0)] {
-    if could_end(@glyphs[..start].last_items(letter_count), best[..letter_count]) { return start }
-  }
-
-  Placement { columns, sources, .. } = @placement
-  if columns[..letter_count].find_last_where(glyph => is_letter(glyph)) is some(last) {
-    return sources[last] + columns[last..letter_count].count(glyph => glyph is not none)
-  }
-
-  // With no letter to count from, a skip or a drop may have moved the digits on either side of it.
-  var starts = List<Int>()
-  for column, placed in columns {
-    if placed is not none { starts.push_unique(sources[column] - column + letter_count) }
-  }
-
-  if starts is [only] and @text().count("?") == @gaps_placed() { only } else { none }
-}
-
-// Whether the glyphs look like the last of these letters, and the very last could be read.
-fn could_end(glyphs: [Glyph], letters: [u8]) -> Bool {
-  require glyphs.size <= letters.size
-
-  if not is_letter(glyphs.last()) { return false }
-  for at, letter in letters.last_items(glyphs.size) {
-    if glyphs[at].symbol != unreadable and not glyphs[at].resembles(letter) { return false }
-  }
-
-  true
-}
-
-// The template, as far as it's borne out by readings that begin among the letters, each lined up by
-// itself. The rest may come from bare digits, and can't be used to show where they belong.
-fn Group.frame(self) -> Template {
-  lettered = @members.filter(member => member.placement.columns[letter_count - 1] is not none)
-  var tally = Tally {}
-  tally.add_camera(lettered.map(member => align.place(member.glyphs, blank)))
-
-  var frame = tally.consensus()
-  for column in 0..width {
-    if frame[column] != @template[column] { frame[column] = unreadable }
-  }
-
-  frame
-}
-
-// Whether the reading could be another stretch of the number and its code, with nothing misread.
-fn Member.fits_elsewhere(self, frame: Template) -> Bool {
-  for start in 0..=width {
-    if not size_code.fits_from(@glyphs, frame, start) { continue }
-    for column, placed in @placement.columns {
-      if placed != @glyphs.get(column - start) { return true }
-    }
-  }
-
-  false
-}
-
-// A mark beside the number does no harm, as long as the letters end where they should.
-fn Member.skips_gap(self) -> Bool {
-  columns = @placement.columns
-  text = @text()
-  inside = if is_letter(columns[letter_count - 1]) {
-    text.trim_chars("?")
-  } else {
-    text.trim_suffix("?")
-  }
-
-  inside.count("?") > @gaps_placed()
-}
-
-fn Member.gaps_placed(self) -> Int {
-  @placement.columns.count(glyph => glyph?.symbol == unreadable)
-}
-
-fn Member.text(self) -> Text { symbols_of(@glyphs).utf8_lossy() }
-
-fn shows_first_letter(placement: Placement) -> Bool {
-  first = placement.columns[0]
-  is_letter(first) or (first is not none and shows_last_letter(placement))
-}
-
-// A letter is known to be the last if the serial follows it. A digit will do if the reading goes on
-// from it to the end, since a size code in the last columns would have been cut off such a reading.
-fn shows_last_letter(placement: Placement) -> Bool {
-  rest = placement.columns[letter_count - 1..]
-  (is_letter(rest[0]) and rest[1] is not none)
-    or (rest[0] is some(glyph) and glyph.symbol.is_digit() and not rest.has(none))
-}
-
-fn is_letter(column: Glyph?) -> Bool { column is some(glyph) and glyph.symbol.is_letter() }
 
 // Two similar numbers may be two cameras' readings of one container. They're known to be two only
 // if at least two cameras each read both.

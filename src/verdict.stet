@@ -2,7 +2,7 @@
 import ./align { Template, blank }
 import ./gate { Passage }
 import ./number { Number, width }
-import ./ranking { Candidate }
+import ./ranking { Candidate, best_of }
 import ./reading { Reading, unreadable }
 import ./rival
 import ./separate { Container }
@@ -419,8 +419,6 @@ fn behind_marks(
   if still_wins and not has_another { return none }
   marked.map(sighting => sighting.number).min_by(other => other.text[..])
 }
-
-fn best_of(tally: Tally) -> Candidate { ranking.best_candidates(tally, 1)[0] }
 
 spec fn may_accept(accepted: Number, container: Container, booked: [Number], margin: Int) -> Bool {
   is_safe(accepted, container.tally, booked, margin)
