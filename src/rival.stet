@@ -3,7 +3,7 @@
 // Readings get their points after they've been cut, sorted and lined up to suit the best number. A
 // reading of another number may be outvoted there, or lose a character and then seem to agree. So
 // this goes by the readings as they were sent.
-import ./align { Placement }
+import ./evidence { Evidence, nearest, placed_on }
 import ./number { Number, letter_count, width }
 import ./reading { Glyph, Reading, number_of, symbols_of, unreadable }
 import ./size_code
@@ -75,16 +75,16 @@ fn finished_number(start: [u8], reading: Reading) -> Number? {
   Number.of(concat([start, symbols_of(glyphs[..end])]).utf8_lossy())
 }
 
-// Returns a number that keeps `best` from being accepted. `leaders` has each container's best.
-pub fn find(readings: [Reading], leaders: [Number], best: Number) -> Number? {
-  claim if result is none { is_unrivaled(best, readings, leaders) }
+// Returns a number that keeps `best` from being accepted.
+pub fn find(evidence: Evidence, best: Number) -> Number? {
+  claim if result is none { is_unrivaled(best, evidence.readings, evidence.leaders) }
 
-  all = sightings(readings)
+  all = sightings(evidence.readings)
   own = all.filter(sighting => sighting.number == best and sighting.is_clean())
   whole =
-    all.filter(sighting => sighting.is_rival(all, own, leaders, best)).map(rival => rival.number)
-  parts = readings.filter_map(reading => lost_neighbor(reading, leaders, best))
-  others = overruled(readings, own, leaders, best) + behind_strays(readings, leaders, best)
+    all.filter(sighting => sighting.is_rival(all, own, evidence, best)).map(rival => rival.number)
+  parts = evidence.readings.filter_map(reading => lost_neighbor(reading, evidence.leaders, best))
+  others = overruled(evidence, own, best) + behind_strays(evidence, best)
   (whole + parts + others).min_by(rival => rival.text[..])
 }
 
@@ -103,11 +103,11 @@ pub fn unmatched(readings: [Reading], accepted: [Number]) -> List<Sighting> {
 }
 
 // The sightings of other numbers on `best`'s container that aren't clean.
-pub fn marked(readings: [Reading], leaders: [Number], best: Number) -> List<Sighting> {
-  sightings(readings).filter(sighting => {
+pub fn marked(evidence: Evidence, best: Number) -> List<Sighting> {
+  sightings(evidence.readings).filter(sighting => {
     not sighting.is_clean()
-      and not leaders.has(sighting.number)
-      and is_nearest(best, sighting.reading, leaders)
+      and not evidence.leaders.has(sighting.number)
+      and evidence.is_nearest(best, sighting.reading)
   })
 }
 
@@ -134,10 +134,10 @@ fn is_far_from(a: Number, b: Number) -> Bool {
 }
 
 // The numbers that readings of `best`'s container have, or show without a doubtful character.
-pub fn numbers_read(readings: [Reading], leaders: [Number], best: Number) -> List<Number> {
+pub fn numbers_read(evidence: Evidence, best: Number) -> List<Number> {
   var found = Set<Number>()
-  for reading in readings {
-    if not is_nearest(best, reading, leaders) { continue }
+  for reading in evidence.readings {
+    if not evidence.is_nearest(best, reading) { continue }
     if number_in(reading) is some(whole) { found.add(whole) }
     found.extend(without_stray(reading))
   }
@@ -148,21 +148,16 @@ pub fn numbers_read(readings: [Reading], leaders: [Number], best: Number) -> Lis
 // The other numbers that readings of `best`'s container have. Parts alone can't overrule them,
 // since they may be of two containers. That takes a reading of all of `best`, with at most one
 // flaw. `own` has its clean sightings.
-fn overruled(
-  readings: [Reading],
-  own: [Sighting],
-  leaders: [Number],
-  best: Number,
-) -> List<Number> {
-  claim if result.is_empty() and are_clean_sightings(own, best, readings) {
-    overrules_none(best, readings, leaders)
+fn overruled(evidence: Evidence, own: [Sighting], best: Number) -> List<Number> {
+  claim if result.is_empty() and are_clean_sightings(own, best, evidence.readings) {
+    overrules_none(best, evidence.readings, evidence.leaders)
   }
 
   if not own.is_empty() { return [] }
-  misreadings = readings.filter(reading => is_misreading_of(best, reading))
-  readings.filter_map(reading => {
+  misreadings = evidence.readings.filter(reading => is_misreading_of(best, reading))
+  evidence.readings.filter_map(reading => {
     other = try number_in(reading)
-    if leaders.has(other) or not is_nearest(best, reading, leaders) { return none }
+    if evidence.leaders.has(other) or not evidence.is_nearest(best, reading) { return none }
     if misreadings.all(flawed => is_misreading_of(other, flawed)) { other } else { none }
   })
 }
@@ -200,11 +195,12 @@ fn opening_number(reading: Reading) -> Number? {
 
 // The numbers that readings of `best`'s container show without a doubtful character, unless another
 // of its readings is against them.
-fn behind_strays(readings: [Reading], leaders: [Number], best: Number) -> List<Number> {
-  own = readings.filter(reading => is_nearest(best, reading, leaders))
+fn behind_strays(evidence: Evidence, best: Number) -> List<Number> {
+  own = evidence.readings.filter(reading => evidence.is_nearest(best, reading))
   found = Set.of(own.flat_map(reading => without_stray(reading))).keys()
   found.filter(
-    other => not leaders.has(other) and not own.any(reading => rules_out(reading, other, best))
+    other => not evidence.leaders.has(other)
+      and not own.any(reading => rules_out(reading, other, best))
   )
 }
 
@@ -258,7 +254,7 @@ fn Sighting.is_rival(
   self,
   all: [Sighting],
   own: [Sighting],
-  leaders: [Number],
+  evidence: Evidence,
   best: Number,
 ) -> Bool {
   claim every readings: List<Reading> {
@@ -266,20 +262,20 @@ fn Sighting.is_rival(
         and are_clean_sightings(own, best, readings)
         and all.has(self)
         and not result {
-      is_unrivaled_by(best, @reading, readings, leaders)
+      is_unrivaled_by(best, @reading, readings, evidence.leaders)
     }
   }
 
   // Two containers of one series often differ as if by a code. They're both accepted only if two
   // cameras each read both.
   is_neighbor = @number.series() == best.series()
-  if leaders.has(@number) and is_neighbor { return false }
+  if evidence.leaders.has(@number) and is_neighbor { return false }
   if may_end_in_code(own, best, @number) { return true }
-  if leaders.has(@number) { return false }
+  if evidence.leaders.has(@number) { return false }
 
   // Misreadings seldom make another number of the series, so it may be a second container's.
   if @is_sure() and is_neighbor { return true }
-  if not is_nearest(best, @reading, leaders) { return false }
+  if not evidence.is_nearest(best, @reading) { return false }
 
   // So may one that two cameras agree on, unless it only has other letters.
   is_confirmed = has_two_cameras(all, @number)
@@ -342,20 +338,6 @@ fn is_within(part: [u8], whole: [u8]) -> Bool {
   }
 
   matched == part.size
-}
-
-pub fn nearest(reading: Reading, leaders: [Number]) -> Number? {
-  claim if result is some(leader) { leaders.has(leader) } else { leaders.is_empty() }
-
-  leaders.max_by(leader => placed_on(reading, leader).fit)
-}
-
-fn is_nearest(leader: Number, reading: Reading, leaders: [Number]) -> Bool {
-  (nearest(reading, leaders) else leader) == leader
-}
-
-fn placed_on(reading: Reading, leader: Number) -> Placement {
-  align.place(reading.glyphs, align.template_for(leader))
 }
 
 fn Sighting.is_shifted_by(self, leader: Number) -> Bool {

@@ -7,7 +7,7 @@ import ./align { Placement, Template, blank }
 import ./anchor { Aligned }
 import ./lookalike { symbol_limit }
 import ./number { Number, series_width, width }
-import ./ranking
+import ./ranking { Candidate, best_of }
 import ./reading { Glyphs, Reading, unreadable }
 import ./size_code
 import ./tally { Tally, speaks_for }
@@ -33,7 +33,15 @@ const max_rounds = 6
 
 // The evidence about one container. If it `is_confusable`, it and another may really be one.
 // Unless it `is_anchored`, some character of its best number may not have been read in its place.
-pub data Container { tally: Tally, is_confusable: Bool, is_anchored: Bool }
+pub data Container { tally: Tally, best: Candidate, is_confusable: Bool, is_anchored: Bool }
+
+// Stands in for a container, on the one line of a passage in which none was found.
+pub const no_container: Container = Container {
+  tally: Tally {},
+  best: best_of(Tally {}),
+  is_confusable: false,
+  is_anchored: false,
+}
 
 // `fits` has the reading's fit to each group's template.
 data Member { camera: Text, glyphs: Glyphs, placement: Placement, fits: List<Int>, preference: Int }
@@ -49,6 +57,7 @@ data Grouping { groups: List<Group>, best_fits: List<Int> }
 pub fn containers(readings: [Reading]) -> List<Container> {
   claim result.size <= 4
   claim every container in result { container.tally.is_from(readings) }
+  claim every container in result { container.best == best_of(container.tally) }
 
   groups = best_grouping(size_code.cut_off(readings)).groups
   var found = List<Container>()
@@ -62,11 +71,12 @@ pub fn containers(readings: [Reading]) -> List<Container> {
     tally = group.tally()
     prove tally.is_from(readings)
 
+    best = best_of(tally)
     aligned =
       group.members.map(member => Aligned { glyphs: member.glyphs, placement: member.placement })
-    is_anchored = anchor.is_anchored(ranking.best_of(tally).number, aligned, group.template)
+    is_anchored = anchor.is_anchored(best.number, aligned, group.template)
       and not size_code.may_finish(readings, group.template)
-    found.push(Container { tally, is_confusable, is_anchored })
+    found.push(Container { tally, best, is_confusable, is_anchored })
   }
 
   found.sorted_by(container => (-container.tally.top_score(), container.tally.consensus()))
@@ -224,7 +234,7 @@ fn assign(
 // The best valid number, in the columns that were seen. A misreading with a wrong check digit
 // therefore can't be a template, and gains little by having a group of its own.
 fn template_of(tally: Tally) -> Template {
-  best = ranking.best_of(tally).number.text
+  best = best_of(tally).number.text
   var template = tally.consensus()
   for column in 0..width {
     if template[column] != unreadable { template[column] = best[column] }

@@ -1,8 +1,9 @@
 // Decides, for each container in a passage, whether to accept a number or to ask for a clerk.
 import ./align { Template, blank }
+import ./evidence { Evidence, nearest }
 import ./gate { Passage }
 import ./number { Number, width }
-import ./ranking { Candidate, best_of }
+import ./ranking { Candidate }
 import ./reading { Reading, unreadable }
 import ./rival
 import ./separate { Container }
@@ -119,18 +120,17 @@ pub fn judge_passage(passage: Passage, margin: Margin) -> List<Verdict> {
     if passage.readings.is_empty() and booking is not none and booked.is_empty() { return [:empty] }
     nothing_found: Reason = if passage.readings.is_empty() { :no_readings } else { :unreadable }
     verdict: Verdict = :clerk(doubt else nothing_found, blank, [])
-    return refer_unmatched([verdict], [Tally {}], passage.readings)
+    return refer_unmatched([verdict], Evidence(passage.readings, [separate.no_container]))
   }
 
-  tallies = containers.map(container => container.tally)
+  evidence = Evidence(passage.readings, containers)
   verdicts = if doubt is some(reason) {
-    leaders = tallies.map(tally => best_of(tally).number)
-    tallies.map(tally => refer(tally, reason, numbers_read(tally, passage.readings, leaders)))
+    containers.map(container => refer(container.tally, reason, numbers_read(container, evidence)))
   } else {
-    judge_all(containers, passage.readings, booked, margin)
+    judge_all(evidence, booked, margin)
   }
 
-  judged = refer_unmatched(verdicts, tallies, passage.readings)
+  judged = refer_unmatched(verdicts, evidence)
 
   // With a third container beside two accepted ones, the passage would have been crowded.
   prove every a in 0..judged.size {
@@ -139,17 +139,12 @@ pub fn judge_passage(passage: Passage, margin: Margin) -> List<Verdict> {
     }
   }
 
-  if booking is none { judged } else { check_load(judged, tallies, passage.readings, booked) }
+  if booking is none { judged } else { check_load(judged, evidence, booked) }
 }
 
 // Compares the containers that were found with the booked ones.
-fn check_load(
-  verdicts: [Verdict],
-  tallies: [Tally],
-  readings: [Reading],
-  booked: [Number],
-) -> List<Verdict> {
-  require tallies.size == verdicts.size
+fn check_load(verdicts: [Verdict], evidence: Evidence, booked: [Number]) -> List<Verdict> {
+  require verdicts.size == evidence.containers.size
 
   claim result.size == if verdicts.size == 1 and booked.size == 2 { 2 } else { verdicts.size }
   claim every at, verdict in result {
@@ -160,7 +155,7 @@ fn check_load(
   claim if passes(result) { result == verdicts }
   claim if passes(result) and booked.size <= 2 { accepts_all(result, booked) }
 
-  found = refer_unbooked(verdicts, tallies, readings, booked)
+  found = refer_unbooked(verdicts, evidence, booked)
   if found is [only] and booked.size == 2 { [only, not_seen(only, booked)] } else { found }
 }
 
@@ -178,13 +173,8 @@ fn not_seen(found: Verdict, booked: [Number]) -> Verdict {
 
 // Asks for a clerk where a number that isn't booked would be accepted. This comes after every other
 // reason, so that it hides none of them.
-fn refer_unbooked(
-  verdicts: [Verdict],
-  tallies: [Tally],
-  readings: [Reading],
-  booked: [Number],
-) -> List<Verdict> {
-  require tallies.size == verdicts.size
+fn refer_unbooked(verdicts: [Verdict], evidence: Evidence, booked: [Number]) -> List<Verdict> {
+  require verdicts.size == evidence.containers.size
 
   // This only adds clerks, and leaves no number accepted that isn't booked, or that's on two lines.
   claim result.size == verdicts.size
@@ -202,32 +192,33 @@ fn refer_unbooked(
     // Two lines with one number mustn't pass for two booked containers.
     if is_booked and verdicts.count(other => other == verdict) == 1 { continue }
     reason: Reason = if is_booked { :confusable } else { :not_booked }
-    leaders = tallies.map(tally => best_of(tally).number)
-    referred[at] = refer(tallies[at], reason, numbers_read(tallies[at], readings, leaders))
+    container = evidence.containers[at]
+    referred[at] = refer(container.tally, reason, numbers_read(container, evidence))
   }
 
   // A sure reading that was let off for being like a number that's now refused has to be listed.
-  if referred == verdicts { referred } else { refer_unmatched(referred, tallies, readings) }
+  if referred == verdicts { referred } else { refer_unmatched(referred, evidence) }
 }
 
 // A number that was surely read, and that's unlike each accepted one, may be a second container's.
 // Unless a clerk is already told of it, it holds up the nearest container and joins its list.
-fn refer_unmatched(verdicts: [Verdict], tallies: [Tally], readings: [Reading]) -> List<Verdict> {
-  require tallies.size == verdicts.size
+fn refer_unmatched(verdicts: [Verdict], evidence: Evidence) -> List<Verdict> {
+  require verdicts.size == evidence.containers.size
 
   // This only adds clerks.
   claim result.size == verdicts.size
   claim every at, verdict in result { only_adds_clerk(verdicts[at], verdict) }
 
   claim if passes(result) {
-    result == verdicts and every reading in readings { not is_unmatched(reading, verdicts) }
+    result == verdicts
+      and every reading in evidence.readings { not is_unmatched(reading, verdicts) }
   }
 
   // Any other passage is left alone.
-  claim result == verdicts or any reading in readings { is_unmatched(reading, verdicts) }
+  claim result == verdicts or any reading in evidence.readings { is_unmatched(reading, verdicts) }
 
   accepted = verdicts.filter_map(verdict => if verdict is :accept(valid) { valid } else { none })
-  unmatched = rival.unmatched(readings, accepted)
+  unmatched = rival.unmatched(evidence.readings, accepted)
   unlisted =
     unmatched.filter(sighting => not verdicts.any(verdict => verdict.lists(sighting.number)))
   var referred = copy verdicts
@@ -240,21 +231,19 @@ fn refer_unmatched(verdicts: [Verdict], tallies: [Tally], readings: [Reading]) -
     return referred
   }
 
-  var leaders = List<Number>()
-  for tally in tallies { leaders.push(best_of(tally).number) }
-
+  leaders = evidence.leaders
   needed = Set.of(unmatched.map(sighting => sighting.number))
-  assigned = unlisted.map(sighting => (rival.nearest(sighting.reading, leaders), sighting.number))
-  for at, tally in tallies {
+  assigned = unlisted.map(sighting => (nearest(sighting.reading, leaders), sighting.number))
+  for at, container in evidence.containers {
     invariant every done in 0..at {
       if assigned[0].0 == leaders[done] { referred[done] is :clerk(_, _, _) }
     }
 
     own = assigned.filter_map(((leader, valid)) => if leader == leaders[at] { valid } else { none })
     if own.is_empty() { continue }
-    var shown = numbers_read(tally, readings, leaders)
-    if rival.find(readings, leaders, leaders[at]) is some(other) { shown.push(other) }
-    referred[at] = refer_again(verdicts[at], tally, own, needed, shown)
+    var shown = numbers_read(container, evidence)
+    if rival.find(evidence, leaders[at]) is some(other) { shown.push(other) }
+    referred[at] = refer_again(verdicts[at], container.tally, own, needed, shown)
   }
 
   prove not passes(referred)
@@ -321,73 +310,63 @@ spec fn accepts_all(verdicts: [Verdict], booked: [Number]) -> Bool {
   }
 }
 
-fn judge_all(
-  containers: [Container],
-  readings: [Reading],
-  booked: [Number],
-  margin: Margin,
-) -> List<Verdict> {
-  claim result.size == containers.size
+fn judge_all(evidence: Evidence, booked: [Number], margin: Margin) -> List<Verdict> {
+  claim result.size == evidence.containers.size
   claim every at, verdict in result {
     has_short_list(verdict)
       and verdict is not :empty
       and if verdict is :accept(accepted) {
-        may_accept(accepted, containers[at], booked, margin)
+        may_accept(accepted, evidence.containers[at], booked, margin)
       } else {
         true
       }
   }
 
-  claim agrees_with_readings(result, readings, containers.size)
-  claim are_told_apart(result, readings) and are_told_from(result, containers, readings)
-
-  var leaders = List<Number>()
-  for container in containers { leaders.push(best_of(container.tally).number) }
+  claim agrees_with_readings(result, evidence.readings, evidence.containers.size)
+  claim are_told_apart(result, evidence.readings)
+    and are_told_from(result, evidence.containers, evidence.readings)
 
   var verdicts = List<Verdict>()
-  for container in containers {
-    invariant are_unrivaled(verdicts, readings, leaders)
+  for container in evidence.containers {
+    invariant are_unrivaled(verdicts, evidence.readings, evidence.leaders)
 
-    verdicts.push(judge_among(container, readings, leaders, booked, margin))
+    verdicts.push(judge_among(container, evidence, booked, margin))
   }
 
-  proof unrivaled_agree(verdicts, readings, leaders)
+  proof unrivaled_agree(verdicts, evidence.readings, evidence.leaders)
   verdicts
 }
 
-// `leaders` has the best number of each of the passage's containers.
 fn judge_among(
   container: Container,
-  readings: [Reading],
-  leaders: [Number],
+  evidence: Evidence,
   booked: [Number],
   margin: Margin,
 ) -> Verdict {
   claim has_short_list(result) and result is not :empty
   claim if result is :accept(accepted) {
-    accepted == best_of(container.tally).number
+    accepted == container.best.number
       and may_accept(accepted, container, booked, margin)
-      and rival.is_unrivaled(accepted, readings, leaders)
-      and every other in leaders { rival.is_told_from(accepted, other, readings) }
+      and rival.is_unrivaled(accepted, evidence.readings, evidence.leaders)
+      and every other in evidence.leaders { rival.is_told_from(accepted, other, evidence.readings) }
   }
 
   tally = container.tally
-  shown = numbers_read(tally, readings, leaders)
+  shown = numbers_read(container, evidence)
   if container.is_confusable { return refer(tally, :confusable, shown) }
-  accepted = match judge_container(tally, margin, booked, readings) {
+  accepted = match judge_container(tally, margin, booked, evidence.readings) {
     :accept(valid) => valid
     :empty => panic("a container was found")
     :clerk(reason, _, _) => return refer(tally, reason, shown)
   }
 
-  contender = rival.find(readings, leaders, accepted)
-    else behind_marks(readings, leaders, accepted, booked, margin)
+  contender = rival.find(evidence, accepted) else behind_marks(evidence, accepted, booked, margin)
   if contender is some(other) {
     return refer(tally, :inconsistent, [other] + shown.filter(valid => valid != other))
   }
 
   if not container.is_anchored { return refer(tally, :weak, shown) }
-  if leaders.any(other => rival.may_be_phantom(accepted, other, readings)) {
+  if evidence.leaders.any(other => rival.may_be_phantom(accepted, other, evidence.readings)) {
     return refer(tally, :confusable, shown)
   }
 
@@ -396,17 +375,11 @@ fn judge_among(
 
 // Marks beside a number can get its last digits cut off as a code, and so cost it its points. This
 // returns such a number if, without them, there would be another container or `best` wouldn't win.
-fn behind_marks(
-  readings: [Reading],
-  leaders: [Number],
-  best: Number,
-  booked: [Number],
-  margin: Margin,
-) -> Number? {
-  marked = rival.marked(readings, leaders, best)
+fn behind_marks(evidence: Evidence, best: Number, booked: [Number], margin: Margin) -> Number? {
+  marked = rival.marked(evidence, best)
   if marked.is_empty() { return none }
 
-  cleaned = readings.map(reading => {
+  cleaned = evidence.readings.map(reading => {
     marked.first_where(sighting => sighting.reading == reading)?.cleaned() else reading
   })
 
@@ -415,7 +388,7 @@ fn behind_marks(
     judge_container(container.tally, margin, booked, cleaned) == :accept(best)
   })
 
-  has_another = found.any(container => not leaders.has(best_of(container.tally).number))
+  has_another = found.any(container => not evidence.leaders.has(container.best.number))
   if still_wins and not has_another { return none }
   marked.map(sighting => sighting.number).min_by(other => other.text[..])
 }
@@ -507,9 +480,7 @@ spec fn owes_nothing_to_code(accepted: Number, readings: [Reading], containers: 
 spec fn are_told_from(verdicts: [Verdict], containers: [Container], readings: [Reading]) -> Bool {
   every verdict in verdicts {
     if verdict is :accept(accepted) {
-      every other in containers {
-        rival.is_told_from(accepted, best_of(other.tally).number, readings)
-      }
+      every other in containers { rival.is_told_from(accepted, other.best.number, readings) }
     }
   }
 }
@@ -571,14 +542,14 @@ fn judge_container(
   readings: [Reading] = [],
 ) -> Verdict {
   claim if result is :accept(accepted) {
-    is_safe(accepted, tally, booked, margin) and accepted == best_of(tally).number
+    is_safe(accepted, tally, booked, margin) and accepted == ranking.best_of(tally).number
   }
 
   claim has_short_list(result)
 
   if tally.consensus().has(unreadable) { return refer(tally, :incomplete) }
 
-  best = best_of(tally)
+  best = ranking.best_of(tally)
   if tally.top_score() - best.score > max_correction { return refer(tally, :check_digit) }
 
   is_booked = booked.has(best.number)
@@ -621,10 +592,10 @@ fn refer(tally: Tally, reason: Reason, shown: [Number] = []) -> Verdict {
   :clerk(reason, seen, best_first(candidates))
 }
 
-// The numbers that were read for the container that has this tally, best first.
-fn numbers_read(tally: Tally, readings: [Reading], leaders: [Number]) -> List<Number> {
-  rival.numbers_read(readings, leaders, best_of(tally).number)
-    .sorted_by(shown => (-tally.score(shown), shown.text[..]))
+// The numbers that were read for the container, best first.
+fn numbers_read(container: Container, evidence: Evidence) -> List<Number> {
+  rival.numbers_read(evidence, container.best.number)
+    .sorted_by(valid => (-container.tally.score(valid), valid.text[..]))
 }
 
 spec fn are_unrivaled(verdicts: [Verdict], readings: [Reading], leaders: [Number]) -> Bool {
@@ -675,7 +646,7 @@ proof fn is_accounted_for(
     prove verdicts[at] is :accept(accepted)
       and accepted.text.bytes.slice(0, 11) == text.slice(0, 11)
   } else if rival.is_confirmed(reading, readings) {
-    at = leaders.find(rival.nearest(reading, leaders) else leaders[0]) else 0
+    at = leaders.find(nearest(reading, leaders) else leaders[0]) else 0
     prove verdicts[at] is :accept(accepted)
       and accepted.text.bytes.slice(4, 11) == text.slice(4, 11)
   }
@@ -693,7 +664,7 @@ proof fn is_not_overruled(
   claim accepts_number_read(verdicts, reading, readings)
 
   at = leaders.find_where(leader => leader.text.bytes == rival.shown(reading))
-    else leaders.find(rival.nearest(reading, leaders) else leaders[0])
+    else leaders.find(nearest(reading, leaders) else leaders[0])
     else 0
   prove verdicts[at] is :accept(accepted)
     and (rival.was_read(accepted, readings) or accepted.text.bytes == rival.shown(reading))

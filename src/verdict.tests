@@ -412,10 +412,10 @@ test "a number that was surely read is listed, even if scraps keep its container
 
 // No readings are known to do this, but nothing proves that two containers' best numbers differ.
 test "one number on two lines doesn't pass for two booked containers" {
-  tally = samples.tally_of(["CSQU3054383", "CSQU3054383"])
-  line: Verdict = :accept(best_of(tally).number)
+  container = separate.containers(readings_of("a:CSQU3054383 b:CSQU3054383"))[0]
+  line: Verdict = :accept(container.best.number)
   booked = samples.booking_of(each("CSQU3054383", "CSQU3054383 TEMU6801609")).numbers
-  expect refer_unbooked([line, line], [tally, tally], [], booked)
+  expect refer_unbooked([line, line], Evidence([], [container, container]), booked)
     is [:clerk(:confusable, _, _), :clerk(:confusable, _, _)]
 }
 
