@@ -3,19 +3,27 @@ import ./align { Placement }
 import ./number { Number }
 import ./reading { Reading }
 import ./separate { Container }
+import ./sighting { Sighting, are_sightings_of }
 
 pub type Evidence {
-  pub readonly readings: [Reading],  // as they were sent, with any size codes
+  pub readonly readings: [Reading],        // as they were sent, with any size codes
+  pub readonly sightings: List<Sighting>,  // one for each reading that has a valid number
   pub readonly containers: [Container],
   pub readonly leaders: List<Number>,  // each container's best number
 }
+  claim are_sightings_of(@sightings, @readings)
   claim @leaders.size == @containers.size
   claim every at, container in @containers { @leaders[at] == container.best.number }
 
 pub fn Evidence.new(readings: [Reading], containers: [Container]) -> Evidence {
   claim result.readings == readings and result.containers == containers
 
-  Evidence { readings, containers, leaders: containers.map(container => container.best.number) }
+  Evidence {
+    readings,
+    sightings: sighting.all_in(readings),
+    containers,
+    leaders: containers.map(container => container.best.number),
+  }
 }
 
 // The leader that the reading fits best. The rules take it to be a reading of that container.

@@ -7,6 +7,7 @@ import ./ranking { Candidate }
 import ./reading { Reading, unreadable }
 import ./rival
 import ./separate { Container }
+import ./sighting { is_surely_whole, is_whole, number_text, opens_or_is_whole }
 import ./tally { Tally, was_seen }
 
 // How many points a number has to lead every other valid number by. A booked one needs half.
@@ -218,7 +219,7 @@ fn refer_unmatched(verdicts: [Verdict], evidence: Evidence) -> List<Verdict> {
   claim result == verdicts or any reading in evidence.readings { is_unmatched(reading, verdicts) }
 
   accepted = verdicts.filter_map(verdict => if verdict is :accept(valid) { valid } else { none })
-  unmatched = rival.unmatched(evidence.readings, accepted)
+  unmatched = rival.unmatched(evidence, accepted)
   unlisted =
     unmatched.filter(sighting => not verdicts.any(verdict => verdict.lists(sighting.number)))
   var referred = copy verdicts
@@ -354,7 +355,7 @@ fn judge_among(
   tally = container.tally
   shown = numbers_read(container, evidence)
   if container.is_confusable { return refer(tally, :confusable, shown) }
-  accepted = match judge_container(tally, margin, booked, evidence.readings) {
+  accepted = match judge_container(tally, margin, booked, evidence) {
     :accept(valid) => valid
     :empty => panic("a container was found")
     :clerk(reason, _, _) => return refer(tally, reason, shown)
@@ -366,7 +367,7 @@ fn judge_among(
   }
 
   if not container.is_anchored { return refer(tally, :weak, shown) }
-  if evidence.leaders.any(other => rival.may_be_phantom(accepted, other, evidence.readings)) {
+  if evidence.leaders.any(other => rival.may_be_phantom(accepted, other, evidence)) {
     return refer(tally, :confusable, shown)
   }
 
@@ -384,8 +385,9 @@ fn behind_marks(evidence: Evidence, best: Number, booked: [Number], margin: Marg
   })
 
   found = separate.containers(cleaned)
+  unmarked = Evidence(cleaned, found)
   still_wins = found.any(container => {
-    judge_container(container.tally, margin, booked, cleaned) == :accept(best)
+    judge_container(container.tally, margin, booked, unmarked) == :accept(best)
   })
 
   has_another = found.any(container => not evidence.leaders.has(container.best.number))
@@ -412,12 +414,12 @@ spec fn is_safe(accepted: Number, tally: Tally, booked: [Number], margin: Int) -
 spec fn agrees_with_readings(verdicts: [Verdict], readings: [Reading], containers: Int) -> Bool {
   (if passes(verdicts) {
     every reading in readings {
-      if rival.is_surely_whole(reading) { accounts_for(verdicts, reading, readings) }
+      if is_surely_whole(reading) { accounts_for(verdicts, reading, readings) }
     }
   })
     and (if passes(verdicts) {
       every reading in readings {
-        if rival.has_number(reading) { accepts_number_read(verdicts, reading, readings) }
+        if opens_or_is_whole(reading) { accepts_number_read(verdicts, reading, readings) }
       }
     })
     and every verdict in verdicts {
@@ -434,7 +436,7 @@ spec fn passes(verdicts: [Verdict]) -> Bool {
 // it's of an accepted number's series, or if two cameras read it and no accepted number has its
 // serial.
 spec fn accounts_for(verdicts: [Verdict], reading: Reading, readings: [Reading]) -> Bool {
-  text = rival.shown(reading)
+  text = number_text(reading)
   accepts(verdicts, text, 0, 11)
     or (not accepts(verdicts, text, 0, 8)
       and (if rival.is_confirmed(reading, readings) { accepts(verdicts, text, 4, 11) }))
@@ -443,9 +445,9 @@ spec fn accounts_for(verdicts: [Verdict], reading: Reading, readings: [Reading])
 // The reading is surely of a whole number, and its seven digits differ in two places or more from
 // those of each accepted number.
 spec fn is_unmatched(reading: Reading, verdicts: [Verdict]) -> Bool {
-  rival.is_surely_whole(reading) and every verdict in verdicts {
+  is_surely_whole(reading) and every verdict in verdicts {
     if verdict is :accept(accepted) {
-      rival.differ_in_two_digits(accepted.text.bytes, rival.shown(reading))
+      rival.differ_in_two_digits(accepted.text.bytes, number_text(reading))
     }
   }
 }
@@ -454,7 +456,7 @@ spec fn is_unmatched(reading: Reading, verdicts: [Verdict]) -> Bool {
 spec fn accepts_number_read(verdicts: [Verdict], reading: Reading, readings: [Reading]) -> Bool {
   any verdict in verdicts {
     verdict is :accept(accepted)
-      and (rival.was_read(accepted, readings) or accepted.text.bytes == rival.shown(reading))
+      and (rival.was_read(accepted, readings) or accepted.text.bytes == number_text(reading))
   }
 }
 
@@ -470,8 +472,8 @@ spec fn accepts(verdicts: [Verdict], text: [u8], start: Int, end: Int) -> Bool {
 spec fn owes_nothing_to_code(accepted: Number, readings: [Reading], containers: Int) -> Bool {
   text = accepted.text.bytes
   every reading in readings {
-    other = rival.shown(reading)
-    if rival.is_whole(reading) and rival.may_be_dropped_from(text, other, readings) {
+    other = number_text(reading)
+    if is_whole(reading) and rival.may_be_dropped_from(text, other, readings) {
       other == text or (other[..8] == text[..8] and containers >= 2)
     }
   }
@@ -539,7 +541,7 @@ fn judge_container(
   tally: Tally,
   margin: Margin,
   booked: [Number] = [],
-  readings: [Reading] = [],
+  evidence: Evidence = Evidence([], []),
 ) -> Verdict {
   claim if result is :accept(accepted) {
     is_safe(accepted, tally, booked, margin) and accepted == ranking.best_of(tally).number
@@ -553,7 +555,7 @@ fn judge_container(
   if tally.top_score() - best.score > max_correction { return refer(tally, :check_digit) }
 
   is_booked = booked.has(best.number)
-  if best.score < min_score and not (is_booked and rival.was_surely_read(best.number, readings)) {
+  if best.score < min_score and not (is_booked and rival.was_surely_read(best.number, evidence)) {
     return refer(tally, :weak)
   }
 
@@ -613,15 +615,13 @@ proof fn unrivaled_agree(verdicts: [Verdict], readings: [Reading], leaders: [Num
   claim agrees_with_readings(verdicts, readings, verdicts.size)
 
   prove every reading in readings {
-    if passes(verdicts) and rival.is_surely_whole(reading) {
-      accounts_for(verdicts, reading, readings)
-    }
+    if passes(verdicts) and is_surely_whole(reading) { accounts_for(verdicts, reading, readings) }
   } by {
     is_accounted_for(verdicts, readings, leaders, reading)
   }
 
   prove every reading in readings {
-    if passes(verdicts) and rival.has_number(reading) {
+    if passes(verdicts) and opens_or_is_whole(reading) {
       accepts_number_read(verdicts, reading, readings)
     }
   } by {
@@ -637,10 +637,10 @@ proof fn is_accounted_for(
   reading: Reading,
 ) {
   require verdicts.size == leaders.size, are_unrivaled(verdicts, readings, leaders)
-  require passes(verdicts), readings.has(reading), rival.is_surely_whole(reading)
+  require passes(verdicts), readings.has(reading), is_surely_whole(reading)
   claim accounts_for(verdicts, reading, readings)
 
-  text = rival.shown(reading)
+  text = number_text(reading)
   if leaders.find_where(leader => leader.text.bytes == text) is some(at) {
     // Every leader was accepted.
     prove verdicts[at] is :accept(accepted)
@@ -660,12 +660,12 @@ proof fn is_not_overruled(
   reading: Reading,
 ) {
   require verdicts.size == leaders.size, are_unrivaled(verdicts, readings, leaders)
-  require passes(verdicts), readings.has(reading), rival.has_number(reading)
+  require passes(verdicts), readings.has(reading), opens_or_is_whole(reading)
   claim accepts_number_read(verdicts, reading, readings)
 
-  at = leaders.find_where(leader => leader.text.bytes == rival.shown(reading))
+  at = leaders.find_where(leader => leader.text.bytes == number_text(reading))
     else leaders.find(nearest(reading, leaders) else leaders[0])
     else 0
   prove verdicts[at] is :accept(accepted)
-    and (rival.was_read(accepted, readings) or accepted.text.bytes == rival.shown(reading))
+    and (rival.was_read(accepted, readings) or accepted.text.bytes == number_text(reading))
 }
