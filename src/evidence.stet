@@ -26,6 +26,11 @@ pub fn Evidence.new(readings: [Reading], containers: [Container]) -> Evidence {
   }
 }
 
+// Whether some camera surely read the number, in a clean reading.
+pub fn Evidence.has_sure_clean(self, valid: Number) -> Bool {
+  @sightings.any(found => found.number == valid and found.is_clean and found.is_sure())
+}
+
 // The leader that the reading fits best. The rules take it to be a reading of that container.
 pub fn nearest(reading: Reading, leaders: [Number]) -> Number? {
   claim if result is some(leader) { leaders.has(leader) } else { leaders.is_empty() }

@@ -63,13 +63,6 @@ pub fn marked(evidence: Evidence, best: Number) -> List<Sighting> {
   })
 }
 
-// Whether some camera surely read the number, in a clean reading.
-pub fn was_surely_read(valid: Number, evidence: Evidence) -> Bool {
-  evidence.sightings.any(
-    sighting => sighting.number == valid and sighting.is_clean and sighting.is_sure()
-  )
-}
-
 fn is_far_from(a: Number, b: Number) -> Bool {
   claim result == differ_in_two_digits(a.text.bytes, b.text.bytes)
 

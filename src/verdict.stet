@@ -126,7 +126,7 @@ pub fn judge_passage(passage: Passage, margin: Margin) -> List<Verdict> {
 
   evidence = Evidence(passage.readings, containers)
   verdicts = if doubt is some(reason) {
-    containers.map(container => refer(container.tally, reason, numbers_read(container, evidence)))
+    containers.map(container => refer(container, reason, evidence))
   } else {
     judge_all(evidence, booked, margin)
   }
@@ -141,6 +141,106 @@ pub fn judge_passage(passage: Passage, margin: Margin) -> List<Verdict> {
   }
 
   if booking is none { judged } else { check_load(judged, evidence, booked) }
+}
+
+// Returns a reason to think that the passage's readings aren't all of one truck's.
+fn passage_doubt(passage: Passage, containers: [Container]) -> Reason? {
+  if not passage.has_departure { return :no_departure }
+  if passage.has_overflowed { return :too_many_readings }
+
+  // The confusable ones may all be one container.
+  distinct = containers.count(container => not container.is_confusable)
+  fewest = if distinct < containers.size { distinct + 1 } else { distinct }
+  if fewest > max_containers { :crowded } else { none }
+}
+
+fn judge_all(evidence: Evidence, booked: [Number], margin: Margin) -> List<Verdict> {
+  claim result.size == evidence.containers.size
+  claim every at, verdict in result {
+    has_short_list(verdict)
+      and verdict is not :empty
+      and if verdict is :accept(accepted) {
+        may_accept(accepted, evidence.containers[at], booked, margin)
+      } else {
+        true
+      }
+  }
+
+  claim agrees_with_readings(result, evidence.readings, evidence.containers.size)
+  claim are_told_apart(result, evidence.readings)
+    and are_told_from(result, evidence.containers, evidence.readings)
+
+  var verdicts = List<Verdict>()
+  for container in evidence.containers {
+    invariant are_unrivaled(verdicts, evidence.readings, evidence.leaders)
+
+    verdicts.push(judge_container(container, evidence, booked, margin))
+  }
+
+  proof unrivaled_agree(verdicts, evidence.readings, evidence.leaders)
+  verdicts
+}
+
+// Accepts the container's best number, or gives the first reason not to.
+fn judge_container(
+  container: Container,
+  evidence: Evidence,
+  booked: [Number],
+  margin: Margin,
+) -> Verdict {
+  claim has_short_list(result) and result is not :empty
+  claim if result is :accept(accepted) {
+    accepted == container.best.number
+      and may_accept(accepted, container, booked, margin)
+      and rival.is_unrivaled(accepted, evidence.readings, evidence.leaders)
+      and every other in evidence.leaders { rival.is_told_from(accepted, other, evidence.readings) }
+  }
+
+  if container.is_confusable { return refer(container, :confusable, evidence) }
+  if points_doubt(container, evidence, booked, margin) is some(reason) {
+    return refer(container, reason, evidence)
+  }
+
+  best = container.best.number
+  contender = rival.find(evidence, best) else behind_marks(evidence, best, booked, margin)
+  if contender is not none { return refer(container, :inconsistent, evidence, contender) }
+  if not container.is_anchored { return refer(container, :weak, evidence) }
+  if evidence.leaders.any(other => rival.may_be_phantom(best, other, evidence)) {
+    return refer(container, :confusable, evidence)
+  }
+
+  :accept(best)
+}
+
+// Returns the first reason that the container's points give not to accept its best number.
+fn points_doubt(
+  container: Container,
+  evidence: Evidence,
+  booked: [Number],
+  margin: Margin,
+) -> Reason? {
+  claim if result is none {
+    is_safe(container.best.number, container.tally, booked, margin)
+  }
+
+  Container { tally, best, .. } = container
+  if tally.consensus().has(unreadable) { return :incomplete }
+  if tally.top_score() - best.score > max_correction { return :check_digit }
+
+  is_booked = booked.has(best.number)
+  if best.score < min_score and not (is_booked and evidence.has_sure_clean(best.number)) {
+    return :weak
+  }
+
+  if best.score * 100 < tally.unanimous_score * min_agreement_percent { return :inconsistent }
+
+  min_lead = if is_booked { margin.ceil_div(2) } else { margin }
+  if ranking.lead(tally, best.number) < min_lead { return :close }
+  for column in 0..width {
+    if tally.points[column][best.number.text[column]] < min_column_points { return :weak }
+  }
+
+  none
 }
 
 // Compares the containers that were found with the booked ones.
@@ -194,7 +294,7 @@ fn refer_unbooked(verdicts: [Verdict], evidence: Evidence, booked: [Number]) -> 
     if is_booked and verdicts.count(other => other == verdict) == 1 { continue }
     reason: Reason = if is_booked { :confusable } else { :not_booked }
     container = evidence.containers[at]
-    referred[at] = refer(container.tally, reason, numbers_read(container, evidence))
+    referred[at] = refer(container, reason, evidence)
   }
 
   // A sure reading that was let off for being like a number that's now refused has to be listed.
@@ -220,8 +320,8 @@ fn refer_unmatched(verdicts: [Verdict], evidence: Evidence) -> List<Verdict> {
 
   accepted = verdicts.filter_map(verdict => if verdict is :accept(valid) { valid } else { none })
   unmatched = rival.unmatched(evidence, accepted)
-  unlisted =
-    unmatched.filter(sighting => not verdicts.any(verdict => verdict.lists(sighting.number)))
+  listed = verdicts.flat_map(verdict => verdict.listed())
+  unlisted = unmatched.filter(sighting => not listed.has(sighting.number))
   var referred = copy verdicts
   if unlisted.is_empty() {
     prove if passes(verdicts) { unmatched.is_empty() }
@@ -240,47 +340,39 @@ fn refer_unmatched(verdicts: [Verdict], evidence: Evidence) -> List<Verdict> {
       if assigned[0].0 == leaders[done] { referred[done] is :clerk(_, _, _) }
     }
 
-    own = assigned.filter_map(((leader, valid)) => if leader == leaders[at] { valid } else { none })
-    if own.is_empty() { continue }
-    var shown = numbers_read(container, evidence)
-    if rival.find(evidence, leaders[at]) is some(other) { shown.push(other) }
-    referred[at] = refer_again(verdicts[at], container.tally, own, needed, shown)
+    added =
+      assigned.filter_map(((leader, valid)) => if leader == leaders[at] { valid } else { none })
+    if added.is_empty() { continue }
+    referred[at] = make_room(verdicts[at], container, evidence, added, needed)
   }
 
   prove not passes(referred)
   referred
 }
 
-// Makes a clerk's line of the verdict, and finds room in its list for `added`. The best candidate
-// stays. Then come those that are `needed`, those that readings have `shown`, and the rest.
-fn refer_again(
+// Makes a clerk's line of the verdict, and finds room in its list for `added`. Its best candidate
+// stays. Then come those that are `needed`, those that were read in some other way, and the rest.
+fn make_room(
   verdict: Verdict,
-  tally: Tally,
+  container: Container,
+  evidence: Evidence,
   added: [Number],
   needed: Set<Number>,
-  shown: [Number],
 ) -> Verdict {
   claim result is :clerk(_, _, _) and only_adds_clerk(verdict, result)
 
-  line = if verdict is :accept(_) { refer(tally, :inconsistent, shown) } else { verdict }
-  :clerk(reason, seen, listed) = line else panic("`refer` accepts nothing")
-  extra = added.map(valid => Candidate { number: valid, score: tally.score(valid) })
-  candidates = best_first(Set.of(listed + extra).keys()).sorted_by(
-    candidate => (
-      candidate != listed.first(),
-      not needed.has(candidate.number),
-      not shown.has(candidate.number),
-    )
+  (reason, listed) = if verdict is :clerk(given, _, _) {
+    (given, verdict.listed())
+  } else {
+    (Reason.inconsistent, refer(container, :inconsistent, evidence).listed())
+  }
+
+  var in_readings = numbers_read(container, evidence)
+  if rival.find(evidence, container.best.number) is some(other) { in_readings.push(other) }
+  wanted = best_first(listed + added, container.tally).sorted_by(
+    valid => (valid != listed.first(), not needed.has(valid), not in_readings.has(valid))
   )
-  :clerk(reason, seen, best_first(candidates.first_items(max_candidates)))
-}
-
-fn best_first(candidates: [Candidate]) -> List<Candidate> {
-  candidates.sorted_by(candidate => (-candidate.score, candidate.number.text[..]))
-}
-
-fn Verdict.lists(self, valid: Number) -> Bool {
-  self is :clerk(_, _, candidates) and candidates.any(candidate => candidate.number == valid)
+  clerk_line(reason, container.tally, wanted)
 }
 
 // The line is the same, or else it asks for a clerk, for the same reason as before if it had one.
@@ -311,69 +403,6 @@ spec fn accepts_all(verdicts: [Verdict], booked: [Number]) -> Bool {
   }
 }
 
-fn judge_all(evidence: Evidence, booked: [Number], margin: Margin) -> List<Verdict> {
-  claim result.size == evidence.containers.size
-  claim every at, verdict in result {
-    has_short_list(verdict)
-      and verdict is not :empty
-      and if verdict is :accept(accepted) {
-        may_accept(accepted, evidence.containers[at], booked, margin)
-      } else {
-        true
-      }
-  }
-
-  claim agrees_with_readings(result, evidence.readings, evidence.containers.size)
-  claim are_told_apart(result, evidence.readings)
-    and are_told_from(result, evidence.containers, evidence.readings)
-
-  var verdicts = List<Verdict>()
-  for container in evidence.containers {
-    invariant are_unrivaled(verdicts, evidence.readings, evidence.leaders)
-
-    verdicts.push(judge_among(container, evidence, booked, margin))
-  }
-
-  proof unrivaled_agree(verdicts, evidence.readings, evidence.leaders)
-  verdicts
-}
-
-fn judge_among(
-  container: Container,
-  evidence: Evidence,
-  booked: [Number],
-  margin: Margin,
-) -> Verdict {
-  claim has_short_list(result) and result is not :empty
-  claim if result is :accept(accepted) {
-    accepted == container.best.number
-      and may_accept(accepted, container, booked, margin)
-      and rival.is_unrivaled(accepted, evidence.readings, evidence.leaders)
-      and every other in evidence.leaders { rival.is_told_from(accepted, other, evidence.readings) }
-  }
-
-  tally = container.tally
-  shown = numbers_read(container, evidence)
-  if container.is_confusable { return refer(tally, :confusable, shown) }
-  accepted = match judge_container(tally, margin, booked, evidence) {
-    :accept(valid) => valid
-    :empty => panic("a container was found")
-    :clerk(reason, _, _) => return refer(tally, reason, shown)
-  }
-
-  contender = rival.find(evidence, accepted) else behind_marks(evidence, accepted, booked, margin)
-  if contender is some(other) {
-    return refer(tally, :inconsistent, [other] + shown.filter(valid => valid != other))
-  }
-
-  if not container.is_anchored { return refer(tally, :weak, shown) }
-  if evidence.leaders.any(other => rival.may_be_phantom(accepted, other, evidence)) {
-    return refer(tally, :confusable, shown)
-  }
-
-  :accept(accepted)
-}
-
 // Marks beside a number can get its last digits cut off as a code, and so cost it its points. This
 // returns such a number if, without them, there would be another container or `best` wouldn't win.
 fn behind_marks(evidence: Evidence, best: Number, booked: [Number], margin: Margin) -> Number? {
@@ -387,7 +416,7 @@ fn behind_marks(evidence: Evidence, best: Number, booked: [Number], margin: Marg
   found = separate.containers(cleaned)
   unmarked = Evidence(cleaned, found)
   still_wins = found.any(container => {
-    judge_container(container.tally, margin, booked, unmarked) == :accept(best)
+    container.best.number == best and points_doubt(container, unmarked, booked, margin) is none
   })
 
   has_another = found.any(container => not evidence.leaders.has(container.best.number))
@@ -526,78 +555,56 @@ spec fn lacks_container(passage: Passage, containers: [Container]) -> Bool {
     and booking.numbers.size == 2
 }
 
-// Returns a reason to think that the passage's readings aren't all of one truck's.
-fn passage_doubt(passage: Passage, containers: [Container]) -> Reason? {
-  if not passage.has_departure { return :no_departure }
-  if passage.has_overflowed { return :too_many_readings }
-
-  // The confusable ones may all be one container.
-  distinct = containers.count(container => not container.is_confusable)
-  fewest = if distinct < containers.size { distinct + 1 } else { distinct }
-  if fewest > max_containers { :crowded } else { none }
-}
-
-fn judge_container(
-  tally: Tally,
-  margin: Margin,
-  booked: [Number] = [],
-  evidence: Evidence = Evidence([], []),
+// The clerk's line for a container. Numbers that were read may have too few points to be listed,
+// but the clerk needs to see them. So there's always room for two, and first for the `contender`.
+fn refer(
+  container: Container,
+  reason: Reason,
+  evidence: Evidence,
+  contender: Number? = none,
 ) -> Verdict {
-  claim if result is :accept(accepted) {
-    is_safe(accepted, tally, booked, margin) and accepted == ranking.best_of(tally).number
-  }
-
-  claim has_short_list(result)
-
-  if tally.consensus().has(unreadable) { return refer(tally, :incomplete) }
-
-  best = ranking.best_of(tally)
-  if tally.top_score() - best.score > max_correction { return refer(tally, :check_digit) }
-
-  is_booked = booked.has(best.number)
-  if best.score < min_score and not (is_booked and rival.was_surely_read(best.number, evidence)) {
-    return refer(tally, :weak)
-  }
-
-  if best.score * 100 < tally.unanimous_score * min_agreement_percent {
-    return refer(tally, :inconsistent)
-  }
-
-  min_lead = if is_booked { margin.ceil_div(2) } else { margin }
-  if ranking.lead(tally, best.number) < min_lead { return refer(tally, :close) }
-  for column in 0..width {
-    points = tally.points[column][best.number.text[column]]
-    if points < min_column_points { return refer(tally, :weak) }
-  }
-
-  :accept(best.number)
-}
-
-// Numbers that were read may have too few points to be listed, but the clerk needs to see them. So
-// the list always has the first two of `shown`.
-fn refer(tally: Tally, reason: Reason, shown: [Number] = []) -> Verdict {
   claim result is :clerk(given, _, _) and given == reason and has_short_list(result)
+
+  var wanted = numbers_read(container, evidence).filter(valid => valid != contender)
+  if contender is some(other) { wanted.insert(0, other) }
+  wanted.truncate(max_candidates - 1)
 
   // The check digit can fill one gap. With more, any list would be arbitrary, and mislead the
   // clerk.
-  seen = tally.consensus()
-  gaps = seen.count(symbol => symbol == unreadable)
-  best = ranking.best_candidates(tally, if gaps <= 1 { max_candidates } else { 0 })
-
-  var candidates = List<Candidate>()
-  for valid in shown.first_items(max_candidates - 1) {
-    candidates.push(Candidate { number: valid, score: tally.score(valid) })
+  tally = container.tally
+  if tally.consensus().count(symbol => symbol == unreadable) <= 1 {
+    wanted.extend(ranking.best_candidates(tally, max_candidates).map(candidate => candidate.number))
   }
 
-  for candidate in best { candidates.push_unique(candidate) }
-  candidates.truncate(max_candidates)
-  :clerk(reason, seen, best_first(candidates))
+  clerk_line(reason, tally, wanted)
+}
+
+// Lists as many of the `wanted` numbers as there's room for, taking them in that order.
+fn clerk_line(reason: Reason, tally: Tally, wanted: [Number]) -> Verdict {
+  claim result is :clerk(given, _, _) and given == reason and has_short_list(result)
+
+  listed = best_first(Set.of(wanted).keys().first_items(max_candidates), tally)
+  :clerk(
+    reason,
+    tally.consensus(),
+    listed.map(valid => Candidate { number: valid, score: tally.score(valid) }),
+  )
+}
+
+// Ties are in alphabetical order.
+fn best_first(numbers: [Number], tally: Tally) -> List<Number> {
+  numbers.sorted_by(valid => (-tally.score(valid), valid.text[..]))
+}
+
+// The numbers on a clerk's line, best first.
+fn Verdict.listed(self) -> List<Number> {
+  :clerk(_, _, candidates) = self else return []
+  candidates.map(candidate => candidate.number)
 }
 
 // The numbers that were read for the container, best first.
 fn numbers_read(container: Container, evidence: Evidence) -> List<Number> {
-  rival.numbers_read(evidence, container.best.number)
-    .sorted_by(valid => (-container.tally.score(valid), valid.text[..]))
+  best_first(rival.numbers_read(evidence, container.best.number), container.tally)
 }
 
 spec fn are_unrivaled(verdicts: [Verdict], readings: [Reading], leaders: [Number]) -> Bool {

@@ -4,6 +4,15 @@ import ./samples {
   summary, summary_from,
 }
 
+// A container that has these points, and nothing else against it.
+fn container_with(tally: Tally) -> Container {
+  Container { tally, best: ranking.best_of(tally), is_confusable: false, is_anchored: true }
+}
+
+fn doubt_about(tally: Tally, margin: Margin) -> Reason? {
+  points_doubt(container_with(tally), Evidence([], []), [], margin)
+}
+
 test "a number is accepted though no reading has it right" {
   expect summary_from("a:C5QU3O54383 b:CSQU305~788 c:~OU3054383") == "CSQU3054383"
 }
@@ -41,7 +50,7 @@ test "one reading is never enough" {
 
 test "a number that leads isn't accepted if the readings mostly disagree with it" {
   texts = ["CSQU3057777", "CSQU7774383", "XXXU3054383", "CSQX7054777", "CXXU3774383"]
-  expect judge_container(samples.tally_of(texts), default_margin) is :clerk(:inconsistent, _, _)
+  expect doubt_about(samples.tally_of(texts), default_margin) == :inconsistent
 }
 
 // The load script found this.
@@ -329,15 +338,14 @@ test "the check digit overrules up to 700 points, and a number needs 85% of a un
   var tally = samples.tally_of(["CSQU3054383", "CSQU3054383"], 100)
   tally.points[4]['4'] = wrong_points
   tally.unanimous_score = unanimous_score
-  expect expected
-    == if judge_container(tally, 1) is :clerk(reason, _, _) { reason.name } else { "accept" }
+  expect expected == (doubt_about(tally, 1)?.name else "accept")
 }
 
 // The 6 that was read gives the rival's 2 nothing, and the 5 gives its 3 half.
 test "a rival is listed last, with the points that it has" {
-  :clerk(_, _, candidates) = refer(samples.tally_of(["MSKU1234565"]), :inconsistent, [
-    Number.of("MSKU1234523") else panic("not valid"),
-  ]) else panic("no clerk")
+  container = container_with(samples.tally_of(["MSKU1234565"]))
+  line = refer(container, :inconsistent, Evidence([], []), Number.of("MSKU1234523"))
+  :clerk(_, _, candidates) = line else panic("no clerk")
   expect candidates[2].number.text == "MSKU1234523" and candidates[2].score == 9 * 900 + 450
 }
 
@@ -412,7 +420,7 @@ test "a number that was surely read is listed, even if scraps keep its container
 
 // No readings are known to do this, but nothing proves that two containers' best numbers differ.
 test "one number on two lines doesn't pass for two booked containers" {
-  container = separate.containers(readings_of("a:CSQU3054383 b:CSQU3054383"))[0]
+  container = container_with(samples.tally_of(["CSQU3054383", "CSQU3054383"]))
   line: Verdict = :accept(container.best.number)
   booked = samples.booking_of(each("CSQU3054383", "CSQU3054383 TEMU6801609")).numbers
   expect refer_unbooked([line, line], Evidence([], [container, container]), booked)
