@@ -5,9 +5,10 @@
 // this goes by the readings as they were sent.
 import ./evidence { Evidence, nearest, placed_on }
 import ./number { Number, letter_count, width }
+import ./phantom
 import ./reading { Reading, number_of, symbols_of, unreadable }
 import ./sighting as sightings {
-  Sighting, clean_number, has_in_row, is_clean, is_surely_whole, is_whole, number_text,
+  Sighting, are_clean_sightings, clean_number, is_surely_whole, is_whole, number_text,
   opens_or_is_whole, text_from,
 }
 import ./size_code
@@ -18,9 +19,6 @@ const max_stray_preference = 650
 
 // A serial that differs from an accepted one in fewer digits is likelier to be a misreading of it.
 const min_digits_apart = 2
-
-// A number that may be another's bad frames needs one reading for every three of the other's.
-const max_readings_ratio = 3
 
 // Returns a number that keeps `best` from being accepted.
 pub fn find(evidence: Evidence, best: Number) -> Number? {
@@ -50,16 +48,6 @@ pub fn unmatched(evidence: Evidence, accepted: [Number]) -> List<Sighting> {
     sighting.is_whole
       and sighting.is_sure()
       and accepted.all(valid => is_far_from(valid, sighting.number))
-  })
-}
-
-// The whole sightings of other numbers on `best`'s container that aren't clean.
-pub fn marked(evidence: Evidence, best: Number) -> List<Sighting> {
-  evidence.sightings.filter(sighting => {
-    sighting.is_whole
-      and not sighting.is_clean
-      and not evidence.leaders.has(sighting.number)
-      and evidence.is_nearest(best, sighting.reading)
   })
 }
 
@@ -197,7 +185,7 @@ fn is_rival(sighting: Sighting, evidence: Evidence, own: [Sighting], best: Numbe
   other = sighting.number
   is_neighbor = other.series() == best.series()
   if evidence.leaders.has(other) and is_neighbor { return false }
-  if may_end_in_code(own, best, other) { return true }
+  if phantom.may_end_in_code(own, best, other) { return true }
   if evidence.leaders.has(other) { return false }
 
   // Misreadings seldom make another number of the series, so it may be a second container's.
@@ -210,56 +198,6 @@ fn is_rival(sighting: Sighting, evidence: Evidence, own: [Sighting], best: Numbe
 
   // A reading that's shifted to fit gives its own number hardly any points, so count the cameras.
   is_shifted_by(sighting, best) and (is_confirmed or not has_two_cameras(own, best))
-}
-
-// Whether every clean reading of `best` could be of `other`, with a digit or two dropped and then
-// the start of a code. A code's third character is a letter, so it can't make up for more.
-fn may_end_in_code(own: [Sighting], best: Number, other: Number) -> Bool {
-  claim every readings: List<Reading> {
-    if are_clean_sightings(own, best, readings)
-        and may_be_dropped_from(best.text.bytes, other.text.bytes, readings) {
-      result
-    }
-  }
-
-  [width - 1, width - 2].any(end => {
-    size_code.can_start_with(best.text[end])
-      and is_within(best.text.bytes[..end], other.text.bytes)
-      and own.all(sighting => size_code.has_form(sighting.reading.glyphs[end..]))
-  })
-}
-
-// Whether `best` may only be some frames of the container `other` that dropped a digit and went on
-// to its code. A second slip can hide the code, so no one reading can rule that out.
-pub fn may_be_phantom(best: Number, other: Number, evidence: Evidence) -> Bool {
-  claim if not result { is_told_from(best, other, evidence.readings) }
-
-  if best == other or not size_code.can_start_with(best.text[width - 1]) { return false }
-  if not is_within(best.text.bytes[..width - 1], other.text.bytes) { return false }
-
-  own = evidence.sightings.filter(sighting => sighting.number == best)
-  first = own.first() else return true
-  own.all(sighting => sighting.reading.camera == first.reading.camera)
-    or own.size * max_readings_ratio
-      < evidence.sightings.count(sighting => sighting.number == other)
-}
-
-// Whether `part` is `text` with some of its characters left out.
-fn is_within(part: [u8], text: [u8]) -> Bool {
-  claim if any at in 0..text.size { part == text.without(at) } { result }
-
-  var matched = 0
-  for done, symbol in text {
-    invariant every at in 0..text.size {
-      if part == text.without(at) {
-        matched >= if done <= at { done } else { done - 1 }
-      }
-    }
-
-    if part.get(matched) == symbol { matched += 1 }
-  }
-
-  matched == part.size
 }
 
 fn is_shifted_by(sighting: Sighting, leader: Number) -> Bool {
@@ -290,47 +228,12 @@ pub spec fn differ_in_two_digits(a: [u8], b: [u8]) -> Bool {
   }
 }
 
-spec fn are_clean_sightings(own: [Sighting], valid: Number, readings: [Reading]) -> Bool {
-  every sighting in own {
-    sighting.number == valid and is_clean(sighting.reading) and readings.has(sighting.reading)
-  }
-}
-
 // Another camera read the same number whole.
 pub spec fn is_confirmed(reading: Reading, readings: [Reading]) -> Bool {
   any other in readings {
     other.camera != reading.camera
       and is_whole(other)
       and number_text(other) == number_text(reading)
-  }
-}
-
-// Every clean reading of `text` could be of `other`, with a character dropped and then a code.
-pub spec fn may_be_dropped_from(text: [u8], other: [u8], readings: [Reading]) -> Bool {
-  text.size == 11
-    and (any at in 0..other.size { text[..10] == other.without(at) })
-    and text[10] is '1'..='4'
-    and every own in readings {
-      if is_clean(own) and number_text(own) == text { size_code.is_code(own.glyphs[10..]) }
-    }
-}
-
-// If `valid` is `other` with a digit dropped and a 1, 2, 3 or 4 added, then two cameras read it,
-// and at least a third as many readings have it as have `other`.
-pub spec fn is_told_from(valid: Number, other: Number, readings: [Reading]) -> Bool {
-  text = valid.text.bytes
-  if valid != other
-      and text[10] is '1'..='4'
-      and (any at in 4..11 { text[..10] == other.text.bytes.without(at) }) {
-    (any a in readings {
-      any b in readings {
-        a.camera != b.camera and has_in_row(a, valid) and has_in_row(b, valid)
-      }
-    })
-      and 3 * readings.count(reading => has_in_row(reading, valid))
-        >= readings.count(reading => has_in_row(reading, other))
-  } else {
-    true
   }
 }
 
@@ -344,7 +247,7 @@ pub spec fn is_unrivaled_by(
   text = best.text.bytes
   other = number_text(reading)
   is_leader = any leader in leaders { leader.text.bytes == other }
-  (if may_be_dropped_from(text, other, readings) { is_leader and other[..8] == text[..8] })
+  (if phantom.may_be_dropped_from(text, other, readings) { is_leader and other[..8] == text[..8] })
     and (if is_surely_whole(reading) and not is_leader {
       other[..8] != text[..8]
         and (if is_confirmed(reading, readings) and (nearest(reading, leaders) else best) == best {

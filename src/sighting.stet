@@ -144,3 +144,9 @@ pub spec fn are_sightings_of(sightings: [Sighting], readings: [Reading]) -> Bool
     }
   }
 }
+
+pub spec fn are_clean_sightings(own: [Sighting], valid: Number, readings: [Reading]) -> Bool {
+  every sighting in own {
+    sighting.number == valid and is_clean(sighting.reading) and readings.has(sighting.reading)
+  }
+}

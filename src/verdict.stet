@@ -2,7 +2,9 @@
 import ./align { Template, blank }
 import ./evidence { Evidence, nearest }
 import ./gate { Passage }
+import ./marks
 import ./number { Number, width }
+import ./phantom
 import ./ranking { Candidate }
 import ./reading { Reading, unreadable }
 import ./rival
@@ -193,7 +195,9 @@ fn judge_container(
     accepted == container.best.number
       and may_accept(accepted, container, booked, margin)
       and rival.is_unrivaled(accepted, evidence.readings, evidence.leaders)
-      and every other in evidence.leaders { rival.is_told_from(accepted, other, evidence.readings) }
+      and every other in evidence.leaders {
+        phantom.is_more_than_bad_frames(accepted, other, evidence.readings)
+      }
   }
 
   if container.is_confusable { return refer(container, :confusable, evidence) }
@@ -202,10 +206,14 @@ fn judge_container(
   }
 
   best = container.best.number
-  contender = rival.find(evidence, best) else behind_marks(evidence, best, booked, margin)
+  contender = rival.find(evidence, best)
+    else marks.hidden_rival(evidence, best, (other, unmarked) => {
+      points_doubt(other, unmarked, booked, margin) is none
+    })
+
   if contender is not none { return refer(container, :inconsistent, evidence, contender) }
   if not container.is_anchored { return refer(container, :weak, evidence) }
-  if evidence.leaders.any(other => rival.may_be_phantom(best, other, evidence)) {
+  if evidence.leaders.any(other => phantom.may_be_bad_frames(best, other, evidence)) {
     return refer(container, :confusable, evidence)
   }
 
@@ -403,27 +411,6 @@ spec fn accepts_all(verdicts: [Verdict], booked: [Number]) -> Bool {
   }
 }
 
-// Marks beside a number can get its last digits cut off as a code, and so cost it its points. This
-// returns such a number if, without them, there would be another container or `best` wouldn't win.
-fn behind_marks(evidence: Evidence, best: Number, booked: [Number], margin: Margin) -> Number? {
-  marked = rival.marked(evidence, best)
-  if marked.is_empty() { return none }
-
-  cleaned = evidence.readings.map(reading => {
-    marked.first_where(sighting => sighting.reading == reading)?.cleaned() else reading
-  })
-
-  found = separate.containers(cleaned)
-  unmarked = Evidence(cleaned, found)
-  still_wins = found.any(container => {
-    container.best.number == best and points_doubt(container, unmarked, booked, margin) is none
-  })
-
-  has_another = found.any(container => not evidence.leaders.has(container.best.number))
-  if still_wins and not has_another { return none }
-  marked.map(sighting => sighting.number).min_by(other => other.text[..])
-}
-
 spec fn may_accept(accepted: Number, container: Container, booked: [Number], margin: Int) -> Bool {
   is_safe(accepted, container.tally, booked, margin)
     and not container.is_confusable
@@ -502,7 +489,7 @@ spec fn owes_nothing_to_code(accepted: Number, readings: [Reading], containers: 
   text = accepted.text.bytes
   every reading in readings {
     other = number_text(reading)
-    if is_whole(reading) and rival.may_be_dropped_from(text, other, readings) {
+    if is_whole(reading) and phantom.may_be_dropped_from(text, other, readings) {
       other == text or (other[..8] == text[..8] and containers >= 2)
     }
   }
@@ -511,7 +498,9 @@ spec fn owes_nothing_to_code(accepted: Number, readings: [Reading], containers: 
 spec fn are_told_from(verdicts: [Verdict], containers: [Container], readings: [Reading]) -> Bool {
   every verdict in verdicts {
     if verdict is :accept(accepted) {
-      every other in containers { rival.is_told_from(accepted, other.best.number, readings) }
+      every other in containers {
+        phantom.is_more_than_bad_frames(accepted, other.best.number, readings)
+      }
     }
   }
 }
@@ -520,7 +509,7 @@ spec fn are_told_apart(verdicts: [Verdict], readings: [Reading]) -> Bool {
   every a in verdicts {
     every b in verdicts {
       if a is :accept(first) and b is :accept(second) {
-        rival.is_told_from(first, second, readings)
+        phantom.is_more_than_bad_frames(first, second, readings)
       }
     }
   }
@@ -612,7 +601,7 @@ spec fn are_unrivaled(verdicts: [Verdict], readings: [Reading], leaders: [Number
     if verdict is :accept(accepted) {
       leaders.get(at) == accepted
         and rival.is_unrivaled(accepted, readings, leaders)
-        and every other in leaders { rival.is_told_from(accepted, other, readings) }
+        and every other in leaders { phantom.is_more_than_bad_frames(accepted, other, readings) }
     }
   }
 }
