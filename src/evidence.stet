@@ -3,7 +3,7 @@ import ./align { Placement }
 import ./number { Number }
 import ./reading { Reading }
 import ./separate { Container }
-import ./sighting { Sighting, are_sightings_of }
+import ./sighting { Sighting, are_sightings_of, count_alike }
 
 pub type Evidence {
   pub readonly readings: [Reading],        // as they were sent, with any size codes
@@ -12,6 +12,7 @@ pub type Evidence {
   pub readonly leaders: List<Number>,  // each container's best number
 }
   claim are_sightings_of(@sightings, @readings)
+  claim count_alike(@sightings, @readings)
   claim @leaders.size == @containers.size
   claim every at, container in @containers { @leaders[at] == container.best.number }
 

@@ -3,7 +3,9 @@
 import ./evidence { Evidence }
 import ./number { Number, width }
 import ./reading { Reading }
-import ./sighting as sightings { Sighting, are_clean_sightings, has_in_row, is_clean, number_text }
+import ./sighting as sightings {
+  Sighting, are_clean_sightings, has_in_row, in_row_is_found, is_clean, number_text,
+}
 import ./size_code
 
 // A number that may be another's bad frames needs one reading for every three of the other's.
@@ -36,6 +38,10 @@ pub fn may_be_bad_frames(best: Number, other: Number, evidence: Evidence) -> Boo
   if not is_within(best.text.bytes[..width - 1], other.text.bytes) { return false }
 
   own = evidence.sightings.filter(sighting => sighting.number == best)
+  prove every sighting in own { has_in_row(sighting.reading, best) } by {
+    in_row_is_found(sighting.reading, best)
+  }
+
   first = own.first() else return true
   own.all(sighting => sighting.reading.camera == first.reading.camera)
     or own.size * max_readings_ratio

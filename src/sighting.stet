@@ -59,6 +59,15 @@ pub fn Sighting.of(reading: Reading) -> Sighting? {
 
 pub fn all_in(readings: [Reading]) -> List<Sighting> {
   claim are_sightings_of(result, readings)
+  claim count_alike(result, readings)
+
+  prove every reading in readings {
+    every valid: Number {
+      has_in_row(reading, valid) == (number_text(reading) == valid.text.bytes)
+    }
+  } by {
+    in_row_is_found(reading, valid)
+  }
 
   readings.filter_map(reading => Sighting.of(reading))
 }
@@ -148,5 +157,25 @@ pub spec fn are_sightings_of(sightings: [Sighting], readings: [Reading]) -> Bool
 pub spec fn are_clean_sightings(own: [Sighting], valid: Number, readings: [Reading]) -> Bool {
   every sighting in own {
     sighting.number == valid and is_clean(sighting.reading) and readings.has(sighting.reading)
+  }
+}
+
+// Each number has as many sightings as there are readings that have it.
+pub spec fn count_alike(sightings: [Sighting], readings: [Reading]) -> Bool {
+  every valid: Number {
+    sightings.count(sighting => sighting.number == valid)
+      == readings.count(reading => has_in_row(reading, valid))
+  }
+}
+
+// The one search misses no valid number, since a reading has no room for two.
+pub proof fn in_row_is_found(reading: Reading, valid: Number) {
+  claim has_in_row(reading, valid) == (number_text(reading) == valid.text.bytes)
+
+  symbols = reading.glyphs.map(glyph => u8(glyph.symbol))
+  if symbols.find_bytes(valid.text.bytes) is some(start) {
+    prove text_from(reading, start) == valid.text.bytes
+  } else if number_text(reading) == valid.text.bytes {
+    prove appears_at(symbols, valid.text.bytes, number_start(reading))
   }
 }
