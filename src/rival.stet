@@ -85,8 +85,13 @@ fn overruled(evidence: Evidence, own: [Sighting], best: Number) -> List<Number> 
     overrules_none(best, evidence.readings, evidence.leaders)
   }
 
+  prove if are_clean_sightings(own, best, evidence.readings) and own.first() is some(clean) {
+    is_read_in(best.text.bytes, clean.reading)
+  }
+
   if not own.is_empty() { return [] }
   misreadings = evidence.readings.filter(reading => is_misreading_of(best, reading))
+  prove misreadings.is_empty() or was_read(best, evidence.readings)
   evidence.sightings.filter_map(sighting => {
     other = sighting.number
     if not sighting.opens_or_is_whole() or evidence.leaders.has(other) { return none }

@@ -11,7 +11,8 @@
 // - One that *opens* its reading is listed for a clerk even if it isn't whole, and parts alone
 //   can't overrule it. That only matters if no reading has all of the best number, so it costs few
 //   clerks.
-// - Only a *clean* one can help to get its number accepted. It's always whole.
+// - Only a *clean* one can help its number to outvote another, or be enough for a booked number by
+//   itself. It's always whole.
 import ./number { Number, width }
 import ./reading { Glyph, Reading, number_of }
 import ./size_code

@@ -186,6 +186,7 @@ fn judge_all(evidence: Evidence, booked: [Number], margin: Margin) -> List<Verdi
 
   var verdicts = List<Verdict>()
   for container in evidence.containers {
+    // The lemma below takes this from each container to the whole passage.
     invariant are_unrivaled(verdicts, evidence.readings, evidence.leaders)
 
     verdicts.push(judge_container(container, evidence, booked, margin))

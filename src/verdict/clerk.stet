@@ -49,14 +49,7 @@ fn refer_unmatched(verdicts: [Verdict], evidence: Evidence) -> List<Verdict> {
   listed = verdicts.flat_map(verdict => verdict.listed())
   unlisted = unmatched.filter(sighting => not listed.has(sighting.number))
   var referred = copy verdicts
-  if unlisted.is_empty() {
-    prove if passes(verdicts) { unmatched.is_empty() }
-    prove every valid in accepted {
-      any verdict in verdicts { verdict is :accept(other) and other == valid }
-    }
-
-    return referred
-  }
+  if unlisted.is_empty() { return referred }
 
   leaders = evidence.leaders
   needed = Set.of(unmatched.map(sighting => sighting.number))
