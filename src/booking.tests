@@ -15,20 +15,20 @@ fn answer(list: Str, load: Str?, margin: Margin = default_margin) -> List<Text> 
   answer_to(readings_of(list), load, margin)
 }
 
-test "one sure whole reading is enough for a booked number" {
+test "one sure clean reading is enough for a booked number" {
   list = "a:MSCU0728100{each("", "2", "22G1", "~4~5")}"
   expect answer(list, none) is [line] and line.starts_with("CLERK weak ")
   expect answer(list, "MSCU0728100") == ["ACCEPT MSCU0728100"]
   expect answer(list, each("TEMU6801609", "EMPTY")) == answer(list, none)
 }
 
-test "that reading still has to give it a lead of half the margin" {
+test "a booked number's one reading still has to give it a lead of half the margin" {
   expect answer_to(readings_of("a:MSCU0728100", 70), "MSCU0728100") == ["ACCEPT MSCU0728100"]
   expect answer_to(readings_of("a:MSCU0728100", 69), "MSCU0728100") is [line]
     and line.starts_with("CLERK close ")
 }
 
-test "it isn't enough if any of its characters is doubtful" {
+test "one reading isn't enough for a booked number if any of its characters is doubtful" {
   at = each(0..11)
   margin = each(default_margin, 1)
   var readings = readings_of("a:MSCU0728100")
@@ -39,7 +39,7 @@ test "it isn't enough if any of its characters is doubtful" {
 }
 
 // A 9 is no code. In the last, the sure reading is of the other container.
-test "nor if the number wasn't read whole" {
+test "one reading's points aren't enough for a booked number that wasn't read cleanly" {
   list =
     each("a:MSCUO728100", "a:MSCU07281009", "a:MSCU072 b:U0728100", "a:MSCUO728100 a:TEMU6801609")
   lines = answer_to(readings_of(list, 70), "MSCU0728100 TEMU6801609", 1)
@@ -74,7 +74,7 @@ test "a number that isn't booked goes to a clerk, with the usual candidates" {
   expect lines == [answer(list, none, 1_000_000)[0].replace("close", "not_booked")]
 }
 
-test "the truck's other container is still accepted" {
+test "a booked container is still accepted beside one that isn't booked" {
   list = read_by_all("TEMU6801609") + read_by_all("OOLU4886281")
   lines = answer(list, each("TEMU6801609", "TEMU6801609 CSQU3054383"))
   expect lines is [first, "ACCEPT TEMU6801609"]
@@ -112,7 +112,7 @@ test "a booked container that isn't found is reported" {
     == ["ACCEPT TEMU6801609", "CLERK not_seen ??????????? OOLU4886281:0"]
 }
 
-test "the report lists each booked number that isn't the first line's best" {
+test "the not_seen line lists each booked number that isn't the first line's best" {
   (text, reason, listed) = each(
     ("CSQU3054383", "not_booked", "OOLU4886281:0 TEMU6801609:0"),
     ("TEMU68?1609", "incomplete", "OOLU4886281:0"),
@@ -123,13 +123,13 @@ test "the report lists each booked number that isn't the first line's best" {
     and second == "CLERK not_seen ??????????? {listed}"
 }
 
-test "the report doesn't keep a near number from holding up the container that was found" {
+test "a not_seen line doesn't keep a near number from holding up the container that was found" {
   list = read_by_all("OOLU4886281") + "a:OOLU4880621"
   expect answer(list, "OOLU4886281 OOLU4880621")
     == answer(list, none) + ["CLERK not_seen ??????????? OOLU4880621:0"]
 }
 
-test "there's no such report if no container is found" {
+test "there's no not_seen line if no container is found" {
   load = each("TEMU6801609", "TEMU6801609 OOLU4886281")
   expect answer("", load) == ["CLERK no_readings ???????????"]
   expect answer("a:AB", load) == ["CLERK unreadable ???????????"]
@@ -145,7 +145,7 @@ test "a passage that may be of two trucks, or lacks readings, is answered as if 
   expect lines == answer(list, none) and lines[0].starts_with("CLERK {reason} ")
 }
 
-test "so is one that lacks its departure" {
+test "a passage that lacks its departure is answered as if it had no booking" {
   load = each("EMPTY", "CSQU3054383", "CSQU3054383 TEMU6801609")
   readings = readings_of(each("", "a:CSQU3054383", read_by_all("CSQU3054383")))
   verdicts = judge(readings, load: load, has_departure: false)

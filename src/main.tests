@@ -248,7 +248,7 @@ test "a truck that's booked empty passes, and the next one doesn't" with scenari
   })
 }
 
-test "nor does one that has a reading, or whose departure is in doubt" with scenarios {
+test "a reading, or a doubtful departure, holds up a truck that's booked empty" with scenarios {
   with_server(() => {
     (rest, reason) = each(
       (read_line("1", 2000, "a", "AB") + "DEPART 1 3000\n", "unreadable"),
@@ -318,7 +318,7 @@ test "--early counts the readings from just before each truck's arrival" with sc
   })
 }
 
-test "without --early, or with 0, they're late" with scenarios {
+test "without --early, or with 0, readings from before an arrival are late" with scenarios {
   option: List<Text> = each([], ["--early", "0"])
   scenarios.run(main, settings: option + ["--listen", "127.0.0.1:8090"], () => {
     expect send("a", "ARRIVE 1 1000\n") == "OK\n"
@@ -381,7 +381,7 @@ test "--early may be as much as 5000" with scenarios {
   })
 }
 
-test "any other --early is a bad option" with scenarios {
+test "an --early that isn't from 0 to 5000 is a bad option" with scenarios {
   with_server(() => {
     value = each("5001", "-1", "soon", "0.5")
     ended = scenarios.run_command("--listen 127.0.0.1:8091 --early {value}")
@@ -433,7 +433,7 @@ test "a shutdown doesn't wait for a truck to leave" with scenarios {
   })
 }
 
-// The model's numbers are nothing alike, and are always read whole and rightly.
+// The model's numbers are nothing alike, and are always read cleanly and rightly.
 const model_numbers: List<Text> = ["CSQU3054383", "MSKU9070323", "TOLA4712788"]
 
 data Frame { time: Int, camera: Text, number: Text }

@@ -73,7 +73,7 @@ fn photograph(edit rng: Rng, number: Str) -> (List<Reading>, List<Vote>) {
   var readings = List<Reading>(), votes = List<Vote>()
   for camera in 0..rng.between(1, 4) {
     for _ in 0..rng.between(1, 4) {
-      // With a code and no right whole reading, the server may cut too much off the others.
+      // With a code and no right clean reading, the server may cut too much off the others.
       is_perfect = readings.is_empty() and not code.is_empty()
       flaw_rate = if is_perfect { 0.0 } else { 0.3 }
       start = if rng.chance(flaw_rate) { rng.between(1, 2) } else { 0 }
