@@ -32,89 +32,124 @@ fn main() {
   }
 }
 
-// The most that one connection may hold: 64 lanes of 1000 readings, each as long as it can be, and
-// from a camera of its own. Every eighth lane is noise, which is the slowest to separate. In lane
-// 1, half of the readings have lost their start. In lane 2, just one is of a second container.
-// Lanes 3 to 31 are booked. Lane 3 lacks a booked container, and lane 4 has the wrong one.
-// In lane 33, the one reading of a second container has marks around it. Lane 34 has only four
-// cameras, and two of its readings dropped a digit. In lane 35, none has the tenth character.
-// The readings were taken from 5000 ms before the arrival until just before the departure.
-fn fill_every_lane(edit connection: listener.Connection) {
-  var rng = random.new(1)
-  for lane in 0..64 {
-    name = lane.zero_pad(32)
-    connection.send("ARRIVE {name} 5000\n")
-    for camera in 0..1000 {
-      noise = "MSKU{rng.below(1_000_000_000_000).zero_pad(12)}"
-      coded = if camera % 2 == 0 { "CSQU305438322G11" } else { "U305438322G1" }
-      pair = if camera == 0 { "OOLU488062145G1" } else { "OOLU488628145G1" }
-      marked = if camera == 0 { "?OOLU488062145?1" } else { "?OOLU488628145?1" }
-      dropped = ["GESU9334702G1", "GFSU93347022G1"].get(camera) else "GESU993347022G1"
-      gapped = if camera % 2 == 0 { "BMOU02639?022G1" } else { "BMOU02639?522G1" }
-      text = match lane {
-        1 => coded
-        2 => pair
-        33 => marked
-        34 => dropped
-        35 => gapped
-        else => if lane % 8 == 0 { noise[..] } else { "CSQU305438322G11" }
-      }
+// What a line of a reply has to be.
+type Expected = exactly(Text) | beginning(Text) | clerk_listing(Text)
 
-      taken_by = if lane == 34 { camera % 4 } else { camera }
-      connection.send(read_line(name, camera * 6, taken_by.zero_pad(32), text))
-    }
+// A lane's 1000 readings are those in `first`, and then those in `rest`, over and over.
+data Situation {
+  name: Text,
+  lanes: Int = 1,  // how many lanes have it
+  first: List<Text> = [],
+  rest: List<Text>,
+  cameras: Int = 1000,
+  load: Text? = none,
+  lines: List<Expected>,
+}
 
-    for _ in 0..=1000 { expect_line(edit connection, "OK") }
-    if 3 <= lane < 32 {
-      load = match lane {
-        3 => "CSQU3054383 OOLU4880621"
-        4 => "OOLU4880621"
-        else => "CSQU3054383"
-      }
-
-      connection.send("BOOK {name} 5000 {load}\n")
-      expect_line(edit connection, "OK")
-    }
+fn situations() -> List<Situation> {
+  plain = Situation {
+    name: "one container",
+    rest: ["CSQU305438322G11"],
+    lines: [:exactly("ACCEPT CSQU3054383")],
   }
+
+  var rng = random.new(1)
+  noise = List.filled_by(8, at => Situation {
+    name: "noise, which is the slowest to separate",
+    rest: List.filled_by(1000, _ => "MSKU{rng.below(1_000_000_000_000).zero_pad(12)}"),
+    load: if at < 3 { "CSQU3054383" } else { none },
+    lines: List.filled(4, Expected.beginning("CLERK ")),
+  })
+
+  others: List<Situation> = [
+    Situation { ..plain, lanes: 25 },
+    Situation { ..plain, name: "one booked container", lanes: 24, load: "CSQU3054383" },
+    Situation {
+      ..plain,
+      name: "half of the readings lost their start",
+      rest: ["CSQU305438322G11", "U305438322G1"],
+    },
+    Situation {
+      ..plain,
+      name: "a booked container is missing",
+      load: "CSQU3054383 OOLU4880621",
+      lines: [:exactly("ACCEPT CSQU3054383"), :exactly("CLERK not_seen ??????????? OOLU4880621:0")],
+    },
+    Situation {
+      ..plain,
+      name: "another container is booked",
+      load: "OOLU4880621",
+      lines: [:beginning("CLERK not_booked CSQU3054383 CSQU3054383:")],
+    },
+    Situation {
+      name: "just one reading is of a second container",
+      first: ["OOLU488062145G1"],
+      rest: ["OOLU488628145G1"],
+      lines: [:clerk_listing("OOLU4880621")],
+    },
+    Situation {
+      name: "a second container's one reading has marks around it",
+      first: ["?OOLU488062145?1"],
+      rest: ["?OOLU488628145?1"],
+      lines: [:clerk_listing("OOLU4880621")],
+    },
+    Situation {
+      name: "two readings dropped a digit",
+      first: ["GESU9334702G1", "GFSU93347022G1"],
+      rest: ["GESU993347022G1"],
+      cameras: 4,
+      lines: [:exactly("ACCEPT GESU9933470"), :beginning("CLERK confusable GESU9334702 ")],
+    },
+    Situation {
+      name: "no reading has the tenth character",
+      rest: ["BMOU02639?022G1", "BMOU02639?522G1"],
+      lines: [:beginning("CLERK weak ")],
+    },
+  ]
+
+  noise + others
+}
+
+// Sends the most that one connection may hold: 64 lanes of 1000 readings, with names that are as
+// long as they can be. Only then do the trucks depart.
+fn fill_every_lane(edit connection: listener.Connection) {
+  lanes = situations().flat_map(situation => List.filled(situation.lanes, situation))
+  for at, situation in lanes { fill_lane(edit connection, at.zero_pad(32), situation) }
 
   connection.send("ARRIVE another 0\n")
   expect_line(edit connection, "ERR too_many_lanes")
 
-  for lane in 0..64 {
-    name = lane.zero_pad(32)
-    connection.send("DEPART {name} 6000\n")
-    if lane % 8 == 0 {
-      expect_line(edit connection, "PASSAGE {name} 5000 6000 1000 4")
-      for _ in 0..4 {
-        if not connection.read_line(256).starts_with("CLERK ") { panic("noise was accepted") }
-      }
-    } else if lane == 2 or lane == 33 {
-      expect_line(edit connection, "PASSAGE {name} 5000 6000 1000 1")
-      line = connection.read_line(256)
-      if not line.starts_with("CLERK ") or not line.contains(" OOLU4880621:") {
-        panic("a container was lost")
-      }
-    } else if lane == 3 {
-      expect_line(edit connection, "PASSAGE {name} 5000 6000 1000 2")
-      expect_line(edit connection, "ACCEPT CSQU3054383")
-      expect_line(edit connection, "CLERK not_seen ??????????? OOLU4880621:0")
-    } else if lane == 4 {
-      expect_line(edit connection, "PASSAGE {name} 5000 6000 1000 1")
-      if not connection.read_line(256).starts_with("CLERK not_booked CSQU3054383 CSQU3054383:") {
-        panic("a container wasn't checked against its booking")
-      }
-    } else if lane == 34 {
-      expect_line(edit connection, "PASSAGE {name} 5000 6000 1000 2")
-      expect_line(edit connection, "ACCEPT GESU9933470")
-      if not connection.read_line(256).starts_with("CLERK confusable GESU9334702 ") {
-        panic("a container was made up")
-      }
-    } else if lane == 35 {
-      expect_line(edit connection, "PASSAGE {name} 5000 6000 1000 1")
-      if not connection.read_line(256).starts_with("CLERK weak ") { panic("a digit was made up") }
-    } else {
-      expect_line(edit connection, "PASSAGE {name} 5000 6000 1000 1")
-      expect_line(edit connection, "ACCEPT CSQU3054383")
+  for at, situation in lanes { expect_passage(edit connection, at.zero_pad(32), situation) }
+}
+
+// The readings were taken from 5000 ms before the arrival until just before the departure.
+fn fill_lane(edit connection: listener.Connection, lane: Str, situation: Situation) {
+  connection.send("ARRIVE {lane} 5000\n")
+  for at in 0..1000 {
+    text = situation.first.get(at) else situation.rest[at % situation.rest.size]
+    connection.send(read_line(lane, at * 6, (at % situation.cameras).zero_pad(32), text))
+  }
+
+  for _ in 0..=1000 { expect_line(edit connection, "OK") }
+  if situation.load is some(load) {
+    connection.send("BOOK {lane} 5000 {load}\n")
+    expect_line(edit connection, "OK")
+  }
+}
+
+fn expect_passage(edit connection: listener.Connection, lane: Str, situation: Situation) {
+  connection.send("DEPART {lane} 6000\n")
+  heading: List<Expected> = [:exactly("PASSAGE {lane} 5000 6000 1000 {situation.lines.size}")]
+  for expected in heading + situation.lines {
+    line = connection.read_line(256).utf8_lossy()
+    is_right = match expected {
+      :exactly(text) => line == text
+      :beginning(text) => line.starts_with(text)
+      :clerk_listing(number) => line.starts_with("CLERK ") and line.contains(" {number}:")
+    }
+
+    if not is_right {
+      panic("{situation.name}: expected {expected}, but got {line}")
     }
   }
 }
