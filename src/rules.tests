@@ -21,7 +21,7 @@ fn accounts_for(list: Str, confidence: Confidence, a: Str, b: Str) -> Bool {
 }
 
 // Whether the text is also just what a camera could make of the number's last digits and a code's
-// first, as 3333002 is of OOLU3333300. By rule 10, that's no sign of a second container.
+// first, as 3333002 is of OOLU3333300. By rule 8, that's no sign of a second container.
 fn may_be_end_of(number: Str, text: Str) -> Bool {
   [5, 6].any(end => number.ends_with(text[..end]) and text[end] is '1'..='4')
 }
