@@ -1,4 +1,5 @@
-// Gives a number that was read among marks the chance that it would have had without them.
+// Gives a number that was read among marks the chance that it would have had without them. A mark
+// here is a stray character, such as a `?` or a misread code, and not one from a sensor.
 //
 // Marks beside a number can get its last digits cut off as a code, and so cost it its points. So
 // the passage is weighed once more, with nothing but the number left in each such reading.

@@ -20,7 +20,7 @@ const form: List<Text> = [
 ]
 
 // The types that ISO 6346 has assigned begin with these. Without L and M, a number's last digits
-// and the start of a code such as L5G1 aren't taken for a whole code.
+// and the start of a code such as L5G1 aren't taken for a full code.
 const type_letters = "ABGHKNPRSTUVW"
 
 // How much better a misread reading has to fit with a code than without, to show that there is one.

@@ -53,7 +53,7 @@ proof fn is_accounted_for(
   }
 }
 
-// The number is a leader, or else the leader that it's nearest to was read whole.
+// The number is a leader, or else the leader that it's nearest to was read in one piece.
 proof fn is_not_overruled(
   verdicts: [Verdict],
   readings: [Reading],

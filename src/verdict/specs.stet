@@ -89,7 +89,7 @@ spec fn owes_nothing_to_code(accepted: Number, readings: [Reading], containers: 
   }
 }
 
-// The reading is surely of a whole number, and its seven digits differ in two places or more from
+// The reading is whole and sure, and its seven digits differ in two places or more from
 // those of each accepted number.
 spec fn is_unmatched(reading: Reading, verdicts: [Verdict]) -> Bool {
   is_surely_whole(reading) and every verdict in verdicts {
