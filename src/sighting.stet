@@ -75,6 +75,9 @@ pub fn all_in(readings: [Reading]) -> List<Sighting> {
 
 // The reading's number, if its sighting is clean.
 pub fn clean_number(reading: Reading) -> Number? {
+  claim (result is not none) == is_clean(reading)
+  claim if result is some(valid) { valid.text.bytes == number_text(reading) }
+
   found = try Sighting.of(reading)
   if found.is_clean { found.number } else { none }
 }
