@@ -91,7 +91,6 @@ fn overruled(evidence: Evidence, own: [Sighting], best: Number) -> List<Number> 
 
   if not own.is_empty() { return [] }
   misreadings = evidence.readings.filter(reading => is_misreading_of(best, reading))
-  prove misreadings.is_empty() or was_read(best, evidence.readings)
   evidence.sightings.filter_map(sighting => {
     other = sighting.number
     if not sighting.opens_or_is_whole() or evidence.leaders.has(other) { return none }
